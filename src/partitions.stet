@@ -1,0 +1,24 @@
+// The routes for the machine's partitions.
+import json { Json }
+import server/http { Request, Response, SignedIn }
+import server/verbs { Verbs }
+import ./names { Name }
+import ./state { database, Partition }
+
+pub fn add_routes(edit router: http.Router<Text>) {
+  router.read("GET /partitions", list)
+  router.write("PUT /partitions/:partition", save)
+}
+
+data PartitionList is Json { partitions: List<Text> }
+
+fn list(_: SignedIn<Text>, request: Request) -> PartitionList {
+  database.read(request, state => PartitionList { partitions: state.partitions.all().keys() })
+}
+
+fn save(caller: SignedIn<Text>, request: Request, partition: Name) -> Response {
+  database.write(request, caller, (state, _) => {
+    state.partitions.put(partition, Partition {})
+    http.empty(204)
+  })
+}
