@@ -9,6 +9,7 @@ import server/config
 import server/http
 import server/members
 import server/saved_state
+import ./access { Role }
 import ./accounts
 import ./partitions
 import ./state { database }
@@ -24,16 +25,22 @@ fn sign_in(request: http.SignInRequest) -> auth.SignIn<Text> {
 }
 
 // HOSTS lists the names that the server answers to, and DATA is the folder for its data.
-fn main() {
+// ADMIN_NAME and ADMIN_PASSWORD add an administrator, the first time that the name is given.
+pub fn main() {
   system.private_file_modes()  // so that this machine's other users can't read what it saves
   host = settings.host("HOST") else "127.0.0.1"
   port = settings.port("PORT") else 8080
 
-  http_config = http.Config { max_body: 65_536, logged_params: ["partition"] }
+  http_config = http.Config {
+    max_body: 65_536,
+    staff_role: Role.administrator.number,
+    logged_params: ["id", "partition"],
+  }
 
   // Check the settings first, since opening the data may upgrade it, and that can't be undone.
   http_config.validate(host)
   with saved_state.Store = database.open() {
+    members.add_admin_from_env("ADMIN_NAME", "ADMIN_PASSWORD", database, Role.administrator.number)
     cores.each(config.core_count(port), _ => {
       http.serve(
         host,

@@ -2,6 +2,7 @@
 import json { Json }
 import server/http { Request, Response, SignedIn }
 import server/verbs { Verbs }
+import ./access { ContractStaff }
 import ./names { Name }
 import ./state { database, Partition }
 
@@ -16,8 +17,8 @@ fn list(_: SignedIn<Text>, request: Request) -> PartitionList {
   database.read(request, state => PartitionList { partitions: state.partitions.all().keys() })
 }
 
-fn save(caller: SignedIn<Text>, request: Request, partition: Name) -> Response {
-  database.write(request, caller, (state, _) => {
+fn save(staff: ContractStaff, request: Request, partition: Name) -> Response {
+  database.write(request, staff.caller, (state, _) => {
     state.partitions.put(partition, Partition {})
     http.empty(204)
   })

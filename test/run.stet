@@ -7,24 +7,41 @@ import unix
 import web
 
 data Login is Json { name: Text, password: Text }
-data Joined is Json { token: Text }
+data NewAccount is Json { name: Text, password: Text, role: Text }
+data Session is Json { token: Text }
 data Partitions is Json { partitions: List<Text> }
+
+const password = "a long password"
 
 // Starts the server, and waits until it says that it's ready.
 fn start() -> exec.Child {
   program = settings.program("PROGRAM") else panic("PROGRAM isn't set")
-  options = exec.Start { output: :pipe, error: :inherit, overrides: exec.any_environment() }
+  env: List<exec.Variable> = [
+    exec.Variable { name: "ADMIN_NAME", value: "admin" },
+    exec.Variable { name: "ADMIN_PASSWORD", value: password },
+  ]
+  options = exec.Start { output: :pipe, error: :inherit, env, overrides: exec.any_environment() }
   :started(server) = exec.start(program, options) else panic("the server didn't start")
   if Exec.stream(server, :output)?.next() is none { panic("the server didn't start") }
   server
 }
 
+fn log_in(url: Url, name: Str) -> web.Client {
+  guest = web.Client { site: web.site(url) }
+  token = guest.post_json<Session>("/login", json.encode(Login { name, password })).token
+  web.Client { ..guest, auth: web.bearer_from_secret(copy token, url) }
+}
+
+fn add_member(url: Url, name: Str, role: Str) -> web.Client {
+  account = json.encode(NewAccount { name, password, role })
+  _ = log_in(url, "admin").post_json<json.Tree>("/accounts", account)
+  log_in(url, name)
+}
+
 fn main() {
   url = settings.url("URL") else panic("URL isn't set")
-  var api = web.Client { site: web.site(url) }, server = start()
-  login = Login { name: "ann", password: "a long password" }
-  token = api.post_json<Joined>("/join", json.encode(login)).token
-  api.auth = web.bearer_from_secret(copy token, url)
+  var server = start()
+  api = add_member(url, "carla", "contracts")
   _ = api.request("/partitions/prod", web.Request { method: "PUT" })
 
   // The partition is really on the disk.
