@@ -12,11 +12,13 @@ import server/saved_state
 import ./access { Role }
 import ./accounts
 import ./partitions
+import ./readings
 import ./state { database }
 
 fn add_routes(edit router: http.Router<Text>) {
   accounts.add_routes(edit router)
   partitions.add_routes(edit router)
+  readings.add_routes(edit router)
   router.health("/healthz", () => true)
 }
 
@@ -34,7 +36,7 @@ pub fn main() {
   http_config = http.Config {
     max_body: 65_536,
     staff_role: Role.administrator.number,
-    logged_params: ["id", "partition"],
+    logged_params: ["id", "partition", "date"],
   }
 
   // Check the settings first, since opening the data may upgrade it, and that can't be undone.

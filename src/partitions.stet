@@ -1,4 +1,5 @@
 // The routes for the machine's partitions.
+import error
 import json { Json }
 import server/http { Request, Response, SignedIn }
 import server/verbs { Verbs }
@@ -9,6 +10,7 @@ import ./state { database, Partition }
 pub fn add_routes(edit router: http.Router<Text>) {
   router.read("GET /partitions", list)
   router.write("PUT /partitions/:partition", save)
+  router.write("DELETE /partitions/:partition", delete)
 }
 
 data PartitionList is Json { partitions: List<Text> }
@@ -20,6 +22,15 @@ fn list(_: SignedIn<Text>, request: Request) -> PartitionList {
 fn save(staff: ContractStaff, request: Request, partition: Name) -> Response {
   database.write(request, staff.caller, (state, _) => {
     state.partitions.put(partition, Partition {})
+    http.empty(204)
+  })
+}
+
+// `State.rules` refuses this while anything refers to the partition.
+fn delete(staff: ContractStaff, request: Request, partition: Name) -> Response {
+  database.write(request, staff.caller, (state, _) => {
+    if not state.partitions.has(partition) { fail error.not_found() }
+    state.partitions.remove(partition)
     http.empty(204)
   })
 }

@@ -1,6 +1,6 @@
 // Helpers for the tests that run the real server on a simulated network, disk and clock.
 import json
-import server/scenarios { TestClient, anonymous, as_user }
+import server/scenarios { Reply, TestClient, anonymous, as_user }
 import ./main
 
 pub fn with_server(scene: fn()) {
@@ -19,4 +19,28 @@ pub fn account_json(name: Str, role: Str) -> Text {
 pub fn add_member(name: Str, role: Str) -> TestClient {
   expect logged_in("admin").post("/accounts", account_json(name, role)).status() == 201
   logged_in(name)
+}
+
+// Carla is on the contract staff, and Otto is an operator.
+pub data Bank { carla: TestClient, otto: TestClient }
+
+// Starts a server that has the partitions prod and dev.
+pub fn with_bank(scene: fn(Bank)) {
+  with_server(() => {
+    bank = Bank { carla: add_member("carla", "contracts"), otto: add_member("otto", "operator") }
+    for name in ["prod", "dev"] {
+      expect bank.carla.put("/partitions/{name}", "").status() == 204
+    }
+
+    scene(bank)
+  })
+}
+
+// Completes a time in Brasília, such as 2027-01-05T22:00.
+pub fn local(time: Str) -> Text { "{time}:00-03:00" }
+
+pub fn Bank.submit(self, partition: Str, start: Str, minutes: Int, msu: [Int]) -> Reply {
+  body =
+    json.object().put("start", local(start)).put("interval_minutes", minutes).put("msu", copy msu)
+  @otto.post("/partitions/{partition}/readings", body.finish())
 }
