@@ -12,12 +12,14 @@ import server/saved_state
 import ./access { Role }
 import ./accounts
 import ./partitions
+import ./products
 import ./readings
 import ./state { database }
 
 fn add_routes(edit router: http.Router<Text>) {
   accounts.add_routes(edit router)
   partitions.add_routes(edit router)
+  products.add_routes(edit router)
   readings.add_routes(edit router)
   router.health("/healthz", () => true)
 }
@@ -36,7 +38,7 @@ pub fn main() {
   http_config = http.Config {
     max_body: 65_536,
     staff_role: Role.administrator.number,
-    logged_params: ["id", "partition", "date"],
+    logged_params: ["id", "partition", "product", "date"],
   }
 
   // Check the settings first, since opening the data may upgrade it, and that can't be undone.

@@ -44,3 +44,12 @@ pub fn Bank.submit(self, partition: Str, start: Str, minutes: Int, msu: [Int]) -
     json.object().put("start", local(start)).put("interval_minutes", minutes).put("msu", copy msu)
   @otto.post("/partitions/{partition}/readings", body.finish())
 }
+
+// The product costs R$100 for each of its first 100 MSUs, and R$50 for each one after those.
+pub fn Bank.add_product(self, name: Str, partitions: [Text]) -> Reply {
+  tiers = `[{"from_msu":1,"price_per_msu":100},{"from_msu":101,"price_per_msu":50}]`
+  @carla.put(
+    "/products/{name}",
+    "\{\"partitions\":{json.encode(copy partitions)},\"tiers\":{tiers}}",
+  )
+}
