@@ -4,3 +4,9 @@
 pub const max_msu = 100_000
 
 pub type Msu = Int where 0 <= it <= max_msu
+
+// Each partition's use in each interval of a `Period`, by the partition's name.
+pub type Usage = Map<Text, List<Msu>>
+
+// The intervals from `start` up to `end`, as positions in a `Period`.
+pub data Span { start: Size, end: Size } where start < end

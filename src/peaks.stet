@@ -1,0 +1,88 @@
+// The highest rolling four-hour average of what some partitions use together.
+import ./usage { Msu, Span, Usage }
+
+// Four hours, in intervals.
+pub const window = 48
+
+// `msu` is the average over the window that ends at `end`, rounded up.
+pub data Peak { msu: Size, end: Size }
+
+// A window belongs to the month that its last interval is in, so the first ones reach back into the
+// month before. Of equal windows, this returns the earliest.
+pub fn peak(usage: Usage, partitions: [Text], month: Span) -> Peak {
+  require month.start >= window
+  claim month.start < result.end <= month.end
+  claim every end in month.start + 1..=month.end {
+    used_in_window(usage, partitions, end) <= used_in_window(usage, partitions, result.end)
+  }
+
+  claim (result.msu - 1) * 48 < used_in_window(usage, partitions, result.end) <= result.msu * 48
+
+  together = combine(usage, partitions, month.end)
+  (end, total) = busiest_window(together, month)
+  Peak { msu: total.ceil_div(window), end }
+}
+
+// What the partitions use together in the four hours before `end`.
+pub spec fn used_in_window(usage: Usage, partitions: [Text], end: Int) -> Int {
+  range_list(end - 48, end).sum(at => used_together(usage, partitions, at))
+}
+
+spec fn used_together(usage: Usage, partitions: [Text], at: Int) -> Int {
+  partitions.sum(name => used_by(usage, name, at))
+}
+
+spec fn used_by(usage: Usage, name: Text, at: Int) -> Int {
+  series = usage.get(name) else return 0
+  series.get(at) else 0
+}
+
+fn combine(usage: Usage, partitions: [Text], size: Size) -> List<Int> {
+  claim result.size == size
+  claim every at in 0..size { result[at] == used_together(usage, partitions, at) }
+
+  var together = List.filled(size, 0)
+  for done, name in partitions {
+    invariant together.size == size
+    invariant every at in 0..size { together[at] == used_together(usage, partitions[..done], at) }
+
+    series = usage.get(name) else panic("a product's partitions exist")
+    add_to(edit together, series)
+  }
+
+  together
+}
+
+fn add_to(edit totals: List<Int>, series: [Msu]) {
+  require totals.size <= series.size
+  claim totals.size == (old totals).size
+  claim every at in 0..totals.size { totals[at] == (old totals)[at] + series[at] }
+
+  for at in 0..totals.size { totals[at] += series[at] }
+}
+
+// Returns where the window ends, and its total.
+fn busiest_window(series: [Int], month: Span) -> (Int, Int) {
+  require window <= month.start, month.end <= series.size
+  claim month.start < result.0 <= month.end
+    and result.1 == series[result.0 - window..result.0].sum()
+  claim every end in month.start + 1..=month.end { series[end - window..end].sum() <= result.1 }
+
+  var best_end = month.start + 1
+  var total = series[best_end - window..best_end].sum()
+  var best_total = total
+  for at in month.start + 1..month.end {
+    invariant total == series[at - window..at].sum()
+    invariant month.start < best_end <= at
+      and best_total == series[best_end - window..best_end].sum()
+    invariant every end in month.start + 1..=at { series[end - window..end].sum() <= best_total }
+
+    total += series[at] - series[at - window]
+    if total > best_total {
+      best_end = at + 1
+      best_total = total
+    }
+  }
+
+  (best_end, best_total)
+}
