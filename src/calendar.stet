@@ -9,6 +9,7 @@ const utc_offset_minutes = -180
 const first_year = 2020
 const last_year = 2999
 
+pub type Month = time.YearMonth where first_year <= it.year <= last_year
 pub type Date = time.Date where first_year <= it.year <= last_year
 
 // A length of time that's a whole number of intervals, up to a day.

@@ -11,6 +11,7 @@ import server/members
 import server/saved_state
 import ./access { Role }
 import ./accounts
+import ./estimates
 import ./partitions
 import ./products
 import ./readings
@@ -21,6 +22,7 @@ fn add_routes(edit router: http.Router<Text>) {
   partitions.add_routes(edit router)
   products.add_routes(edit router)
   readings.add_routes(edit router)
+  estimates.add_routes(edit router)
   router.health("/healthz", () => true)
 }
 

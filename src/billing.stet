@@ -1,0 +1,62 @@
+// What a month's use costs.
+import json { Json }
+import ./calendar { Time, minutes_per_interval }
+import ./peaks
+import ./period { Period }
+import ./pricing { Brl }
+import ./records { Records }
+import ./state { Product }
+import ./usage { Usage }
+
+pub data Charge is Json {
+  product: Text,
+  peak_msu: Int,
+  peak_from: Time,
+  peak_to: Time,
+  amount: Brl,
+}
+
+pub data Bill is Json { charges: List<Charge>, total: Brl }
+
+pub fn bill(products: [(Text, Product)], usage: Usage, period: Period) -> Bill {
+  claim result.charges.size == products.size
+  claim every at, (name, product) in products {
+    result.charges[at] == charge_for(name, product, usage, period)
+  }
+
+  claim result.total == result.charges.sum(charge => charge.amount)
+
+  charges = products.map(((name, product)) => charge_for(name, product, usage, period))
+  Bill { total: charges.sum(charge => charge.amount), charges }
+}
+
+fn charge_for(name: Str, product: Product, usage: Usage, period: Period) -> Charge {
+  claim result.peak_msu == peaks.peak(usage, product.partitions, period.month).msu
+  claim result.amount.units == pricing.centavos_for(product.tiers, result.peak_msu)
+
+  peak = peaks.peak(usage, product.partitions, period.month)
+  Charge {
+    product: name,
+    peak_msu: peak.msu,
+    peak_from: period.time_at(peak.end - peaks.window),
+    peak_to: period.time_at(peak.end),
+    amount: pricing.charge(product.tiers, peak.msu),
+  }
+}
+
+// A partition's missing readings, which could hide a higher peak.
+pub data Gaps is Json { partition: Text, missing_minutes: Int, first_missing: Time }
+
+// This covers every interval of the month's windows, so it starts just before the month does.
+pub fn gaps(records: Records) -> List<Gaps> {
+  start = records.period.month.start + 1 - peaks.window
+  records.readings.filter_map((partition, all_readings) => {
+    readings = all_readings[start..records.period.month.end]
+    first = try readings.find_where(reading => reading is none)
+    Gaps {
+      partition,
+      missing_minutes: readings.count(reading => reading is none) * minutes_per_interval,
+      first_missing: records.period.time_at(start + first),
+    }
+  })
+}

@@ -1,0 +1,34 @@
+// A billing month with a margin on each side. The planner's lists have an item for each interval of
+// a period, and it refers to a time by its position in those.
+import time
+import ./calendar { Month, Time, intervals_per_day }
+import ./usage { Span }
+
+// The day before holds the start of any window or job that reaches into the month.
+const days_before = 1
+
+// The month's last jobs, and any work that a cap has delayed, get this long to finish.
+const days_after = 2
+
+pub type Period { first: Time, pub readonly month: Span, pub readonly size: Size }
+
+pub fn Period.new(month: Month) -> Period {
+  start = days_before * intervals_per_day
+  end = start + month.last_day().day * intervals_per_day
+  Period {
+    first: calendar.midnight(month.first_day()).plus(-start),
+    month: Span { start, end },
+    size: end + days_after * intervals_per_day,
+  }
+}
+
+pub fn Period.time_at(self, position: Int) -> Time { @first.plus(position) }
+
+pub fn Period.dates(self) -> List<time.Date> { @first.date().through(@time_at(@size - 1).date()) }
+
+test "a period has its month's days and the margins" {
+  leap_february = Period(time.YearMonth { year: 2028, month: 2 })
+  expect "{leap_february.time_at(leap_february.month.start)}" == "2028-02-01T00:00:00-03:00"
+  expect "{leap_february.time_at(leap_february.month.end)}" == "2028-03-01T00:00:00-03:00"
+  expect leap_february.dates().size == 32 and leap_february.size == 32 * 288
+}
