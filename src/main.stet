@@ -12,6 +12,7 @@ import server/saved_state
 import ./access { Role }
 import ./accounts
 import ./estimates
+import ./jobs
 import ./partitions
 import ./products
 import ./readings
@@ -22,6 +23,7 @@ fn add_routes(edit router: http.Router<Text>) {
   partitions.add_routes(edit router)
   products.add_routes(edit router)
   readings.add_routes(edit router)
+  jobs.add_routes(edit router)
   estimates.add_routes(edit router)
   router.health("/healthz", () => true)
 }
@@ -40,7 +42,7 @@ pub fn main() {
   http_config = http.Config {
     max_body: 65_536,
     staff_role: Role.administrator.number,
-    logged_params: ["id", "partition", "product", "date"],
+    logged_params: ["id", "partition", "product", "date", "month", "job"],
   }
 
   // Check the settings first, since opening the data may upgrade it, and that can't be undone.

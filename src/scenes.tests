@@ -53,3 +53,21 @@ pub fn Bank.add_product(self, name: Str, partitions: [Text]) -> Reply {
     "\{\"partitions\":{json.encode(copy partitions)},\"tiers\":{tiers}}",
   )
 }
+
+pub fn Bank.add_job(
+  self,
+  name: Str,
+  start: Str,
+  minutes: Int,
+  msu: Int,
+  deadline: Str,
+  partition: Str = "prod",
+) -> Reply {
+  body = json.object()
+    .put("partition", partition)
+    .put("start", local(start))
+    .put("minutes", minutes)
+    .put("msu", msu)
+    .put("deadline", local(deadline))
+  @otto.put("/months/{start[..7]}/jobs/{name}", body.finish())
+}

@@ -5,10 +5,10 @@ import time
 import server/saved_state { Tx }
 import server/store
 import ./access { Role }
-import ./calendar { intervals_per_day }
+import ./calendar { Minutes, Time, intervals_per_day }
 import ./names { Name }
 import ./pricing { Tiers }
-import ./usage { Msu }
+import ./usage { Msu, PositiveMsu }
 
 // A separate section of the machine. It's known only by its name, which is its key.
 pub data Partition {}
@@ -25,16 +25,36 @@ pub data Day { msu: List<Msu?> } where msu.size == intervals_per_day
 
 pub fn Day.unread() -> Day { Day { msu: List.filled(intervals_per_day, none) } }
 
+// One run of a batch job, which used `msu` of its partition's readings for all of its minutes.
+pub data Job { partition: Name, start: Time, minutes: Minutes, msu: PositiveMsu, deadline: Time }
+  where start < deadline, "the deadline must be after the start"
+
+pub Job is Json
+
+pub data JobIndexes { partition: store.Index<Text> }
+
+pub JobIndexes is store.Indexes<(Text, Text), Job> {
+  fn add_keys(edit self, _key: (Text, Text), job: Job) { @partition.add(job.partition) }
+}
+
 // All of it belongs to one bank, so no row is private to a member.
 pub data State {
   partitions: store.Table<Text, Partition> = store.Table(),
   products: store.Table<Text, Product> = store.Table(),
   readings: store.Table<(Text, time.Date), Day> = store.Table(),  // by partition and date
+
+  // By the month that the job starts in, and its name.
+  jobs: store.Table<(Text, Text), Job, store.InMemory, JobIndexes> = store.Table(),
 }
 
 pub State is store.Tables
 
 pub const database = saved_state.Database<State>.new()
+
+// The jobs that start in a month, with their names.
+pub fn State.jobs_of(self, month: time.YearMonth) -> List<(Text, Job)> {
+  @jobs.all().under("{month}").to_list().map((((_, name), job)) => (name, job))
+}
 
 // Refuses a request whose `field` names a partition that doesn't exist.
 pub fn State.check_partition(self, name: Str, field: Str) {
@@ -51,11 +71,11 @@ pub State is saved_state.Stored {
 
   fn rules(before: State, after: State, edit tx: Tx) {
     // A new table won't compile until it's listed here. Give it a rule in each function below.
-    State { partitions: _, products: _, readings: _ } = after
+    State { partitions: _, products: _, readings: _, jobs: _ } = after
 
     guard_roles(before, after, edit tx)
     guard_references(before, after, edit tx)
-    guard_quotas(after, edit tx)
+    guard_quotas(before, after, edit tx)
   }
 }
 
@@ -71,7 +91,8 @@ fn guard_roles(before: State, after: State, edit tx: Tx) {
   is_operator = tx.role == Role.operator.number
   tx.guard_rule(
     "only operators change operations",
-    after.readings.all_changes(before.readings, (_, _, _) => is_operator),
+    after.readings.all_changes(before.readings, (_, _, _) => is_operator)
+      and after.jobs.all_changes(before.jobs, (_, _, _) => is_operator),
   )
 }
 
@@ -79,6 +100,11 @@ fn guard_references(before: State, after: State, edit tx: Tx) {
   tx.guard_rule(
     "rows refer to partitions that exist",
     after.readings.all_changes(before.readings, ((name, _), _, _) => after.partitions.has(name))
+      and after.jobs.all_new_values(
+        before.jobs,
+        job => job.partition,
+        name => after.partitions.has(name),
+      )
       and after.products.all_new_values(
         before.products,
         product => product.partitions,
@@ -98,25 +124,35 @@ fn guard_references(before: State, after: State, edit tx: Tx) {
 
 fn State.uses_partition(self, name: Str) -> Bool {
   @readings.count_under(name) > 0
+    or @jobs.count_by(it => it.partition, name) > 0
     or @products.all().values().any(product => product.partitions.has(name))
 }
 
-fn guard_quotas(state: State, edit tx: Tx) {
+fn guard_quotas(before: State, after: State, edit tx: Tx) {
   tx.guard_rule(
     "the quota of partitions",
-    state.partitions.size() <= 100,
+    after.partitions.size() <= 100,
     message: "There can be at most 100 partitions.",
   )
 
   tx.guard_rule(
     "the quota of products",
-    state.products.size() <= 200,
+    after.products.size() <= 200,
     message: "There can be at most 200 products.",
   )
 
   tx.guard_rule(
     "the quota of readings",
-    state.readings.size() <= 100_000,
+    after.readings.size() <= 100_000,
     message: "There can be at most 100,000 days of readings, over all partitions.",
+  )
+
+  tx.guard_rule(
+    "the quota of jobs",
+    after.jobs.all_changes(
+      before.jobs,
+      ((month, _), _, _) => after.jobs.count_under(month) <= 10_000,
+    ),
+    message: "A month can have at most 10,000 jobs.",
   )
 }

@@ -4,6 +4,7 @@
 pub const max_msu = 100_000
 
 pub type Msu = Int where 0 <= it <= max_msu
+pub type PositiveMsu = Int where 1 <= it <= max_msu
 
 // Each partition's use in each interval of a `Period`, by the partition's name.
 pub type Usage = Map<Text, List<Msu>>
