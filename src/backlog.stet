@@ -1,0 +1,62 @@
+// Work that doesn't fit in an interval waits for a later one. Work is counted in MSU-intervals.
+
+pub data Carried {
+  ran: List<Size>,      // in each interval
+  waiting: List<Size>,  // at the end of each interval
+}
+
+// In each interval, runs as much as `room` allows of the work that's due and the work that's
+// waiting.
+pub fn carry_forward(due: [Size], room: [Size]) -> Carried {
+  require due.size == room.size
+  claim result.ran.size == due.size and result.waiting.size == due.size
+
+  // At every moment, the work that has come due has either run or is waiting.
+  claim every at in 0..due.size {
+    result.ran[..at + 1].sum() + result.waiting[at] == due[..at + 1].sum()
+  }
+
+  claim every at in 0..due.size { result.ran[at] <= room[at] }
+
+  // Work only waits if the room is used up.
+  claim every at in 0..due.size { result.waiting[at] == 0 or result.ran[at] == room[at] }
+
+  var ran = List<Size>(), waiting = List<Size>(), backlog: Size = 0
+  for at, work in due {
+    invariant ran.size == at and waiting.size == at
+    invariant ran.sum() + backlog == due[..at].sum()
+    invariant every i in 0..at { ran[..i + 1].sum() + waiting[i] == due[..i + 1].sum() }
+    invariant every i in 0..at { ran[i] <= room[i] and (waiting[i] == 0 or ran[i] == room[i]) }
+
+    running = min(backlog + work, room[at])
+    backlog = backlog + work - running
+    ran.push(running)
+    waiting.push(backlog)
+  }
+
+  Carried { ran, waiting }
+}
+
+// Returns the first time, from `due_by` on, when all the work that was due before `due_by` has run,
+// given that the oldest runs first. Returns none if some of it never does.
+pub fn Carried.cleared_at(self, due_by: Size) -> Size? {
+  require 1 <= due_by <= @ran.size, @ran.size == @waiting.size
+  claim match result {
+    some(end) => due_by <= end <= @ran.size
+      and @ran[due_by..end].sum() >= @waiting[due_by - 1]
+      and (end == due_by or @ran[due_by..end - 1].sum() < @waiting[due_by - 1])
+    none => @ran[due_by..].sum() < @waiting[due_by - 1]
+  }
+
+  var left: Int = @waiting[due_by - 1], end = due_by
+  while left > 0 {
+    invariant due_by <= end <= @ran.size and left == @waiting[due_by - 1] - @ran[due_by..end].sum()
+    invariant end == due_by or @ran[due_by..end - 1].sum() < @waiting[due_by - 1]
+
+    if end == @ran.size { return none }
+    left -= @ran[end]
+    end += 1
+  }
+
+  end
+}
