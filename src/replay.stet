@@ -1,0 +1,133 @@
+// Runs one partition's work again, with its jobs moved and under a cap.
+import ./backlog { Carried, carry_forward }
+import ./schedule { Run }
+import ./usage { Msu, Span, max_msu }
+
+// Work is counted in MSU-intervals.
+pub data Replay {
+  used: List<Msu>,  // in each interval, by all work
+  jobs: Carried,    // the jobs' share of that
+  largest_backlog: Int,
+  unfinished: Int,
+}
+
+// The recorded jobs use more than the partition's reading for this interval, or it has none.
+pub data JobsExceedReading { position: Size }
+
+// Work that isn't a job has the first call on the partition, and the jobs get what it leaves.
+// For a partition with no cap, pass `max_msu`.
+pub fn replay(readings: [Msu?], runs: [Run], cap: Msu, month: Span) -> Replay {
+  require month.end <= readings.size
+  claim fails == any at in 0..readings.size {
+    schedule.demand_at(runs, :recorded, at) > (readings[at] else 0)
+  }
+
+  claim if succeeds { result.used.size == readings.size }
+
+  // No work is destroyed or invented.
+  claim if succeeds {
+    result.used.sum() + result.unfinished == readings.sum(reading => reading else 0)
+      and result.unfinished >= 0
+  }
+
+  claim if succeeds {
+    every at in month.start..month.end { result.used[at] <= cap }
+  }
+
+  // The jobs' work is part of that use, and never runs before it's due. During the month, it only
+  // waits if the partition is at its cap or has no reading.
+  claim if succeeds {
+    result.jobs.ran.size == readings.size and result.jobs.waiting.size == readings.size
+  }
+
+  claim if succeeds {
+    every at in 0..readings.size {
+      result.jobs.ran[at] <= result.used[at]
+        and result.jobs.ran[..at + 1].sum() + result.jobs.waiting[at]
+          == schedule.demand(runs, :planned, readings.size)[..at + 1].sum()
+    }
+  }
+
+  claim if succeeds {
+    every at in month.start..month.end {
+      result.jobs.waiting[at] == 0 or result.used[at] == cap or readings[at] is none
+    }
+  }
+
+  size = readings.size
+  other_due = without_jobs(readings, schedule.demand(runs, :recorded, size))
+  limits = List.filled_by(size, at => limit(readings[at], other_due[at], cap, month, at))
+  other = carry_forward(other_due, limits)
+
+  room_left: List<Size> = List.filled_by(size, at => limits[at] - other.ran[at])
+  jobs = carry_forward(schedule.demand(runs, :planned, size), room_left)
+
+  backlogs = List.filled_by(size, at => other.waiting[at] + jobs.waiting[at])
+  Replay {
+    used: add_up(other.ran, jobs.ran),
+    largest_backlog: backlogs.max() else panic("a month isn't empty"),
+    unfinished: backlogs[size - 1],
+    jobs,
+  }
+}
+
+// The most that the partition may use in the interval `at`.
+fn limit(reading: Msu?, other_due: Size, cap: Msu, month: Span, at: Int) -> Size {
+  // Without a reading, nobody knows that there was room.
+  if reading is none { return 0 }
+  if at < month.start { return max_msu }
+
+  // The next month's own work isn't on trial. What's left of this month's gets any room that it
+  // leaves under the cap.
+  if at < month.end { cap } else { max(cap, other_due) }
+}
+
+fn without_jobs(readings: [Msu?], job_use: [Size]) -> List<Size> {
+  require readings.size == job_use.size
+  claim fails == any at in 0..readings.size { job_use[at] > (readings[at] else 0) }
+  claim if succeeds {
+    result.size == readings.size
+      and every at in 0..readings.size { result[at] + job_use[at] == (readings[at] else 0) }
+  }
+
+  claim if succeeds {
+    result.sum() + job_use.sum() == readings.sum(reading => reading else 0)
+  }
+
+  var rest = List<Size>()
+  for at, reading in readings {
+    invariant rest.sum() + job_use[..at].sum() == readings[..at].sum(each => each else 0)
+
+    rest.push(Size.of((reading else 0) - job_use[at]) else fail JobsExceedReading { position: at })
+  }
+
+  rest
+}
+
+fn add_up(first: [Size], second: [Size]) -> List<Msu> {
+  require first.size == second.size
+  claim result.size == first.size
+    and every at in 0..first.size { result[at] == first[at] + second[at] }
+  claim result.sum() == first.sum() + second.sum()
+
+  var sums = List<Msu>()
+  for at in 0..first.size {
+    invariant sums.sum() == first[..at].sum() + second[..at].sum()
+
+    sums.push(first[at] + second[at])
+  }
+
+  sums
+}
+
+// Returns when the job's last work has run, or none if it never does. Jobs whose work comes due in
+// the same interval share the room, so this waits for all of theirs.
+pub fn Replay.finish_of(self, run: Run) -> Size? {
+  // The work that was waiting when the job should have ended has all run by then.
+  claim if result is some(finish) {
+    finish >= run.planned_end()
+      and @jobs.ran[run.planned_end()..finish].sum() >= @jobs.waiting[run.planned_end() - 1]
+  }
+
+  @jobs.cleared_at(run.planned_end())
+}

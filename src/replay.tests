@@ -1,0 +1,94 @@
+fn job(recorded_start: Size, planned_start: Size, intervals: Size, msu: Msu) -> Run {
+  Run { recorded_start, planned_start, intervals, msu }
+}
+
+const six_intervals = Span { start: 0, end: 6 }
+
+test "a moved job takes its use with it" {
+  run = job(0, 3, 2, 7)
+  replayed = replay([9, 8, 1, 1, 1, 1], [run], max_msu, six_intervals)
+  expect replayed.used == [2, 1, 1, 8, 8, 1] and replayed.finish_of(run) == 5
+}
+
+test "under a cap, a job waits for the other work, even what came after it" {
+  run = job(0, 0, 1, 8)
+  replayed = replay([10, 6, 6, 0, 0, 0], [run], 6, six_intervals)
+  expect replayed.used == [6, 6, 6, 4, 0, 0] and replayed.finish_of(run) == 4
+  expect replayed.largest_backlog == 4 and replayed.unfinished == 0
+}
+
+test "waiting work doesn't run where there's no reading" {
+  run = job(0, 0, 1, 10)
+  replayed = replay([10, none, 0, none, none, none], [run], 4, six_intervals)
+  expect replayed.used == [4, 0, 4, 0, 0, 0]
+  expect replayed.unfinished == 2 and replayed.finish_of(run) is none
+}
+
+test "the cap doesn't hold back the neighboring months' work" {
+  replayed = replay([9, 9, 9, 9, 3, 0], [], 5, Span { start: 1, end: 3 })
+  expect replayed.used == [9, 5, 5, 9, 5, 5] and replayed.unfinished == 1
+}
+
+test "jobs can't have used more than their partition did" {
+  runs = [job(1, 1, 2, 3), job(2, 2, 1, 3)]
+  expect replay([5, 5, 5, 5, 5, 5], runs, 9, six_intervals) fails JobsExceedReading { position: 2 }
+  expect replay([9, none, 9, 9, 9, 9], runs, 9, six_intervals) fails JobsExceedReading {
+    position: 1,
+  }
+}
+
+type Few = Int where 0 <= it <= 6
+data SmallJob { recorded_start: Few, planned_start: Few, extra_intervals: Few, msu: Few }
+
+// The model follows each unit of work through two queues, with no sums or running totals.
+test "a replay agrees with queuing every unit" (
+  background: [Few; 24],
+  small_jobs: [SmallJob; 3],
+  cap: Few,
+) {
+  runs = small_jobs.map(
+    small => job(
+      small.recorded_start,
+      small.planned_start,
+      small.extra_intervals + 1,
+      small.msu + 1,
+    )
+  )
+  var readings: List<Msu?> = background.map(msu => some(msu))
+  for run in runs {
+    for at in run.recorded_start..run.recorded_start + run.intervals {
+      readings[at] = (readings[at] else 0) + run.msu
+    }
+  }
+
+  // A job's unit is the interval in which it came due.
+  var other_units = 0
+  var job_units = Deque<Int>()
+  var used = List<Msu>()
+  var finishes: List<Size?> = runs.map(_ => none)
+  for now in 0..24 {
+    other_units += background[now]
+    for run in runs {
+      if run.planned_start <= now < run.planned_start + run.intervals {
+        for _ in 0..run.msu { job_units.push_back(now) }
+      }
+    }
+
+    used.push(0)
+    for _ in 0..2 * cap {
+      if other_units > 0 { other_units -= 1 } else if job_units.pop_front() is none { break }
+      used[now] += 1
+    }
+
+    for number, run in runs {
+      last = run.planned_start + run.intervals - 1
+      if finishes[number] is none and now >= last and job_units.all(due => due > last) {
+        finishes[number] = now + 1
+      }
+    }
+  }
+
+  replayed = replay(readings, runs, 2 * cap, Span { start: 0, end: 24 })
+  expect replayed.used == used and replayed.unfinished == other_units + job_units.size
+  expect runs.map(run => replayed.finish_of(run)) == finishes
+}
