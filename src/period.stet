@@ -24,6 +24,12 @@ pub fn Period.new(month: Month) -> Period {
 
 pub fn Period.time_at(self, position: Int) -> Time { @first.plus(position) }
 
+pub fn Period.position_of(self, when: Time) -> Int { when.interval - @first.interval }
+
+pub fn Period.is_in_month(self, when: Time) -> Bool {
+  @month.start <= @position_of(when) < @month.end
+}
+
 pub fn Period.dates(self) -> List<time.Date> { @first.date().through(@time_at(@size - 1).date()) }
 
 test "a period has its month's days and the margins" {

@@ -5,7 +5,7 @@ import time
 import server/saved_state { Tx }
 import server/store
 import ./access { Role }
-import ./calendar { Minutes, Time, intervals_per_day }
+import ./calendar { Minutes, Time, intervals_per_day, minutes_per_interval }
 import ./names { Name }
 import ./pricing { Tiers }
 import ./usage { Msu, PositiveMsu }
@@ -30,6 +30,8 @@ pub data Job { partition: Name, start: Time, minutes: Minutes, msu: PositiveMsu,
   where start < deadline, "the deadline must be after the start"
 
 pub Job is Json
+
+pub fn Job.intervals(self) -> Size { @minutes / minutes_per_interval }
 
 pub data JobIndexes { partition: store.Index<Text> }
 

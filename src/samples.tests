@@ -1,0 +1,51 @@
+// A small month of records, for the tests that need no server.
+import time
+import ./calendar { Minutes, Time }
+import ./period { Period }
+import ./pricing { Tier }
+import ./records { Records }
+import ./state { Job, Product }
+import ./usage { Msu, PositiveMsu }
+
+// Takes a time in Brasília, such as 2027-01-05T22:00.
+pub fn at(text: Str) -> Time { Time.read("{text}:00-03:00") else panic("that's a time") }
+
+// January 2027, in which prod and dev each use 50 MSU throughout. One product runs in both, at R$10
+// an MSU.
+pub fn quiet_january() -> Records {
+  period = Period(time.YearMonth { year: 2027, month: 1 })
+  product = Product {
+    partitions: ["prod", "dev"],
+    tiers: [Tier { from_msu: 1, price_per_msu: 10 }],
+  }
+
+  steady: List<Msu?> = List.filled(period.size, some(50))
+  Records {
+    period,
+    products: [("zos", product)],
+    readings: Map.of_pairs([("dev", steady), ("prod", steady)]),
+    jobs: [],
+  }
+}
+
+// Adds a job to prod, and its use to the readings.
+pub fn add_job(
+  edit records: Records,
+  name: Str,
+  start: Str,
+  minutes: Minutes,
+  msu: PositiveMsu,
+  deadline: Str,
+) {
+  job = Job { partition: "prod", start: at(start), minutes, msu, deadline: at(deadline) }
+  edit readings = records.readings.get("prod") else panic("prod exists")
+  first = records.period.position_of(job.start)
+  for edit reading in readings[first..first + job.intervals()] { reading = (reading else 0) + msu }
+  records.jobs.push((name, job))
+}
+
+// Removes prod's readings from a time on.
+pub fn end_readings(edit records: Records, from: Str) {
+  edit readings = records.readings.get("prod") else panic("prod exists")
+  for edit reading in readings[records.period.position_of(at(from))..] { reading = none }
+}
