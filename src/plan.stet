@@ -24,6 +24,13 @@ pub type Misfit =
 
 // Replays every partition, since a late job counts wherever it runs.
 pub fn Plan.try_on(self, records: Records) -> Map<Text, Replay> {
+  claim if succeeds {
+    every partition, readings in records.readings {
+      result.get(partition) is some(replayed)
+        and @is_obeyed_by(replayed, partition, readings, records.period)
+    }
+  }
+
   for partition, _ in @caps {
     if not records.readings.has(partition) { fail Misfit.unknown_partition(partition) }
   }
@@ -45,6 +52,21 @@ pub fn Plan.try_on(self, records: Records) -> Map<Text, Replay> {
   }
 
   replays
+}
+
+// All of the partition's work is accounted for, and it stays within the cap that the plan gives it.
+spec fn Plan.is_obeyed_by(
+  self,
+  replayed: Replay,
+  partition: Text,
+  readings: [Msu?],
+  period: Period,
+) -> Bool {
+  replayed.used.sum() + replayed.unfinished == readings.sum(reading => reading else 0)
+    and period.month.end <= replayed.used.size
+    and if @caps.get(partition) is some(cap) {
+      every at in period.month.start..period.month.end { replayed.used[at] <= cap }
+    }
 }
 
 fn check_move(records: Records, name: Str, new_start: Time) {

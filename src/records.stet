@@ -25,7 +25,7 @@ pub fn Records.new(state: State, month: Month) -> Records {
 fn jobs_in(state: State, month: Month) -> List<(Text, Job)> {
   start = calendar.midnight(month.first_day())
   earlier = state.jobs_of(start.plus(-1).date().year_month())
-  earlier.filter(((_, job)) => job.start.plus(job.intervals()) > start) + state.jobs_of(month)
+  earlier.filter(((_, job)) => job.end() > start) + state.jobs_of(month)
 }
 
 fn readings_in(state: State, partition: Str, period: Period) -> List<Msu?> {

@@ -33,6 +33,8 @@ pub Job is Json
 
 pub fn Job.intervals(self) -> Size { @minutes / minutes_per_interval }
 
+pub fn Job.end(self) -> Time { @start.plus(@intervals()) }
+
 pub data JobIndexes { partition: store.Index<Text> }
 
 pub JobIndexes is store.Indexes<(Text, Text), Job> {
@@ -127,7 +129,7 @@ fn guard_references(before: State, after: State, edit tx: Tx) {
 fn State.uses_partition(self, name: Str) -> Bool {
   @readings.count_under(name) > 0
     or @jobs.count_by(it => it.partition, name) > 0
-    or @products.all().values().any(product => product.partitions.has(name))
+    or @products.all().values().any(product => product.partitions.has(Name(name)))
 }
 
 fn guard_quotas(before: State, after: State, edit tx: Tx) {
