@@ -25,8 +25,7 @@ pub Time is Shown, FromText {
   misfit = "must be an RFC 3339 time on a five-minute boundary, in the years 2020 to 2999"
 
   fn text(self) -> Text {
-    moment = Moment.from_seconds((@interval * minutes_per_interval - utc_offset_minutes) * 60)
-    time.Timestamp.of(moment).format_with_offset(utc_offset_minutes)
+    time.Timestamp.of(@moment()).format_with_offset(utc_offset_minutes)
   }
 
   fn read(text: Str) -> Time? {
@@ -47,6 +46,10 @@ pub fn Time.is_supported(self) -> Bool {
   earliest = midnight(time.Date { year: first_year, month: 1, day: 1 })
   too_late = midnight(time.Date { year: last_year + 1, month: 1, day: 1 })
   earliest <= self < too_late
+}
+
+pub fn Time.moment(self) -> Moment {
+  Moment.from_seconds((@interval * minutes_per_interval - utc_offset_minutes) * 60)
 }
 
 pub fn Time.plus(self, intervals: Int) -> Time { Time { interval: @interval + intervals } }

@@ -17,6 +17,7 @@ import ./partitions
 import ./products
 import ./readings
 import ./state { database }
+import ./trials
 
 fn add_routes(edit router: http.Router<Text>) {
   accounts.add_routes(edit router)
@@ -25,6 +26,7 @@ fn add_routes(edit router: http.Router<Text>) {
   readings.add_routes(edit router)
   jobs.add_routes(edit router)
   estimates.add_routes(edit router)
+  trials.add_routes(edit router)
   router.health("/healthz", () => true)
 }
 
@@ -42,7 +44,7 @@ pub fn main() {
   http_config = http.Config {
     max_body: 65_536,
     staff_role: Role.administrator.number,
-    logged_params: ["id", "partition", "product", "date", "month", "job"],
+    logged_params: ["id", "partition", "product", "date", "month", "job", "trial"],
   }
 
   // Check the settings first, since opening the data may upgrade it, and that can't be undone.

@@ -7,6 +7,7 @@ import server/store
 import ./access { Role }
 import ./calendar { Minutes, Time, intervals_per_day, minutes_per_interval }
 import ./names { Name }
+import ./plan { Plan }
 import ./pricing { Tiers }
 import ./usage { Msu, PositiveMsu }
 
@@ -49,6 +50,7 @@ pub data State {
 
   // By the month that the job starts in, and its name.
   jobs: store.Table<(Text, Text), Job, store.InMemory, JobIndexes> = store.Table(),
+  trials: store.Table<(Text, Text), Plan> = store.Table(),  // by month and name
 }
 
 pub State is store.Tables
@@ -75,7 +77,7 @@ pub State is saved_state.Stored {
 
   fn rules(before: State, after: State, edit tx: Tx) {
     // A new table won't compile until it's listed here. Give it a rule in each function below.
-    State { partitions: _, products: _, readings: _, jobs: _ } = after
+    State { partitions: _, products: _, readings: _, jobs: _, trials: _ } = after
 
     guard_roles(before, after, edit tx)
     guard_references(before, after, edit tx)
@@ -96,7 +98,8 @@ fn guard_roles(before: State, after: State, edit tx: Tx) {
   tx.guard_rule(
     "only operators change operations",
     after.readings.all_changes(before.readings, (_, _, _) => is_operator)
-      and after.jobs.all_changes(before.jobs, (_, _, _) => is_operator),
+      and after.jobs.all_changes(before.jobs, (_, _, _) => is_operator)
+      and after.trials.all_changes(before.trials, (_, _, _) => is_operator),
   )
 }
 
@@ -158,5 +161,14 @@ fn guard_quotas(before: State, after: State, edit tx: Tx) {
       ((month, _), _, _) => after.jobs.count_under(month) <= 10_000,
     ),
     message: "A month can have at most 10,000 jobs.",
+  )
+
+  tx.guard_rule(
+    "the quota of trials",
+    after.trials.all_changes(
+      before.trials,
+      ((month, _), _, _) => after.trials.count_under(month) <= 1_000,
+    ),
+    message: "A month can have at most 1,000 trials.",
   )
 }

@@ -1,0 +1,86 @@
+// The routes for trials. Only a trial's plan is stored. Its report is worked out whenever it's
+// asked for, so a recommendation can't outlive a change to a deadline, a reading or a price.
+import error
+import json { Json }
+import server/http { Request, Response, SignedIn }
+import server/verbs { Verbs }
+import ./access { Operator }
+import ./calendar { Month }
+import ./names { Name }
+import ./plan { Misfit, Plan }
+import ./records { Records }
+import ./report { Report }
+import ./state { database, State }
+
+pub fn add_routes(edit router: http.Router<Text>) {
+  router.read("GET /months/:month/trials", list)
+  router.read("GET /months/:month/trials/:trial", show_plan)
+  router.read("GET /months/:month/trials/:trial/report", show_report)
+  router.write("DELETE /months/:month/trials/:trial", delete)
+  router.with(http.Options { max_body: 2 << 20 }, group => {
+    // allow(mass-assignment): operators set every field of a plan.
+    group.write("PUT /months/:month/trials/:trial", save)
+  })
+}
+
+data TrialList is Json { trials: List<Text> }
+
+fn list(_: SignedIn<Text>, request: Request, month: Month) -> TrialList {
+  database.read(request, state => {
+    TrialList { trials: state.trials.all().under("{month}").keys().map(((_, name)) => name) }
+  })
+}
+
+fn show_plan(_: SignedIn<Text>, month: Month, trial: Name) -> Plan {
+  error.found(database.state().trials.get(("{month}", trial)))
+}
+
+fn show_report(_: SignedIn<Text>, request: Request, month: Month, trial: Name) -> Report {
+  database.read(request, state => {
+    report_on(state, month, error.found(state.trials.get(("{month}", trial))))
+  })
+}
+
+// The report is worked out before the change, so that it doesn't hold up other writers.
+fn save(operator: Operator, request: Request, month: Month, trial: Name, plan: Plan) -> Response {
+  response = http.json_of(200, database.read(request, state => report_on(state, month, plan)))
+  database.write(request, operator.caller, (state, _) => {
+    state.trials.put(("{month}", trial), plan)
+    response
+  })
+}
+
+fn delete(operator: Operator, request: Request, month: Month, trial: Name) -> Response {
+  database.write(request, operator.caller, (state, _) => {
+    if not state.trials.has(("{month}", trial)) { fail error.not_found() }
+    state.trials.remove(("{month}", trial))
+    http.empty(204)
+  })
+}
+
+fn report_on(state: State, month: Month, plan: Plan) -> Report {
+  report.report(Records(state, month), plan) catch Misfit(misfit) { fail refusal(misfit) }
+}
+
+fn refusal(misfit: Misfit) -> error.Error {
+  (failure, field) = match misfit {
+    :unknown_partition(name) =>
+      (error.conflict("there is no such partition", code: "unknown_partition"), "caps.{name}")
+    :unknown_job(name) =>
+      (error.conflict("no such job starts in the month", code: "unknown_job"), "moves.{name}")
+    :moved_out_of_month(name) => (error.bad_request("must be in the month"), "moves.{name}")
+    :moved_into_gap(name) => (
+      error.conflict("the partition has no readings for some of that time", code: "moved_into_gap"),
+      "moves.{name}",
+    )
+    :jobs_exceed_reading(name, when) => (
+      error.conflict(
+        "the reading for {when.moment()} is missing, or less than its jobs used",
+        code: "jobs_exceed_reading",
+      ),
+      "partitions.{name}",
+    )
+  }
+
+  error.with_field(failure, field)
+}
