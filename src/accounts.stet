@@ -1,5 +1,4 @@
 // Logging in and out, and the administrator's routes for accounts. Nobody can sign themselves up.
-import error
 import json { Json }
 import server/account { Password }
 import server/http { Anyone, Created, NoLimit, Reply, Request, Response, SignedIn, Staff }
@@ -57,10 +56,10 @@ fn list(_: Staff<Text>) -> AccountList {
   AccountList { accounts: database.members().list().items.map(account_of) }
 }
 
-data NewAccount is Json { name: Text, password: Text, role: Role }
+type WorkingRole = Role where it is not :administrator, "must be operator or contracts"
+data NewAccount is Json { name: Text, password: Text, role: WorkingRole }
 
 fn add(caller: Staff<Text>, request: Request, new: NewAccount) -> Response {
-  error.check(new.role is not :administrator, "the role must be operator or contracts")
   password = members.hash_password(new.password, database)
   database.write(request, caller, (_, tx) => {
     member = members.add_account(edit tx, new.name, password, database)

@@ -1,0 +1,65 @@
+// These tests break each rule on purpose. The routes refuse most such changes first, so nothing
+// else would notice if a rule were weakened.
+import ./pricing { Tier }
+import ./samples { at }
+
+// Whether the rules let this role make an edit, starting from a State that has the partition prod.
+fn is_allowed(role: Role, make_edit: fn(edit State)) -> Bool {
+  var before = State {}
+  before.partitions.put("prod", Partition {})
+  var after = copy before, tx = saved_state.fake_tx("someone", Moment.epoch(), role.number)
+  make_edit(edit after)
+  saved_state.run_rules(before, after, edit tx)
+  tx.broken_rule is none
+}
+
+fn add_products(edit state: State, count: Int, partition: Name = "prod") {
+  product = Product { partitions: [partition], tiers: [Tier { from_msu: 1, price_per_msu: 1 }] }
+  for number in 0..count { state.products.put("{number}", product) }
+}
+
+fn add_days(edit state: State, count: Int, partition: Name = "prod") {
+  for number in 0..count {
+    state.readings.put((partition, time.Date.from_day_number(number)), Day.unread())
+  }
+}
+
+fn add_jobs(edit state: State, count: Int, partition: Name = "prod") {
+  job = Job {
+    partition,
+    start: at("2027-01-05T22:00"),
+    minutes: 5,
+    msu: 1,
+    deadline: at("2027-01-06T06:00"),
+  }
+
+  for number in 0..count { state.jobs.put(("2027-01", "{number}"), job) }
+}
+
+fn add_trials(edit state: State, count: Int) {
+  for number in 0..count { state.trials.put(("2027-01", "{number}"), Plan {}) }
+}
+
+test "each table is changed by one role" {
+  role = each(Role.all)
+  expect is_allowed(role, state => state.partitions.remove("prod")) == (role is :contracts)
+  expect is_allowed(role, state => add_products(edit state, 1)) == (role is :contracts)
+  expect is_allowed(role, state => add_days(edit state, 1)) == (role is :operator)
+  expect is_allowed(role, state => add_jobs(edit state, 1)) == (role is :operator)
+  expect is_allowed(role, state => add_trials(edit state, 1)) == (role is :operator)
+}
+
+test "rows refer to partitions that exist" {
+  expect not is_allowed(:contracts, state => add_products(edit state, 1, "typo"))
+  expect not is_allowed(:operator, state => add_days(edit state, 1, "typo"))
+  expect not is_allowed(:operator, state => add_jobs(edit state, 1, "typo"))
+}
+
+test "each quota can be reached, and not passed" {
+  set_time_limit(120s)
+  extra = each(0, 1)
+  expect is_allowed(:contracts, state => add_products(edit state, 200 + extra)) == (extra == 0)
+  expect is_allowed(:operator, state => add_days(edit state, 100_000 + extra)) == (extra == 0)
+  expect is_allowed(:operator, state => add_jobs(edit state, 10_000 + extra)) == (extra == 0)
+  expect is_allowed(:operator, state => add_trials(edit state, 1_000 + extra)) == (extra == 0)
+}
