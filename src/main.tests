@@ -20,14 +20,19 @@ fn set_up_team(name: Str) -> Customer {
 
   _ = bank.add_product(name, [name])
   _ = bank.submit(name, "2027-01-05T18:00", 240, [50, 150, 50])
-  _ = bank.add_job(name, "2027-01-05T22:00", 240, 100, "2027-01-06T06:00", name)
+  var moves = json.object()
+  for job in [name, "{name}-spare"] {
+    _ = bank.add_job(job, "2027-01-05T22:00", 240, 50, "2027-01-06T06:00", name)
+    moves = moves.put(job, local("2027-01-05T21:00"))
+  }
+
   _ = bank.submit(name, "2027-01-09T00:00", 1440, [1, 1])
   _ = otto.delete("/partitions/{name}/readings/2027-01-09")
 
   plan = json
     .object()
     .object("caps", json.object().put(name, 100).put("{name}-spare", 1))
-    .object("moves", json.object().put(name, local("2027-01-05T21:00")))
+    .object("moves", moves)
   expect otto.put("/months/2027-01/trials/{name}", plan.finish()).status() == 200
 
   Customer {

@@ -1,17 +1,30 @@
-// Runs the built server, for what a simulation can't show: real sockets and files, and speed.
+// Runs the built server on the largest month that its quotas allow, and then kills and restarts it.
 // The program's path is in PROGRAM, and its address in URL.
 import exec
 import json { Json }
 import settings
+import tasks
+import time
 import unix
 import web
+
+const partition_count = 100
+const product_count = 200
+const job_count = 10_000
+const max_msu = 100_000
+const password = "a long password"
+
+type Brl = Decimal(2)
 
 data Login is Json { name: Text, password: Text }
 data NewAccount is Json { name: Text, password: Text, role: Text }
 data Session is Json { token: Text }
-data Partitions is Json { partitions: List<Text> }
-
-const password = "a long password"
+data Tier is Json { from_msu: Int, price_per_msu: Int }
+data Product is Json { partitions: List<Text>, tiers: List<Tier> }
+data Readings is Json { start: Moment, interval_minutes: Int, msu: List<Int> }
+data Job is Json { partition: Text, start: Moment, minutes: Int, msu: Int, deadline: Moment }
+data Plan is Json { caps: Map<Text, Int>, moves: Map<Text, Moment> }
+data Report is Json { recommended: Bool, savings: Brl, late_jobs: List<json.RawJson> }
 
 // Starts the server, and waits until it says that it's ready.
 fn start() -> exec.Child {
@@ -20,6 +33,7 @@ fn start() -> exec.Child {
     exec.Variable { name: "ADMIN_NAME", value: "admin" },
     exec.Variable { name: "ADMIN_PASSWORD", value: password },
   ]
+
   options = exec.Start { output: :pipe, error: :inherit, env, overrides: exec.any_environment() }
   :started(server) = exec.start(program, options) else panic("the server didn't start")
   if Exec.stream(server, :output)?.next() is none { panic("the server didn't start") }
@@ -38,16 +52,85 @@ fn add_member(url: Url, name: Str, role: Str) -> web.Client {
   log_in(url, name)
 }
 
+fn send(api: web.Client, method: Literal, path: Url, body: Str) -> web.Response {
+  api.request(path, web.Request { method, body: :bytes("application/json", copy body.bytes) })
+}
+
+fn long_name(number: Int) -> Text { number.zero_pad(64) }
+
+// Every product runs in every partition, and has the most tiers, at the highest price.
+fn add_contracts(carla: web.Client) {
+  partitions = List.filled_by(partition_count, long_name)
+  for name in partitions { _ = send(carla, "PUT", "/partitions/{name}", "") }
+
+  tiers =
+    List.filled_by(100, number => Tier { from_msu: 1 + number * 1_000, price_per_msu: 1_000_000 })
+  product = json.encode(Product { partitions, tiers })
+  for number in 0..product_count {
+    _ = send(carla, "PUT", "/products/{long_name(number)}", product)
+  }
+}
+
+// Every partition is flat out for 62 days, and every job takes a whole day.
+fn add_operations(otto: web.Client, january: Moment) {
+  readings = json.encode(Readings {
+    start: january - 24h,
+    interval_minutes: 5,
+    msu: List.filled(62 * 288, max_msu),
+  })
+
+  for number in 0..partition_count {
+    _ = send(otto, "POST", "/partitions/{long_name(number)}/readings", readings)
+  }
+
+  _ = tasks.map_index(50, task => {
+    for number in task..job_count by 50 {
+      job = Job {
+        partition: long_name(number % partition_count),
+        start: january,
+        minutes: 1440,
+        msu: 1,
+        deadline: january + 48h,
+      }
+
+      _ = send(otto, "PUT", "/months/2027-01/jobs/{long_name(number)}", json.encode(job))
+    }
+  })
+}
+
 fn main() {
   url = settings.url("URL") else panic("URL isn't set")
+  january = time.parse("2027-01-01T00:00:00-03:00") else panic("that's a time")
   var server = start()
-  api = add_member(url, "carla", "contracts")
-  _ = api.request("/partitions/prod", web.Request { method: "PUT" })
+  add_contracts(add_member(url, "carla", "contracts"))
+  otto = add_member(url, "otto", "operator")
+  add_operations(otto, january)
 
-  // The partition is really on the disk.
+  // Every job is moved, and none ever gets room to run.
+  plan = Plan {
+    caps: Map.of(List.filled_by(partition_count, long_name), name => (name, max_msu / 2)),
+    moves: Map.of(List.filled_by(job_count, long_name), name => (name, january + 1h)),
+  }
+
+  began = Clock.monotonic()
+  _ = send(otto, "PUT", "/months/2027-01/trials/halved", json.encode(plan))
+  Log.line("the largest trial took {Clock.monotonic() - began}")
+
+  // It's all really on the disk.
   _ = exec.stop(server, :kill, 0s)
   server = start()
-  if api.get_json<Partitions>("/partitions").partitions != ["prod"] { panic("it was lost") }
+  _ = otto.get("/products")
+  _ = otto.get("/months/2027-01/jobs")
+  _ = otto.get("/months/2027-01/estimate")
+
+  // The first window is nearly all December's, so the peak falls by only 1/48 of what was capped.
+  saved_msu = partition_count * max_msu / 2 / 48
+  report = otto.get_json<Report>("/months/2027-01/trials/halved/report")
+  if report.savings.to_int(:down) != product_count * saved_msu * 1_000_000 {
+    panic("the savings are wrong")
+  }
+
+  if report.recommended or report.late_jobs.size != job_count { panic("every job should be late") }
 
   // On Windows, :term is a kill.
   stopped = exec.stop(server, :term, 10s)
