@@ -32,3 +32,32 @@ The spec is a short brief. Each of these was decided as written here, and each c
 6. Only contract staff change prices and partitions, and only operators change readings, jobs and
    trials. Strangers see nothing.
 7. What the service has acknowledged is still there after a crash.
+
+## Other rules
+- A reading replaces any earlier one for the same time. One request may cover up to 62 days, in
+  steps of 5 minutes to a day.
+- A missing reading counts as no use in a peak, and as no room for waiting work.
+- The month's first windows include the last 3 h 55 min of the month before, which a trial leaves
+  as recorded. Of equal peaks, the earliest is reported.
+- Readings include the jobs' use. A month has no trial reports (409) while a job's reading is
+  missing, or is less than the jobs used.
+- A job is one run, of up to a day, at a steady rate. It's stored under the month that it starts in,
+  and also counts in the next month's trials if it runs into that month, where it can't be moved.
+- A job that finishes exactly at its deadline is on time. One that never finishes is late, however
+  far off its deadline is.
+- Jobs whose work is due in the same five minutes share the room, so a job is only finished when
+  all the job work due up to its end has run.
+- A move changes only a job's start. That has to be in the same month, and the whole job has to land
+  on readings. Nothing checks that its input would be ready, or the order of jobs.
+- A cap lasts the whole month. A partition without one is taken to have room for 100,000 MSU, so add
+  a cap at its real capacity to see whether moved jobs fit.
+- Work left at the month's end gets two more days, in whatever room the next month's readings leave
+  under the cap. After that it's unfinished.
+- A trial stores only its plan. Its report always uses the current prices, readings and jobs, and is
+  refused if the plan no longer fits them.
+- A partition can't be removed while a product, a reading or a job refers to it.
+- Administrators come only from the settings. They can read the bank's data, but not change it.
+  Removing an account keeps what that person stored.
+- Limits: the years 2020 to 2999, 100,000 MSU, R$1,000,000 an MSU, and names of 64 characters.
+- Quotas: 100 partitions, 200 products of 100 tiers, 100,000 days of readings over all partitions,
+  and 10,000 jobs and 1,000 trials a month.
