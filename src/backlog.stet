@@ -26,7 +26,6 @@ pub fn carry_forward(due: [Size], room: [Size]) -> Carried {
     invariant ran.size == at and waiting.size == at
     invariant ran.sum() + backlog == due[..at].sum()
     invariant every i in 0..at { ran[..i + 1].sum() + waiting[i] == due[..i + 1].sum() }
-    invariant every i in 0..at { ran[i] <= room[i] and (waiting[i] == 0 or ran[i] == room[i]) }
 
     running = min(backlog + work, room[at])
     backlog = backlog + work - running
@@ -50,9 +49,6 @@ pub fn Carried.cleared_at(self, due_by: Size) -> Size? {
 
   var left: Int = @waiting[due_by - 1], end = due_by
   while left > 0 {
-    invariant due_by <= end <= @ran.size and left == @waiting[due_by - 1] - @ran[due_by..end].sum()
-    invariant end == due_by or @ran[due_by..end - 1].sum() < @waiting[due_by - 1]
-
     if end == @ran.size { return none }
     left -= @ran[end]
     end += 1

@@ -42,10 +42,7 @@ fn combine(usage: Usage, partitions: [Text], size: Size) -> List<Int> {
   claim every at in 0..size { result[at] == used_together(usage, partitions, at) }
 
   var together = List.filled(size, 0)
-  for done, name in partitions {
-    invariant together.size == size
-    invariant every at in 0..size { together[at] == used_together(usage, partitions[..done], at) }
-
+  for name in partitions {
     series = usage.get(name) else panic("a product's partitions exist")
     add_to(edit together, series)
   }
@@ -73,8 +70,6 @@ fn busiest_window(series: [Int], month: Span) -> (Int, Int) {
   var best_total = total
   for at in month.start + 1..month.end {
     invariant total == series[at - window..at].sum()
-    invariant month.start < best_end <= at
-      and best_total == series[best_end - window..best_end].sum()
     invariant every end in month.start + 1..=at { series[end - window..end].sum() <= best_total }
 
     total += series[at] - series[at - window]

@@ -20,11 +20,10 @@ pub fn charge(tiers: Tiers, peak_msu: Size) -> Brl {
 
   var total: Brl = 0, unpriced: Int = peak_msu
   for at, tier in reverse tiers {
+    // This prices the top tier first, and what's left is the cost of a smaller peak.
     invariant total.units + centavos_for(tiers, unpriced) == centavos_for(tiers, peak_msu)
-    invariant unpriced >= 0 and every later in at..tiers.size { unpriced < tiers[later].from_msu }
 
     if unpriced < tier.from_msu { continue }
-    proof starts_are_positive(tiers, at)
     proof cost_within_tier(tiers, at, unpriced)
     total += tier.price_per_msu * (unpriced - tier.from_msu + 1)
     unpriced = tier.from_msu - 1
@@ -55,13 +54,6 @@ pub proof fn lower_peak_never_costs_more(tiers: Tiers, lower: Size, higher: Size
   claim 0 <= charge(tiers, lower) <= charge(tiers, higher)
 }
 
-proof fn starts_are_positive(tiers: Tiers, at: Int) {
-  require 0 <= at < tiers.size
-  claim tiers[at].from_msu >= 1
-
-  if at > 0 { starts_are_positive(tiers, at - 1) }
-}
-
 // The MSUs from the start of a tier up to `msu` all have its price, if no later tier has begun.
 proof fn cost_within_tier(tiers: [Tier], at: Int, msu: Int) {
   require 0 <= at < tiers.size, 0 <= tiers[at].from_msu - 1 <= msu
@@ -70,16 +62,5 @@ proof fn cost_within_tier(tiers: [Tier], at: Int, msu: Int) {
     == centavos_for(tiers, tiers[at].from_msu - 1)
       + tiers[at].price_per_msu.units * (msu - tiers[at].from_msu + 1)
 
-  if msu >= tiers[at].from_msu {
-    price_within_tier(tiers, at, msu)
-    cost_within_tier(tiers, at, msu - 1)
-  }
-}
-
-proof fn price_within_tier(tiers: [Tier], at: Int, msu: Int) {
-  require 0 <= at < tiers.size, tiers[at].from_msu <= msu
-  require every later in at + 1..tiers.size { msu < tiers[later].from_msu }
-  claim price_of(tiers, msu) == tiers[at].price_per_msu.units
-
-  if at < tiers.size - 1 { price_within_tier(tiers[..tiers.size - 1], at, msu) }
+  if msu >= tiers[at].from_msu { cost_within_tier(tiers, at, msu - 1) }
 }

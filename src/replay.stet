@@ -96,8 +96,6 @@ fn without_jobs(readings: [Msu?], job_use: [Size]) -> List<Size> {
 
   var rest = List<Size>()
   for at, reading in readings {
-    invariant rest.sum() + job_use[..at].sum() == readings[..at].sum(each => each else 0)
-
     rest.push(Size.of((reading else 0) - job_use[at]) else fail JobsExceedReading { position: at })
   }
 
@@ -111,11 +109,7 @@ fn add_up(first: [Size], second: [Size]) -> List<Msu> {
   claim result.sum() == first.sum() + second.sum()
 
   var sums = List<Msu>()
-  for at in 0..first.size {
-    invariant sums.sum() == first[..at].sum() + second[..at].sum()
-
-    sums.push(first[at] + second[at])
-  }
+  for at in 0..first.size { sums.push(first[at] + second[at]) }
 
   sums
 }

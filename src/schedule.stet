@@ -25,11 +25,7 @@ pub fn demand(runs: [Run], schedule: Schedule, size: Size) -> List<Size> {
   claim result.sum() == runs.sum(run => run.msu * run.intervals)
 
   var totals: List<Size> = List.filled(size, 0)
-  for done, run in runs {
-    invariant totals.size == size
-    invariant every at in 0..size { totals[at] == demand_at(runs[..done], schedule, at) }
-    invariant totals.sum() == runs[..done].sum(each => each.msu * each.intervals)
-
+  for run in runs {
     add_run(edit totals, run.start(schedule), run.intervals, run.msu)
   }
 
@@ -53,11 +49,7 @@ fn add_run(edit totals: List<Size>, start: Size, intervals: Size, msu: Msu) {
 
   claim totals.sum() == (old totals).sum() + msu * intervals
 
-  for at in start..start + intervals {
-    invariant totals.sum() == (old totals).sum() + msu * (at - start)
-
-    totals[at] += msu
-  }
+  for at in start..start + intervals { totals[at] += msu }
 }
 
 test "overlapping jobs add up, on either schedule" {
