@@ -36,6 +36,14 @@ pub fn carry_forward(due: [Size], room: [Size]) -> Carried {
   Carried { ran, waiting }
 }
 
+// Whether all the work that was due before `due_by` has run before `end`, given that the oldest
+// runs first.
+pub spec fn Carried.has_cleared(self, due_by: Int, end: Int) -> Bool {
+  1 <= due_by <= end <= @ran.size
+    and due_by <= @waiting.size
+    and @ran[due_by..end].sum() >= @waiting[due_by - 1]
+}
+
 // Returns the first time, from `due_by` on, when all the work that was due before `due_by` has run,
 // given that the oldest runs first. Returns none if some of it never does.
 pub fn Carried.cleared_at(self, due_by: Size) -> Size? {

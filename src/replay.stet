@@ -117,10 +117,10 @@ fn add_up(first: [Size], second: [Size]) -> List<Msu> {
 // Returns when the job's last work has run, or none if it never does. Jobs whose work comes due in
 // the same interval share the room, so this waits for all of theirs.
 pub fn Replay.finish_of(self, run: Run) -> Size? {
-  // The work that was waiting when the job should have ended has all run by then.
-  claim if result is some(finish) {
-    finish >= run.planned_end()
-      and @jobs.ran[run.planned_end()..finish].sum() >= @jobs.waiting[run.planned_end() - 1]
+  // It's the first time by which the job is done, and none only if there's no such time.
+  claim if result is some(finish) { run.planned_end() <= finish <= @jobs.ran.size }
+  claim every end in 0..=@jobs.ran.size {
+    (result is some(finish) and finish <= end) == @jobs.has_cleared(run.planned_end(), end)
   }
 
   @jobs.cleared_at(run.planned_end())
