@@ -5,6 +5,14 @@ pub data Carried {
   waiting: List<Size>,  // at the end of each interval
 }
 
+// The work that came due in an interval: what ran, and what was added to the backlog. A backlog is
+// never negative, so if this is what was really due, no work was lost, invented or run early.
+pub spec fn Carried.came_due(self, at: Int) -> Int {
+  (@ran.get(at) else 0) + @waiting_after(at) - @waiting_after(at - 1)
+}
+
+pub spec fn Carried.waiting_after(self, at: Int) -> Int { @waiting.get(at) else 0 }
+
 // In each interval, runs as much as `room` allows of the work that's due and the work that's
 // waiting.
 pub fn carry_forward(due: [Size], room: [Size]) -> Carried {
@@ -16,6 +24,7 @@ pub fn carry_forward(due: [Size], room: [Size]) -> Carried {
     result.ran[..at + 1].sum() + result.waiting[at] == due[..at + 1].sum()
   }
 
+  claim every at in 0..due.size { result.came_due(at) == due[at] }
   claim every at in 0..due.size { result.ran[at] <= room[at] }
 
   // Work only waits if the room is used up.
@@ -26,6 +35,8 @@ pub fn carry_forward(due: [Size], room: [Size]) -> Carried {
     invariant ran.size == at and waiting.size == at
     invariant ran.sum() + backlog == due[..at].sum()
     invariant every i in 0..at { ran[..i + 1].sum() + waiting[i] == due[..i + 1].sum() }
+    invariant backlog == (waiting.get(at - 1) else 0)
+    invariant every i in 0..at { ran[i] + waiting[i] == due[i] + (waiting.get(i - 1) else 0) }
 
     running = min(backlog + work, room[at])
     backlog = backlog + work - running
@@ -63,4 +74,13 @@ pub fn Carried.cleared_at(self, due_by: Size) -> Size? {
   }
 
   end
+}
+
+// By any time, no more has run than has come due, and the difference is what's waiting.
+pub proof fn nothing_runs_early(carried: Carried, end: Int) {
+  require 0 <= end <= carried.ran.size
+  claim carried.ran[..end].sum() + carried.waiting_after(end - 1)
+    == range_list(0, end).sum(at => carried.came_due(at))
+
+  if end > 0 { nothing_runs_early(carried, end - 1) }
 }

@@ -4,12 +4,19 @@ import ./schedule { Run }
 import ./usage { Msu, Span, max_msu }
 
 // Work is counted in MSU-intervals.
-pub data Replay {
-  used: List<Msu>,  // in each interval, by all work
-  jobs: Carried,    // the jobs' share of that
-  largest_backlog: Int,
-  unfinished: Int,
+pub type Replay {
+  pub readonly used: List<Msu>,            // in each interval, by all work
+  pub readonly jobs: Carried,              // the jobs' share of that
+  pub readonly other: ProofOnly<Carried>,  // and the rest
+  pub readonly largest_backlog: Int,
+  pub readonly unfinished: Int,
 }
+  claim @jobs.ran.size == @used.size and @jobs.waiting.size == @used.size
+  claim @other.ran.size == @used.size and @other.waiting.size == @used.size
+  claim every at in 0..@used.size { @used[at] == @other.ran[at] + @jobs.ran[at] }
+  claim @unfinished == @other.waiting_after(@used.size - 1) + @jobs.waiting_after(@used.size - 1)
+  claim every at in 0..@used.size { @other.waiting[at] + @jobs.waiting[at] <= @largest_backlog }
+  claim any at in 0..@used.size { @other.waiting[at] + @jobs.waiting[at] == @largest_backlog }
 
 // The recorded jobs use more than the partition's reading for this interval, or it has none.
 pub data JobsExceedReading { position: Size }
@@ -54,6 +61,20 @@ pub fn replay(readings: [Msu?], runs: [Run], cap: Msu, month: Span) -> Replay {
     }
   }
 
+  // Every interval follows the rules, for the other work as well as the jobs'.
+  claim if succeeds {
+    every at in 0..readings.size {
+      result.follows_rules_at(
+        at,
+        readings[at],
+        schedule.demand_at(runs, :recorded, at),
+        schedule.demand_at(runs, :planned, at),
+        cap,
+        month,
+      )
+    }
+  }
+
   size = readings.size
   other_due = without_jobs(readings, schedule.demand(runs, :recorded, size))
   limits = List.filled_by(size, at => limit(readings[at], other_due[at], cap, month, at))
@@ -68,7 +89,39 @@ pub fn replay(readings: [Msu?], runs: [Run], cap: Msu, month: Span) -> Replay {
     largest_backlog: backlogs.max() else panic("a month isn't empty"),
     unfinished: backlogs[size - 1],
     jobs,
+    other: proof_only(other),
   }
+}
+
+// NOTES.md's rules for one interval, given what the jobs used in it and what they're planned to.
+// Keep `room` apart from `limit`, which it checks.
+pub spec fn Replay.follows_rules_at(
+  self,
+  at: Int,
+  reading: Msu?,
+  recorded_jobs: Int,
+  planned_jobs: Int,
+  cap: Int,
+  month: Span,
+) -> Bool {
+  other_due = (reading else 0) - recorded_jobs
+  room = if reading is none {
+    0
+  } else if month.start <= at < month.end {
+    cap
+  } else if at >= month.end {
+    max(cap, other_due)
+  } else {
+    max_msu
+  }
+
+  0 <= at < @used.size
+    and other_due >= 0
+    and @other.came_due(at) == other_due
+    and @jobs.came_due(at) == planned_jobs
+    and @used[at] <= room
+    and (@other.waiting[at] == 0 or @other.ran[at] == room)
+    and (@jobs.waiting[at] == 0 or @used[at] == room)
 }
 
 // The most that the partition may use in the interval `at`.
