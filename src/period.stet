@@ -26,6 +26,9 @@ pub fn Period.time_at(self, position: Int) -> Time { @first.plus(position) }
 
 pub fn Period.position_of(self, when: Time) -> Int { when.interval - @first.interval }
 
+// The same for claims, where the arithmetic is exact.
+pub spec fn Period.position(self, when: Time) -> Int { when.interval - @first.interval }
+
 pub fn Period.is_in_month(self, when: Time) -> Bool {
   @month.start <= @position_of(when) < @month.end
 }

@@ -31,6 +31,18 @@ pub fn Plan.try_on(self, records: Records) -> Map<Text, Replay> {
     }
   }
 
+  claim if succeeds {
+    every partition, _ in result { records.readings.has(partition) }
+  }
+
+  // Each replay holds all of its partition's work, with the jobs at their moved times.
+  claim if succeeds {
+    every partition, readings in records.readings {
+      result.get(partition) is some(replayed)
+        and @is_replayed_by(replayed, records, partition, readings)
+    }
+  }
+
   for partition, _ in @caps {
     if not records.readings.has(partition) { fail Misfit.unknown_partition(partition) }
   }
@@ -39,19 +51,86 @@ pub fn Plan.try_on(self, records: Records) -> Map<Text, Replay> {
 
   var replays = Map<Text, Replay>()
   for partition, readings in records.readings {
-    runs = records.jobs.filter_map(((name, job)) => {
-      if job.partition == partition { @run_of(name, job, records.period) } else { none }
-    })
-
-    cap = @caps.get(partition) else max_msu
-    replays[partition] = replay.replay(
-      readings, runs, cap, records.period.month,
-    ) catch JobsExceedReading(e) {
-      fail Misfit.jobs_exceed_reading(partition, records.period.time_at(e.position))
-    }
+    replays[partition] = @replay_partition(records, partition, readings)
   }
 
   replays
+}
+
+fn Plan.replay_partition(self, records: Records, partition: Text, readings: [Msu?]) -> Replay {
+  claim if succeeds { @is_obeyed_by(result, partition, readings, records.period) }
+  claim if succeeds { @is_replayed_by(result, records, partition, readings) }
+
+  cap = @caps.get(partition) else max_msu
+  replay.replay(
+    readings,
+    @runs_in(records, partition),
+    cap,
+    records.period.month,
+  ) catch JobsExceedReading(e) {
+    fail Misfit.jobs_exceed_reading(partition, records.period.time_at(e.position))
+  }
+}
+
+fn Plan.runs_in(self, records: Records, partition: Text) -> List<Run> {
+  claim every at: Int {
+    schedule.demand_at(result, :recorded, at) == recorded_job_use(records, partition, at)
+  }
+
+  claim every at: Int {
+    schedule.demand_at(result, :planned, at) == @job_use(records, partition, at)
+  }
+
+  records.jobs.filter_map(((name, job)) => {
+    if job.partition == partition { @run_of(name, job, records.period) } else { none }
+  })
+}
+
+// Every interval follows the rules, for the plan's cap and for the use that the plan gives the
+// jobs.
+pub spec fn Plan.is_replayed_by(
+  self,
+  replayed: Replay,
+  records: Records,
+  partition: Text,
+  readings: [Msu?],
+) -> Bool {
+  replayed.used.size == readings.size and every at in 0..readings.size {
+    replayed.follows_rules_at(
+      at,
+      readings[at],
+      recorded_job_use(records, partition, at),
+      @job_use(records, partition, at),
+      @caps.get(partition) else max_msu,
+      records.period.month,
+    )
+  }
+}
+
+// What a partition's jobs used in an interval.
+pub spec fn recorded_job_use(records: Records, partition: Text, at: Int) -> Int {
+  records.jobs.sum(((_, job)) => use_by(job, records.period.position(job.start), partition, at))
+}
+
+// What they would use at their planned times, if nothing held them back.
+pub spec fn Plan.job_use(self, records: Records, partition: Text, at: Int) -> Int {
+  records.jobs.sum(
+    ((name, job)) => use_by(job, @start_of(name, job, records.period), partition, at)
+  )
+}
+
+spec fn use_by(job: Job, start: Int, partition: Text, at: Int) -> Int {
+  if job.partition == partition and start <= at < start + job.minutes / 5 { job.msu } else { 0 }
+}
+
+// Where in the period a job is planned to start. Keep this apart from `run_of`, which it checks.
+pub spec fn Plan.start_of(self, name: Text, job: Job, period: Period) -> Int {
+  recorded = period.position(job.start)
+  if period.month.start <= recorded < period.month.end and @moves.get(name) is some(moved) {
+    period.position(moved)
+  } else {
+    recorded
+  }
 }
 
 // All of the partition's work is accounted for, and it stays within the cap that the plan gives it.
@@ -85,6 +164,10 @@ fn check_move(records: Records, name: Str, new_start: Time) {
 
 // A job that began in the month before stays where it is, even if one of this month's has its name.
 pub fn Plan.run_of(self, name: Str, job: Job, period: Period) -> Run {
+  claim result.recorded_start == period.position(job.start)
+  claim result.planned_start == @start_of(name, job, period)
+  claim result.intervals == job.minutes / 5 and result.msu == job.msu
+
   new_start = if period.is_in_month(job.start) { @moves.get(name) } else { none }
   Run {
     recorded_start: period.position_of(job.start),
