@@ -24,6 +24,7 @@ pub type Misfit =
 
 // Replays every partition, since a late job counts wherever it runs.
 pub fn Plan.try_on(self, records: Records) -> Map<Text, Replay> {
+  claim succeeds == @fits(records)
   claim if succeeds {
     every partition, readings in records.readings {
       result.get(partition) is some(replayed)
@@ -58,6 +59,7 @@ pub fn Plan.try_on(self, records: Records) -> Map<Text, Replay> {
 }
 
 fn Plan.replay_partition(self, records: Records, partition: Text, readings: [Msu?]) -> Replay {
+  claim succeeds == covers_jobs(readings, records, partition)
   claim if succeeds { @is_obeyed_by(result, partition, readings, records.period) }
   claim if succeeds { @is_replayed_by(result, records, partition, readings) }
 
@@ -126,7 +128,7 @@ spec fn use_by(job: Job, start: Int, partition: Text, at: Int) -> Int {
 // Where in the period a job is planned to start. Keep this apart from `run_of`, which it checks.
 pub spec fn Plan.start_of(self, name: Text, job: Job, period: Period) -> Int {
   recorded = period.position(job.start)
-  if period.month.start <= recorded < period.month.end and @moves.get(name) is some(moved) {
+  if period.month.has(recorded) and @moves.get(name) is some(moved) {
     period.position(moved)
   } else {
     recorded
@@ -148,7 +150,36 @@ spec fn Plan.is_obeyed_by(
     }
 }
 
+pub spec fn Plan.fits(self, records: Records) -> Bool {
+  (every partition, _ in @caps { records.readings.has(partition) })
+    and (every name, start in @moves { is_valid_move(records, name, start) })
+    and (every partition, readings in records.readings {
+      covers_jobs(readings, records, partition)
+    })
+}
+
+spec fn covers_jobs(readings: [Msu?], records: Records, partition: Text) -> Bool {
+  every at in 0..readings.size {
+    recorded_job_use(records, partition, at) <= (readings[at] else 0)
+  }
+}
+
+// The job starts in the month both before and after the move, and all of it lands on readings.
+spec fn is_valid_move(records: Records, name: Str, new_start: Time) -> Bool {
+  period = records.period
+  (_, job) = records.jobs.first_where(
+    ((each, job)) => each == name and period.month.has(period.position(job.start))
+  ) else return false
+
+  readings = records.readings.get(job.partition) else return false
+  start = period.position(new_start)
+  period.month.has(start)
+    and every at in start..start + job.minutes / 5 { readings.get(at) is some(some(_)) }
+}
+
 fn check_move(records: Records, name: Str, new_start: Time) {
+  claim succeeds == is_valid_move(records, name, new_start)
+
   period = records.period
   (_, job) = records.jobs.first_where(
     ((each, job)) => each == name and period.is_in_month(job.start)

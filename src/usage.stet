@@ -11,3 +11,5 @@ pub type Usage = Map<Text, List<Msu>>
 
 // The intervals from `start` up to `end`, as positions in a `Period`.
 pub data Span { start: Size, end: Size } where start < end
+
+pub spec fn Span.has(self, position: Int) -> Bool { @start <= position < @end }
