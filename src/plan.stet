@@ -44,6 +44,14 @@ pub fn Plan.try_on(self, records: Records) -> Map<Text, Replay> {
     }
   }
 
+  // The day before the month runs as recorded, and so does all of a partition that isn't touched.
+  claim if succeeds {
+    every partition, readings in records.readings {
+      result.get(partition) is some(replayed)
+        and @leaves_the_rest_alone(replayed, records, partition, readings)
+    }
+  }
+
   for partition, _ in @caps {
     if not records.readings.has(partition) { fail Misfit.unknown_partition(partition) }
   }
@@ -59,18 +67,73 @@ pub fn Plan.try_on(self, records: Records) -> Map<Text, Replay> {
 }
 
 fn Plan.replay_partition(self, records: Records, partition: Text, readings: [Msu?]) -> Replay {
+  proved require @moves_within(records.period)
   claim succeeds == covers_jobs(readings, records, partition)
   claim if succeeds { @is_obeyed_by(result, partition, readings, records.period) }
   claim if succeeds { @is_replayed_by(result, records, partition, readings) }
+  claim if succeeds { @leaves_the_rest_alone(result, records, partition, readings) }
 
   cap = @caps.get(partition) else max_msu
-  replay.replay(
+  replayed = replay.replay(
     readings,
     @runs_in(records, partition),
     cap,
     records.period.month,
   ) catch JobsExceedReading(e) {
     fail Misfit.jobs_exceed_reading(partition, records.period.time_at(e.position))
+  }
+
+  proof rest_is_left_alone(self, replayed, records, partition, readings, readings.size)
+  replayed
+}
+
+spec fn Plan.leaves_the_rest_alone(
+  self,
+  replayed: Replay,
+  records: Records,
+  partition: Text,
+  readings: [Msu?],
+) -> Bool {
+  every at in 0..readings.size {
+    if at < records.period.month.start or not @touches(records, partition) {
+      replayed.is_as_recorded_at(at, readings[at])
+    }
+  }
+}
+
+// Whether the plan caps the partition, or changes when one of its jobs starts.
+pub spec fn Plan.touches(self, records: Records, partition: Text) -> Bool {
+  @caps.has(partition) or any (name, job) in records.jobs {
+    job.partition == partition
+      and @start_of(name, job, records.period) != records.period.position(job.start)
+  }
+}
+
+spec fn Plan.moves_within(self, period: Period) -> Bool {
+  every _, start in @moves { period.month.has(period.position(start)) }
+}
+
+proof fn rest_is_left_alone(
+  plan: Plan,
+  replayed: Replay,
+  records: Records,
+  partition: Text,
+  readings: [Msu?],
+  end: Int,
+) {
+  require 0 <= end <= readings.size
+  require plan.moves_within(records.period),
+    plan.is_replayed_by(replayed, records, partition, readings)
+  claim plan.leaves_the_rest_alone(replayed, records, partition, readings[..end])
+
+  if end > 0 {
+    at = end - 1
+    rest_is_left_alone(plan, replayed, records, partition, readings, at)
+    if at < records.period.month.start or not plan.touches(records, partition) {
+      // Nothing was waiting, and just what was recorded comes due, so it all fits.
+      prove plan.job_use(records, partition, at) == recorded_job_use(records, partition, at)
+      prove replayed.is_as_recorded_at(at, readings[at])
+    }
   }
 }
 

@@ -124,6 +124,12 @@ pub spec fn Replay.follows_rules_at(
     and (@jobs.waiting[at] == 0 or @used[at] == room)
 }
 
+pub spec fn Replay.is_as_recorded_at(self, at: Int, reading: Msu?) -> Bool {
+  @used.get(at) == (reading else 0)
+    and @other.waiting_after(at) == 0
+    and @jobs.waiting_after(at) == 0
+}
+
 // The most that the partition may use in the interval `at`.
 fn limit(reading: Msu?, other_due: Size, cap: Msu, month: Span, at: Int) -> Size {
   // Without a reading, nobody knows that there was room.
