@@ -1,0 +1,141 @@
+// The terms of plan's claims. They call none of the code that they check.
+part of plan
+
+pub spec fn Plan.fits(self, records: Records) -> Bool {
+  (every partition, _ in @caps { records.readings.has(partition) })
+    and (every name, start in @moves { is_valid_move(records, name, start) })
+    and (every partition, readings in records.readings {
+      covers_jobs(readings, records, partition)
+    })
+}
+
+spec fn covers_jobs(readings: [Msu?], records: Records, partition: Text) -> Bool {
+  every at in 0..readings.size {
+    recorded_job_use(records, partition, at) <= (readings[at] else 0)
+  }
+}
+
+// The job starts in the month both before and after the move, and all of it lands on readings.
+spec fn is_valid_move(records: Records, name: Str, new_start: Time) -> Bool {
+  period = records.period
+  (_, job) = records.jobs.first_where(
+    ((each, job)) => each == name and period.month.has(period.position(job.start))
+  ) else return false
+
+  readings = records.readings.get(job.partition) else return false
+  start = period.position(new_start)
+  period.month.has(start)
+    and every at in start..start + job.minutes / 5 { readings.get(at) is some(some(_)) }
+}
+
+spec fn Plan.moves_within(self, period: Period) -> Bool {
+  every _, start in @moves { period.month.has(period.position(start)) }
+}
+
+// All of the partition's work is accounted for, and it stays within the cap that the plan gives it.
+spec fn Plan.is_obeyed_by(
+  self,
+  replayed: Replay,
+  partition: Text,
+  readings: [Msu?],
+  period: Period,
+) -> Bool {
+  replayed.used.sum() + replayed.unfinished == readings.sum(reading => reading else 0)
+    and period.month.end <= replayed.used.size
+    and if @caps.get(partition) is some(cap) {
+      every at in period.month.start..period.month.end { replayed.used[at] <= cap }
+    }
+}
+
+// Every interval follows the rules, for the plan's cap and for the use that the plan gives the
+// jobs.
+pub spec fn Plan.is_replayed_by(
+  self,
+  replayed: Replay,
+  records: Records,
+  partition: Text,
+  readings: [Msu?],
+) -> Bool {
+  replayed.used.size == readings.size and every at in 0..readings.size {
+    replayed.follows_rules_at(
+      at,
+      readings[at],
+      recorded_job_use(records, partition, at),
+      @job_use(records, partition, at),
+      @caps.get(partition) else max_msu,
+      records.period.month,
+    )
+  }
+}
+
+// What a partition's jobs used in an interval.
+pub spec fn recorded_job_use(records: Records, partition: Text, at: Int) -> Int {
+  records.jobs.sum(((_, job)) => use_by(job, records.period.position(job.start), partition, at))
+}
+
+// What they would use at their planned times, if nothing held them back.
+pub spec fn Plan.job_use(self, records: Records, partition: Text, at: Int) -> Int {
+  records.jobs.sum(
+    ((name, job)) => use_by(job, @start_of(name, job, records.period), partition, at)
+  )
+}
+
+spec fn use_by(job: Job, start: Int, partition: Text, at: Int) -> Int {
+  if job.partition == partition and start <= at < start + job.minutes / 5 { job.msu } else { 0 }
+}
+
+// Where in the period a job is planned to start. Keep this apart from `run_of`, which it checks.
+pub spec fn Plan.start_of(self, name: Text, job: Job, period: Period) -> Int {
+  recorded = period.position(job.start)
+  if period.month.has(recorded) and @moves.get(name) is some(moved) {
+    period.position(moved)
+  } else {
+    recorded
+  }
+}
+
+spec fn Plan.leaves_the_rest_alone(
+  self,
+  replayed: Replay,
+  records: Records,
+  partition: Text,
+  readings: [Msu?],
+) -> Bool {
+  every at in 0..readings.size {
+    if at < records.period.month.start or not @touches(records, partition) {
+      replayed.is_as_recorded_at(at, readings[at])
+    }
+  }
+}
+
+// Whether the plan caps the partition, or changes when one of its jobs starts.
+pub spec fn Plan.touches(self, records: Records, partition: Text) -> Bool {
+  @caps.has(partition) or any (name, job) in records.jobs {
+    job.partition == partition
+      and @start_of(name, job, records.period) != records.period.position(job.start)
+  }
+}
+
+proof fn rest_is_left_alone(
+  plan: Plan,
+  replayed: Replay,
+  records: Records,
+  partition: Text,
+  readings: [Msu?],
+  end: Int,
+) {
+  require 0 <= end <= readings.size
+  require plan.moves_within(records.period),
+    plan.is_replayed_by(replayed, records, partition, readings)
+  claim plan.leaves_the_rest_alone(replayed, records, partition, readings[..end])
+
+  if end > 0 {
+    at = end - 1
+    rest_is_left_alone(plan, replayed, records, partition, readings, at)
+    if at < records.period.month.start or not plan.touches(records, partition) {
+      // Nothing was waiting, and just what was recorded comes due, so it all fits.
+      prove plan.job_use(records, partition, at) == recorded_job_use(records, partition, at)
+      prove replayed.is_as_recorded_at(at, readings[at])
+    }
+  }
+}
