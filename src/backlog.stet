@@ -51,8 +51,7 @@ pub fn carry_forward(due: [Size], room: [Size]) -> Carried {
 // runs first.
 pub spec fn Carried.has_cleared(self, due_by: Int, end: Int) -> Bool {
   1 <= due_by <= end <= @ran.size
-    and due_by <= @waiting.size
-    and @ran[due_by..end].sum() >= @waiting[due_by - 1]
+    and @ran[..end].sum() >= range_list(0, due_by).sum(at => @came_due(at))
 }
 
 // Returns the first time, from `due_by` on, when all the work that was due before `due_by` has run,

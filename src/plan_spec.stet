@@ -33,7 +33,7 @@ spec fn Plan.moves_within(self, period: Period) -> Bool {
 }
 
 // All of the partition's work is accounted for, and it stays within the cap that the plan gives it.
-spec fn Plan.is_obeyed_by(
+pub spec fn Plan.is_obeyed_by(
   self,
   replayed: Replay,
   partition: Text,
@@ -94,7 +94,7 @@ pub spec fn Plan.start_of(self, name: Text, job: Job, period: Period) -> Int {
   }
 }
 
-spec fn Plan.leaves_the_rest_alone(
+pub spec fn Plan.leaves_the_rest_alone(
   self,
   replayed: Replay,
   records: Records,

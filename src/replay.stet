@@ -182,5 +182,7 @@ pub fn Replay.finish_of(self, run: Run) -> Size? {
     (result is some(finish) and finish <= end) == @jobs.has_cleared(run.planned_end(), end)
   }
 
-  @jobs.cleared_at(run.planned_end())
+  finish = @jobs.cleared_at(run.planned_end())
+  proof backlog.nothing_runs_early(@jobs, run.planned_end())
+  finish
 }

@@ -3,6 +3,8 @@
 import json { Json }
 import ./billing { Bill, Gaps }
 import ./calendar { Time, minutes_per_interval }
+import ./deadlines { LateJob }
+import ./outcome { Outcome }
 import ./period { Period }
 import ./plan { Plan }
 import ./pricing { Brl }
@@ -23,18 +25,6 @@ pub data Report is Json {
 
 pub type Objection = late_jobs | unfinished_work | no_savings
 
-// `finish` is none if the job never finishes.
-pub data LateJob {
-  job: Text,
-  partition: Text,
-  start: Time,
-  deadline: Time,
-  finish: Time?,
-  was_already_late: Bool,
-}
-
-pub LateJob is Json { writes_null = true }
-
 // Where a partition's work for the month went, in MSU-minutes. `recorded` is the sum of the next
 // three.
 pub data Work is Json {
@@ -47,34 +37,39 @@ pub data Work is Json {
 }
 
 pub fn report(records: Records, plan: Plan) -> Report {
-  assess(records, plan, plan.try_on(records))
-}
+  spec tried = Outcome(records, plan)
+  claim succeeds == plan.fits(records)
 
-fn assess(records: Records, plan: Plan, replays: Map<Text, Replay>) -> Report {
-  claim if result.recommended {
-    every (name, job) in records.jobs {
-      replays.get(job.partition) is some(replayed)
-        and replayed.finish_of(plan.run_of(name, job, records.period)) is some(finish)
-        and records.period.time_at(finish).interval <= job.deadline.interval
-    }
+  // It's recommended just if it saves money, misses no deadline and leaves no work unfinished.
+  claim if succeeds {
+    result.recommended
+      == (result.savings > 0
+        and (every (name, job) in records.jobs {
+          deadlines.is_done_by(tried, name, job, job.deadline)
+        })
+        and every _, replayed in tried.replays { replayed.unfinished == 0 })
   }
 
-  claim if result.recommended {
-    every _, replayed in replays { replayed.unfinished == 0 }
+  claim if succeeds { deadlines.lists_late_jobs(result.late_jobs, tried) }
+
+  claim if succeeds {
+    result.objections.has(:late_jobs) == not result.late_jobs.is_empty()
+      and result.objections.has(:unfinished_work)
+        == (any _, replayed in tried.replays { replayed.unfinished != 0 })
+      and result.objections.has(:no_savings) == (result.savings <= 0)
+      and result.recommended == result.objections.is_empty()
   }
 
-  claim result.savings == result.recorded.total - result.trial.total
-  claim result.recommended
-    == (result.late_jobs.is_empty()
-      and result.savings > 0
-      and every _, replayed in replays { replayed.unfinished == 0 })
+  claim if succeeds { result.savings == result.recorded.total - result.trial.total }
 
+  outcome = Outcome(records, plan)
+  replays = outcome.replays
   period = records.period
   recorded_usage = records.usage()
   recorded = billing.bill(records.products, recorded_usage, period)
   trial = billing.bill(records.products, usage_in(replays), period)
   savings = recorded.total - trial.total
-  late_jobs = find_late_jobs(records, plan, replays)
+  late_jobs = deadlines.find_late_jobs(outcome)
 
   var objections = List<Objection>()
   if not late_jobs.is_empty() { objections.push(:late_jobs) }
@@ -107,28 +102,6 @@ fn usage_in(replays: Map<Text, Replay>) -> Usage {
   for partition, replayed in replays { usage[partition] = replayed.used }
 
   usage
-}
-
-fn find_late_jobs(records: Records, plan: Plan, replays: Map<Text, Replay>) -> List<LateJob> {
-  period = records.period
-  var late_jobs = List<LateJob>()
-  for (name, job) in records.jobs {
-    replayed = replays.get(job.partition) else panic("a job's partition exists")
-    run = plan.run_of(name, job, period)
-    finish = replayed.finish_of(run).map(position => period.time_at(position))
-    if finish is some(time) and time <= job.deadline { continue }
-
-    late_jobs.push(LateJob {
-      job: name,
-      partition: job.partition,
-      start: period.time_at(run.planned_start),
-      deadline: job.deadline,
-      finish,
-      was_already_late: job.end() > job.deadline,
-    })
-  }
-
-  late_jobs
 }
 
 fn account_for(partition: Str, recorded: [Msu], replayed: Replay, period: Period) -> Work {

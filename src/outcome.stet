@@ -1,0 +1,26 @@
+// A plan's replays, kept together with the plan and the records that they came from.
+import ./plan { Plan }
+import ./records { Records }
+import ./replay { Replay }
+
+pub type Outcome {
+  pub readonly records: read Records,
+  pub readonly plan: read Plan,
+  pub readonly replays: Map<Text, Replay>,  // by partition
+}
+  claim every partition, _ in @records.readings { @replays.has(partition) }
+  claim every partition, replayed in @replays {
+    @records.readings.get(partition) is some(readings)
+      and @plan.is_obeyed_by(replayed, partition, readings, @records.period)
+      and @plan.is_replayed_by(replayed, @records, partition, readings)
+      and @plan.leaves_the_rest_alone(replayed, @records, partition, readings)
+  }
+
+pub fn Outcome.new(records: Records, plan: Plan) -> Outcome {
+  claim succeeds == plan.fits(records)
+  claim if succeeds {
+    identical(result.records, records) and identical(result.plan, plan)
+  }
+
+  Outcome { records, plan, replays: plan.try_on(records) }
+}
