@@ -19,20 +19,14 @@ pub data Charge is Json {
 pub data Bill is Json { charges: List<Charge>, total: Brl }
 
 pub fn bill(products: [(Text, Product)], usage: Usage, period: Period) -> Bill {
-  claim result.charges.size == products.size
-  claim every at, (name, product) in products {
-    result.charges[at] == charge_for(name, product, usage, period)
-  }
-
-  claim result.total == result.charges.sum(charge => charge.amount)
+  claim result.is_for(products, usage, period)
 
   charges = products.map(((name, product)) => charge_for(name, product, usage, period))
   Bill { total: charges.sum(charge => charge.amount), charges }
 }
 
 fn charge_for(name: Str, product: Product, usage: Usage, period: Period) -> Charge {
-  claim result.peak_msu == peaks.peak(usage, product.partitions, period.month).msu
-  claim result.amount.units == pricing.centavos_for(product.tiers, result.peak_msu)
+  claim result.is_for(name, product, usage, period)
 
   peak = peaks.peak(usage, product.partitions, period.month)
   Charge {
@@ -42,6 +36,22 @@ fn charge_for(name: Str, product: Product, usage: Usage, period: Period) -> Char
     peak_to: period.time_at(peak.end),
     amount: pricing.charge(product.tiers, peak.msu),
   }
+}
+
+pub spec fn Bill.is_for(self, products: [(Text, Product)], usage: Usage, period: Period) -> Bool {
+  @charges.size == products.size
+    and (every at, (name, product) in products {
+      @charges[at].is_for(name, product, usage, period)
+    })
+    and @total.units == @charges.sum(charge => charge.amount.units)
+}
+
+// The product pays its tiers' prices for the peak of its own partitions.
+spec fn Charge.is_for(self, name: Str, product: Product, usage: Usage, period: Period) -> Bool {
+  @product == name
+    and peaks.is_peak(@peak_msu, period.position(@peak_to), usage, product.partitions, period.month)
+    and @peak_from.interval == @peak_to.interval - 48
+    and @amount.units == pricing.centavos_for(product.tiers, @peak_msu)
 }
 
 // A partition's missing readings, which could hide a higher peak.

@@ -2,6 +2,7 @@
 import ./plan { Plan }
 import ./records { Records }
 import ./replay { Replay }
+import ./usage { Usage }
 
 pub type Outcome {
   pub readonly records: read Records,
@@ -23,4 +24,14 @@ pub fn Outcome.new(records: Records, plan: Plan) -> Outcome {
   }
 
   Outcome { records, plan, replays: plan.try_on(records) }
+}
+
+pub fn Outcome.usage(self) -> Usage {
+  claim every partition, _ in result { @replays.has(partition) }
+  claim every partition, replayed in @replays { result.get(partition) == replayed.used }
+
+  var usage = Usage()
+  for partition, replayed in @replays { usage[partition] = replayed.used }
+
+  usage
 }

@@ -11,16 +11,25 @@ pub data Peak { msu: Size, end: Size }
 // month before. Of equal windows, this returns the earliest.
 pub fn peak(usage: Usage, partitions: [Text], month: Span) -> Peak {
   require month.start >= window
-  claim month.start < result.end <= month.end
-  claim every end in month.start + 1..=month.end {
-    used_in_window(usage, partitions, end) <= used_in_window(usage, partitions, result.end)
-  }
-
-  claim (result.msu - 1) * 48 < used_in_window(usage, partitions, result.end) <= result.msu * 48
+  claim is_peak(result.msu, result.end, usage, partitions, month)
 
   together = combine(usage, partitions, month.end)
   (end, total) = busiest_window(together, month)
   Peak { msu: total.ceil_div(window), end }
+}
+
+// Of the month's windows, the one before `end` is the earliest of the busiest, and `msu` is its
+// average, rounded up.
+pub spec fn is_peak(msu: Int, end: Int, usage: Usage, partitions: [Text], month: Span) -> Bool {
+  most = used_in_window(usage, partitions, end)
+  month.start < end <= month.end
+    and (every other in month.start + 1..=month.end {
+      used_in_window(usage, partitions, other) <= most
+    })
+    and (every earlier in month.start + 1..end {
+      used_in_window(usage, partitions, earlier) < most
+    })
+    and (msu - 1) * 48 < most <= msu * 48
 }
 
 // What the partitions use together in the four hours before `end`.
@@ -64,6 +73,7 @@ fn busiest_window(series: [Int], month: Span) -> (Int, Int) {
   claim month.start < result.0 <= month.end
     and result.1 == series[result.0 - window..result.0].sum()
   claim every end in month.start + 1..=month.end { series[end - window..end].sum() <= result.1 }
+  claim every end in month.start + 1..result.0 { series[end - window..end].sum() < result.1 }
 
   var best_end = month.start + 1
   var total = series[best_end - window..best_end].sum()
@@ -71,6 +81,9 @@ fn busiest_window(series: [Int], month: Span) -> (Int, Int) {
   for at in month.start + 1..month.end {
     invariant total == series[at - window..at].sum()
     invariant every end in month.start + 1..=at { series[end - window..end].sum() <= best_total }
+    invariant every end in month.start + 1..best_end {
+      series[end - window..end].sum() < best_total
+    }
 
     total += series[at] - series[at - window]
     if total > best_total {

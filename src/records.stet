@@ -34,6 +34,13 @@ fn readings_in(state: State, partition: Str, period: Period) -> List<Msu?> {
 
 // An interval with no reading counts as no use. Replies list those as gaps.
 pub fn Records.usage(self) -> Usage {
+  claim every name, _ in result { @readings.has(name) }
+  claim every name, readings in @readings {
+    result.get(name) is some(series)
+      and series.size == readings.size
+      and every at in 0..readings.size { series[at] == (readings[at] else 0) }
+  }
+
   var usage = Usage()
   for name, readings in @readings { usage[name] = readings.map(reading => reading else 0) }
 

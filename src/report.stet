@@ -10,7 +10,7 @@ import ./plan { Plan }
 import ./pricing { Brl }
 import ./records { Records }
 import ./replay { Replay }
-import ./usage { Msu, Usage }
+import ./usage { Msu }
 
 pub data Report is Json {
   recommended: Bool,
@@ -60,14 +60,19 @@ pub fn report(records: Records, plan: Plan) -> Report {
       and result.recommended == result.objections.is_empty()
   }
 
-  claim if succeeds { result.savings == result.recorded.total - result.trial.total }
+  // The savings are what the recorded use costs, less what the replayed use does.
+  claim if succeeds {
+    result.recorded.is_for(records.products, records.usage(), records.period)
+      and result.trial.is_for(records.products, tried.usage(), records.period)
+      and result.savings == result.recorded.total - result.trial.total
+  }
 
   outcome = Outcome(records, plan)
   replays = outcome.replays
   period = records.period
   recorded_usage = records.usage()
   recorded = billing.bill(records.products, recorded_usage, period)
-  trial = billing.bill(records.products, usage_in(replays), period)
+  trial = billing.bill(records.products, outcome.usage(), period)
   savings = recorded.total - trial.total
   late_jobs = deadlines.find_late_jobs(outcome)
 
@@ -95,13 +100,6 @@ pub fn report(records: Records, plan: Plan) -> Report {
     work,
     gaps: billing.gaps(records),
   }
-}
-
-fn usage_in(replays: Map<Text, Replay>) -> Usage {
-  var usage = Usage()
-  for partition, replayed in replays { usage[partition] = replayed.used }
-
-  usage
 }
 
 fn account_for(partition: Str, recorded: [Msu], replayed: Replay, period: Period) -> Work {
