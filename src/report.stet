@@ -2,15 +2,12 @@
 // it.
 import json { Json }
 import ./billing { Bill, Gaps }
-import ./calendar { Time, minutes_per_interval }
 import ./deadlines { LateJob }
 import ./outcome { Outcome }
-import ./period { Period }
 import ./plan { Plan }
 import ./pricing { Brl }
 import ./records { Records }
-import ./replay { Replay }
-import ./usage { Msu }
+import ./work { Work, account_for }
 
 pub data Report is Json {
   recommended: Bool,
@@ -24,17 +21,6 @@ pub data Report is Json {
 }
 
 pub type Objection = late_jobs | unfinished_work | no_savings
-
-// Where a partition's work for the month went, in MSU-minutes. `recorded` is the sum of the next
-// three.
-pub data Work is Json {
-  partition: Text,
-  recorded: Int,
-  ran_in_month: Int,
-  ran_after_month: Int,  // negative if a move brings work from the next month into this one
-  unfinished: Int,
-  largest_backlog: Int,
-}
 
 pub fn report(records: Records, plan: Plan) -> Report {
   spec tried = Outcome(records, plan)
@@ -67,11 +53,21 @@ pub fn report(records: Records, plan: Plan) -> Report {
       and result.savings == result.recorded.total - result.trial.total
   }
 
+  // Each partition's work is accounted for, in figures that add up.
+  claim if succeeds {
+    result.work.size == tried.replays.size and every at, entry in tried.replays.entry_list() {
+      result.work[at].describes(tried, entry.key)
+    }
+  }
+
+  claim if succeeds {
+    every figures in result.work { figures.adds_up() }
+  }
+
   outcome = Outcome(records, plan)
   replays = outcome.replays
   period = records.period
-  recorded_usage = records.usage()
-  recorded = billing.bill(records.products, recorded_usage, period)
+  recorded = billing.bill(records.products, records.usage(), period)
   trial = billing.bill(records.products, outcome.usage(), period)
   savings = recorded.total - trial.total
   late_jobs = deadlines.find_late_jobs(outcome)
@@ -81,15 +77,6 @@ pub fn report(records: Records, plan: Plan) -> Report {
   if replays.any((_, replayed) => replayed.unfinished != 0) { objections.push(:unfinished_work) }
   if savings <= 0 { objections.push(:no_savings) }
 
-  work = replays.map((partition, replayed) => {
-    account_for(
-      partition,
-      recorded_usage.get(partition) else panic("it was replayed"),
-      replayed,
-      period,
-    )
-  })
-
   Report {
     recommended: objections.is_empty(),
     objections,
@@ -97,21 +84,7 @@ pub fn report(records: Records, plan: Plan) -> Report {
     late_jobs,
     recorded,
     trial,
-    work,
+    work: replays.map((partition, _) => account_for(outcome, partition)),
     gaps: billing.gaps(records),
   }
 }
-
-fn account_for(partition: Str, recorded: [Msu], replayed: Replay, period: Period) -> Work {
-  (start, end) = (period.month.start, period.month.end)
-  Work {
-    partition,
-    recorded: msu_minutes(recorded[start..end]),
-    ran_in_month: msu_minutes(replayed.used[start..end]),
-    ran_after_month: msu_minutes(replayed.used[end..]) - msu_minutes(recorded[end..]),
-    unfinished: replayed.unfinished * minutes_per_interval,
-    largest_backlog: replayed.largest_backlog * minutes_per_interval,
-  }
-}
-
-fn msu_minutes(series: [Msu]) -> Int { series.sum(msu => Int(msu)) * minutes_per_interval }

@@ -1,5 +1,6 @@
 import ./names { Name }
 import ./samples { add_job, at, end_readings, quiet_january }
+import ./usage { Msu }
 
 fn cap_prod(msu: Msu) -> Plan { Plan { caps: Map.of_pairs([("prod", msu)]) } }
 fn move(name: Name, start: Str) -> Plan { Plan { moves: Map.of_pairs([(name, at(start))]) } }

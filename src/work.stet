@@ -1,0 +1,67 @@
+// A report's account of each partition's work.
+import json { Json }
+import ./calendar { minutes_per_interval }
+import ./outcome { Outcome }
+import ./usage { Msu }
+
+// Where a partition's work for the month went, in MSU-minutes. `recorded` is the sum of the next
+// three.
+pub data Work is Json {
+  partition: Text,
+  recorded: Int,
+  ran_in_month: Int,
+  ran_after_month: Int,  // negative if a move brings work from the next month into this one
+  unfinished: Int,
+  largest_backlog: Int,
+}
+
+pub fn account_for(outcome: Outcome, partition: Text) -> Work {
+  claim result.describes(outcome, partition)
+  claim result.adds_up()
+
+  readings = outcome.records.readings.get(partition) else panic("the partition exists")
+  replayed = outcome.replays.get(partition) else panic("every partition is replayed")
+  (start, end) = (outcome.records.period.month.start, outcome.records.period.month.end)
+
+  // The whole period's work adds up, and the day before the month cancels out.
+  prove every at in 0..start { replayed.is_as_recorded_at(at, readings[at]) }
+  prove replayed.used[..start].sum() == readings[..start].sum(reading => reading else 0)
+
+  Work {
+    partition,
+    recorded: recorded_msu_minutes(readings[start..end]),
+    ran_in_month: msu_minutes(replayed.used[start..end]),
+    ran_after_month: msu_minutes(replayed.used[end..]) - recorded_msu_minutes(readings[end..]),
+    unfinished: replayed.unfinished * minutes_per_interval,
+    largest_backlog: replayed.largest_backlog * minutes_per_interval,
+  }
+}
+
+fn msu_minutes(series: [Msu]) -> Int {
+  claim result == 5 * series.sum()
+
+  series.sum(msu => Int(msu)) * minutes_per_interval
+}
+
+fn recorded_msu_minutes(readings: [Msu?]) -> Int {
+  claim result == 5 * readings.sum(reading => reading else 0)
+
+  readings.sum(reading => Int(reading else 0)) * minutes_per_interval
+}
+
+pub spec fn Work.adds_up(self) -> Bool {
+  @recorded == @ran_in_month + @ran_after_month + @unfinished
+}
+
+// This leaves out `ran_after_month`, which `adds_up` then settles.
+pub spec fn Work.describes(self, outcome: Outcome, partition: Text) -> Bool {
+  month = outcome.records.period.month
+  readings = outcome.records.readings.get(partition) else return false
+  replayed = outcome.replays.get(partition) else return false
+  month.end <= min(readings.size, replayed.used.size)
+    and @partition == partition
+    and @recorded == 5 * readings[month.start..month.end].sum(reading => reading else 0)
+    and @ran_in_month == 5 * replayed.used[month.start..month.end].sum()
+    and @unfinished == 5 * replayed.unfinished
+    and @largest_backlog == 5 * replayed.largest_backlog
+}
