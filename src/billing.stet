@@ -47,11 +47,29 @@ pub spec fn Bill.is_for(self, products: [(Text, Product)], usage: Usage, period:
 }
 
 // The product pays its tiers' prices for the peak of its own partitions.
-spec fn Charge.is_for(self, name: Str, product: Product, usage: Usage, period: Period) -> Bool {
+pub spec fn Charge.is_for(self, name: Str, product: Product, usage: Usage, period: Period) -> Bool {
   @product == name
     and peaks.is_peak(@peak_msu, period.position(@peak_to), usage, product.partitions, period.month)
     and @peak_from.interval == @peak_to.interval - 48
     and @amount.units == pricing.centavos_for(product.tiers, @peak_msu)
+}
+
+// A product's charge doesn't depend on the other partitions.
+pub proof fn same_use_costs_the_same(
+  a: Charge,
+  b: Charge,
+  product: Product,
+  usage_a: Usage,
+  usage_b: Usage,
+  period: Period,
+) {
+  require a.is_for(a.product, product, usage_a, period),
+    b.is_for(b.product, product, usage_b, period)
+  require every name in product.partitions { usage_a.get(name) == usage_b.get(name) }
+  claim a.amount == b.amount
+
+  peaks.same_use_in_window(usage_a, usage_b, product.partitions, period.position(a.peak_to))
+  peaks.same_use_in_window(usage_a, usage_b, product.partitions, period.position(b.peak_to))
 }
 
 // A partition's missing readings, which could hide a higher peak.
@@ -59,6 +77,8 @@ pub data Gaps is Json { partition: Text, missing_minutes: Int, first_missing: Ti
 
 // This covers every interval of the month's windows, so it starts just before the month does.
 pub fn gaps(records: Records) -> List<Gaps> {
+  claim lists_gaps(result, records)
+
   start = records.period.month.start + 1 - peaks.window
   records.readings.filter_map((partition, all_readings) => {
     readings = all_readings[start..records.period.month.end]
@@ -69,4 +89,15 @@ pub fn gaps(records: Records) -> List<Gaps> {
       first_missing: records.period.time_at(start + first),
     }
   })
+}
+
+// The list names just the partitions that lack a reading in one of the month's windows.
+pub spec fn lists_gaps(listed: [Gaps], records: Records) -> Bool {
+  every partition: Text {
+    (any each in listed { each.partition == partition })
+      == (records.readings.get(partition) is some(readings)
+        and any at in records.period.month.start - 47..records.period.month.end {
+          readings.get(at) is not some(some(_))
+        })
+  }
 }

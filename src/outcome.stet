@@ -35,3 +35,8 @@ pub fn Outcome.usage(self) -> Usage {
 
   usage
 }
+
+pub proof fn untouched_use_is_as_recorded(outcome: Outcome, partition: Text) {
+  require not outcome.plan.touches(outcome.records, partition)
+  claim outcome.records.usage().get(partition) == outcome.usage().get(partition)
+}

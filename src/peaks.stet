@@ -94,3 +94,12 @@ fn busiest_window(series: [Int], month: Span) -> (Int, Int) {
 
   (best_end, best_total)
 }
+
+pub proof fn same_use_in_window(a: Usage, b: Usage, partitions: [Text], end: Int) {
+  require every name in partitions { a.get(name) == b.get(name) }
+  claim used_in_window(a, partitions, end) == used_in_window(b, partitions, end)
+
+  prove every at in end - 48..end {
+    used_together(a, partitions, at) == used_together(b, partitions, at)
+  }
+}

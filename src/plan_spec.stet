@@ -116,6 +116,10 @@ pub spec fn Plan.touches(self, records: Records, partition: Text) -> Bool {
   }
 }
 
+pub spec fn Plan.touches_any(self, records: Records, partitions: [Text]) -> Bool {
+  any partition in partitions { @touches(records, partition) }
+}
+
 proof fn rest_is_left_alone(
   plan: Plan,
   replayed: Replay,

@@ -3,7 +3,7 @@
 import json { Json }
 import ./billing { Bill, Gaps }
 import ./deadlines { LateJob }
-import ./outcome { Outcome }
+import ./outcome { Outcome, untouched_use_is_as_recorded }
 import ./plan { Plan }
 import ./pricing { Brl }
 import ./records { Records }
@@ -53,6 +53,15 @@ pub fn report(records: Records, plan: Plan) -> Report {
       and result.savings == result.recorded.total - result.trial.total
   }
 
+  // No saving is made up: a product costs the same if the plan touches none of its partitions.
+  claim if succeeds {
+    every at, (_, product) in records.products {
+      if not plan.touches_any(records, product.partitions) {
+        result.trial.charges[at].amount == result.recorded.charges[at].amount
+      }
+    }
+  }
+
   // Each partition's work is accounted for, in figures that add up.
   claim if succeeds {
     result.work.size == tried.replays.size and every at, entry in tried.replays.entry_list() {
@@ -64,11 +73,36 @@ pub fn report(records: Records, plan: Plan) -> Report {
     every figures in result.work { figures.adds_up() }
   }
 
+  claim if succeeds { billing.lists_gaps(result.gaps, records) }
+
   outcome = Outcome(records, plan)
   replays = outcome.replays
   period = records.period
   recorded = billing.bill(records.products, records.usage(), period)
   trial = billing.bill(records.products, outcome.usage(), period)
+  prove every at, (_, product) in records.products {
+    if not plan.touches_any(records, product.partitions) {
+      trial.charges[at].amount == recorded.charges[at].amount
+    }
+  } by {
+    if not plan.touches_any(records, product.partitions) {
+      prove every name in product.partitions {
+        records.usage().get(name) == outcome.usage().get(name)
+      } by {
+        untouched_use_is_as_recorded(outcome, name)
+      }
+
+      billing.same_use_costs_the_same(
+        recorded.charges[at],
+        trial.charges[at],
+        product,
+        records.usage(),
+        outcome.usage(),
+        period,
+      )
+    }
+  }
+
   savings = recorded.total - trial.total
   late_jobs = deadlines.find_late_jobs(outcome)
 
