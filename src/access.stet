@@ -1,8 +1,9 @@
 // Who may do what. Everyone who is signed in may read, and each role has its own things to change.
 import error
 import json { Json }
-import server/http { SignedIn }
+import server/http { Request, Response, SignedIn }
 import server/verbs { Caller, NoDatabase }
+import ./state { database, State }
 
 // `number` is how the members library stores a role, so it must never change. A higher number
 // doesn't include the lower ones: the administrator only manages accounts.
@@ -19,13 +20,13 @@ pub fn role_with_number(number: Int) -> Role {
 }
 
 // A handler that takes one of these runs only for a member who has that role.
-pub check ContractStaff { pub caller: SignedIn<Text> }
-pub check Operator { pub caller: SignedIn<Text> }
+pub check ContractStaff { caller: SignedIn<Text> }
+pub check Operator { caller: SignedIn<Text> }
 
 pub ContractStaff is Caller<Text> {
   checks = ["contracts"]
   fn admit(take by: SignedIn<Text>, _given: (), edit _tx: NoDatabase) -> ContractStaff {
-    permit(by, :contracts)
+    permit(by.role, :contracts)
     ContractStaff { caller: by }
   }
 }
@@ -33,13 +34,33 @@ pub ContractStaff is Caller<Text> {
 pub Operator is Caller<Text> {
   checks = ["operator"]
   fn admit(take by: SignedIn<Text>, _given: (), edit _tx: NoDatabase) -> Operator {
-    permit(by, :operator)
+    permit(by.role, :operator)
     Operator { caller: by }
   }
 }
 
-fn permit(caller: SignedIn<Text>, role: Role) {
-  if caller.role != role.number {
+pub type Change = pure fn(edit State) -> Response fails error.Error
+
+// These ask for the role again inside the change, since that's the role that `State.rules` is
+// proved for. A proof doesn't know that it's the one that `admit` saw.
+pub inline fn ContractStaff.write(self, request: Request, change: Change) -> Response {
+  database.write(request, @caller, (state, tx) => {
+    permit(tx.role, :contracts)
+    change(edit state)
+  })
+}
+
+pub inline fn Operator.write(self, request: Request, change: Change) -> Response {
+  database.write(request, @caller, (state, tx) => {
+    permit(tx.role, :operator)
+    change(edit state)
+  })
+}
+
+fn permit(number: Int, role: Role) {
+  claim succeeds == (number == role.number)
+
+  if number != role.number {
     fail error.forbidden("this needs the {role} role", code: "wrong_role")
   }
 }

@@ -28,7 +28,7 @@ fn save(operator: Operator, request: Request, month: Month, job: Name, run: Job)
     fail error.with_field(error.bad_request("must be in the month"), "start")
   }
 
-  database.write(request, operator.caller, (state, _) => {
+  operator.write(request, state => {
     state.check_partition(run.partition, "partition")
     state.jobs.put(("{month}", job), run)
     http.empty(204)
@@ -36,7 +36,7 @@ fn save(operator: Operator, request: Request, month: Month, job: Name, run: Job)
 }
 
 fn delete(operator: Operator, request: Request, month: Month, job: Name) -> Response {
-  database.write(request, operator.caller, (state, _) => {
+  operator.write(request, state => {
     if not state.jobs.has(("{month}", job)) { fail error.not_found() }
     state.jobs.remove(("{month}", job))
     http.empty(204)

@@ -20,7 +20,7 @@ fn list(_: SignedIn<Text>, request: Request) -> PartitionList {
 }
 
 fn save(staff: ContractStaff, request: Request, partition: Name) -> Response {
-  database.write(request, staff.caller, (state, _) => {
+  staff.write(request, state => {
     state.partitions.put(partition, Partition {})
     http.empty(204)
   })
@@ -28,7 +28,7 @@ fn save(staff: ContractStaff, request: Request, partition: Name) -> Response {
 
 // `State.rules` refuses this while anything refers to the partition.
 fn delete(staff: ContractStaff, request: Request, partition: Name) -> Response {
-  database.write(request, staff.caller, (state, _) => {
+  staff.write(request, state => {
     if not state.partitions.has(partition) { fail error.not_found() }
     state.partitions.remove(partition)
     http.empty(204)

@@ -30,7 +30,7 @@ fn list(_: SignedIn<Text>, request: Request) -> ProductList {
 }
 
 fn save(staff: ContractStaff, request: Request, product: Name, terms: Product) -> Response {
-  database.write(request, staff.caller, (state, _) => {
+  staff.write(request, state => {
     for at, name in terms.partitions { state.check_partition(name, "partitions[{at}]") }
     state.products.put(product, terms)
     http.empty(204)
@@ -38,7 +38,7 @@ fn save(staff: ContractStaff, request: Request, product: Name, terms: Product) -
 }
 
 fn delete(staff: ContractStaff, request: Request, product: Name) -> Response {
-  database.write(request, staff.caller, (state, _) => {
+  staff.write(request, state => {
     if not state.products.has(product) { fail error.not_found() }
     state.products.remove(product)
     http.empty(204)

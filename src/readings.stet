@@ -33,7 +33,7 @@ fn submit(operator: Operator, request: Request, partition: Name, readings: Readi
   error.check(readings.start.plus(intervals - 1).is_supported(), "the readings end too late")
 
   by_interval = List.filled_by(intervals, at => readings.msu[at / intervals_each])
-  database.write(request, operator.caller, (state, _) => {
+  operator.write(request, state => {
     if not state.partitions.has(partition) { fail error.not_found() }
     record(edit state, partition, readings.start, by_interval)
     http.empty(204)
@@ -61,7 +61,7 @@ fn show_day(_: SignedIn<Text>, partition: Name, date: Date) -> DayReply {
 }
 
 fn delete_day(operator: Operator, request: Request, partition: Name, date: Date) -> Response {
-  database.write(request, operator.caller, (state, _) => {
+  operator.write(request, state => {
     if not state.readings.has((partition, date)) { fail error.not_found() }
     state.readings.remove((partition, date))
     http.empty(204)

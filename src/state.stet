@@ -79,28 +79,32 @@ pub State is saved_state.Stored {
     // A new table won't compile until it's listed here. Give it a rule in each function below.
     State { partitions: _, products: _, readings: _, jobs: _, trials: _ } = after
 
-    guard_roles(before, after, edit tx)
+    kept_contracts = tx.keeps_rule(
+      "only contract staff change contracts",
+      tx.role == Role.contracts.number or after.has_same_contracts(before),
+    )
+    proved require kept_contracts
+
+    kept_operations = tx.keeps_rule(
+      "only operators change operations",
+      tx.role == Role.operator.number or after.has_same_operations(before),
+    )
+    proved require kept_operations
+
     guard_references(before, after, edit tx)
     guard_quotas(before, after, edit tx)
   }
 }
 
-// The routes already refuse the wrong role, so these only act if one of them has a bug.
-fn guard_roles(before: State, after: State, edit tx: Tx) {
-  is_contract_staff = tx.role == Role.contracts.number
-  tx.guard_rule(
-    "only contract staff change contracts",
-    after.partitions.all_changes(before.partitions, (_, _, _) => is_contract_staff)
-      and after.products.all_changes(before.products, (_, _, _) => is_contract_staff),
-  )
+fn State.has_same_contracts(self, before: State) -> Bool {
+  @partitions.all_changes(before.partitions, (_, _, _) => false)
+    and @products.all_changes(before.products, (_, _, _) => false)
+}
 
-  is_operator = tx.role == Role.operator.number
-  tx.guard_rule(
-    "only operators change operations",
-    after.readings.all_changes(before.readings, (_, _, _) => is_operator)
-      and after.jobs.all_changes(before.jobs, (_, _, _) => is_operator)
-      and after.trials.all_changes(before.trials, (_, _, _) => is_operator),
-  )
+fn State.has_same_operations(self, before: State) -> Bool {
+  @readings.all_changes(before.readings, (_, _, _) => false)
+    and @jobs.all_changes(before.jobs, (_, _, _) => false)
+    and @trials.all_changes(before.trials, (_, _, _) => false)
 }
 
 fn guard_references(before: State, after: State, edit tx: Tx) {

@@ -44,14 +44,14 @@ fn show_report(_: SignedIn<Text>, request: Request, month: Month, trial: Name) -
 // The report is worked out before the change, so that it doesn't hold up other writers.
 fn save(operator: Operator, request: Request, month: Month, trial: Name, plan: Plan) -> Response {
   response = http.json_of(200, database.read(request, state => report_on(state, month, plan)))
-  database.write(request, operator.caller, (state, _) => {
+  operator.write(request, state => {
     state.trials.put(("{month}", trial), plan)
     response
   })
 }
 
 fn delete(operator: Operator, request: Request, month: Month, trial: Name) -> Response {
-  database.write(request, operator.caller, (state, _) => {
+  operator.write(request, state => {
     if not state.trials.has(("{month}", trial)) { fail error.not_found() }
     state.trials.remove(("{month}", trial))
     http.empty(204)
