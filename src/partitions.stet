@@ -26,10 +26,10 @@ fn save(staff: ContractStaff, request: Request, partition: Name) -> Response {
   })
 }
 
-// `State.rules` refuses this while anything refers to the partition.
 fn delete(staff: ContractStaff, request: Request, partition: Name) -> Response {
   staff.write(request, state => {
     if not state.partitions.has(partition) { fail error.not_found() }
+    if state.uses_partition(partition) { fail error.conflict("The partition is still in use.") }
     state.partitions.remove(partition)
     http.empty(204)
   })

@@ -1,6 +1,7 @@
 // The routes for usage readings.
 import error
 import json { Json }
+import time
 import server/http { Request, Response, SignedIn }
 import server/verbs { Verbs }
 import ./access { Operator }
@@ -42,6 +43,10 @@ fn submit(operator: Operator, request: Request, partition: Name, readings: Readi
 
 // Replaces the readings for the intervals from `start` on, and keeps the rest of each day.
 fn record(edit state: State, partition: Str, start: Time, by_interval: [Msu]) {
+  claim every key: (Text, time.Date) {
+    key.0 == partition or state.readings.row(key) == (old state).readings.row(key)
+  }
+
   var done = 0
   while done < by_interval.size {
     from = start.plus(done)

@@ -76,7 +76,7 @@ pub State is saved_state.Stored {
   keeps_members = true
 
   fn rules(before: State, after: State, edit tx: Tx) {
-    // A new table won't compile until it's listed here. Give it a rule in each function below.
+    // A new table won't compile until it's listed here. Give it a role, a quota and any references.
     State { partitions: _, products: _, readings: _, jobs: _, trials: _ } = after
 
     kept_contracts = tx.keeps_rule(
@@ -91,7 +91,19 @@ pub State is saved_state.Stored {
     )
     proved require kept_operations
 
-    guard_references(before, after, edit tx)
+    kept_references =
+      tx.keeps_rule("rows refer to partitions that exist", after.has_partitions_of_new_rows(before))
+    proved require kept_references
+
+    kept_partitions =
+      tx.keeps_rule("a partition that's in use stays", after.has_kept_used_partitions(before))
+    proved require kept_partitions
+
+    // Those two only look at the rows that changed. This is what they're for, said of every row.
+    if not tx.skips_proof {
+      proved require if before.has_no_orphans() { after.has_no_orphans() }
+    }
+
     guard_quotas(before, after, edit tx)
   }
 }
@@ -107,37 +119,48 @@ fn State.has_same_operations(self, before: State) -> Bool {
     and @trials.all_changes(before.trials, (_, _, _) => false)
 }
 
-fn guard_references(before: State, after: State, edit tx: Tx) {
-  tx.guard_rule(
-    "rows refer to partitions that exist",
-    after.readings.all_changes(before.readings, ((name, _), _, _) => after.partitions.has(name))
-      and after.jobs.all_new_values(
-        before.jobs,
-        job => job.partition,
-        name => after.partitions.has(name),
-      )
-      and after.products.all_new_values(
-        before.products,
-        product => product.partitions,
-        names => names.all(name => after.partitions.has(name)),
-      ),
+fn State.has_partitions_of_new_rows(self, before: State) -> Bool {
+  @readings.all_changes(
+    before.readings,
+    ((name, _), _, day) => day is none or @partitions.has(name),
   )
+    and @jobs.all_new_values(before.jobs, job => job.partition, name => @partitions.has(name))
+    and @products.all_new_values(
+      before.products,
+      product => product.partitions,
+      names => names.all(name => @partitions.has(name)),
+    )
+}
 
-  tx.guard_rule(
-    "a partition that's in use stays",
-    after.partitions.all_changes(
-      before.partitions,
-      (name, _, row) => row is not none or not after.uses_partition(name),
-    ),
-    message: "The partition is still in use.",
+fn State.has_kept_used_partitions(self, before: State) -> Bool {
+  @partitions.all_changes(
+    before.partitions,
+    (name, _, row) => row is not none or not @uses_partition(name),
   )
 }
 
-fn State.uses_partition(self, name: Str) -> Bool {
+pub fn State.uses_partition(self, name: Str) -> Bool {
   @readings.count_under(name) > 0
     or @jobs.count_by(it => it.partition, name) > 0
     or @products.all().values().any(product => product.partitions.has(Name(name)))
 }
+
+// Every partition that a reading, a job or a product names exists.
+spec fn State.has_no_orphans(self) -> Bool {
+  (every key: (Text, time.Date) {
+    if @readings.row(key) is not none { @partitions.has(key.0) }
+  })
+    and (every key: (Text, Text) {
+      if @jobs.row(key) is some(job) { @partitions.has(job.partition) }
+    })
+    and every key: Text {
+      if @products.row(key) is some(product) {
+        every name in product.partitions { @partitions.has(name) }
+      }
+    }
+}
+
+pub proof fn new_state_has_no_orphans() { claim State {}.has_no_orphans() }
 
 fn guard_quotas(before: State, after: State, edit tx: Tx) {
   tx.guard_rule(

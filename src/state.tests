@@ -3,10 +3,18 @@
 import ./pricing { Tier }
 import ./samples { at }
 
+fn with_prod() -> State {
+  var state = State {}
+  state.partitions.put("prod", Partition {})
+  state
+}
+
 // Whether the rules let this role make an edit, starting from a State that has the partition prod.
 fn is_allowed(role: Role, make_edit: fn(edit State)) -> Bool {
-  var before = State {}
-  before.partitions.put("prod", Partition {})
+  is_allowed_from(with_prod(), role, make_edit)
+}
+
+fn is_allowed_from(before: State, role: Role, make_edit: fn(edit State)) -> Bool {
   var after = copy before, tx = saved_state.fake_tx("someone", Moment.epoch(), role.number)
   make_edit(edit after)
   saved_state.run_rules(before, after, edit tx)
@@ -47,6 +55,38 @@ test "each table is changed by one role" {
   expect is_allowed(role, state => add_days(edit state, 1)) == (role is :operator)
   expect is_allowed(role, state => add_jobs(edit state, 1)) == (role is :operator)
   expect is_allowed(role, state => add_trials(edit state, 1)) == (role is :operator)
+}
+
+test "removing a row takes the same role as adding it" {
+  var full = with_prod()
+  add_products(edit full, 1)
+  add_days(edit full, 1)
+  add_jobs(edit full, 1)
+  add_trials(edit full, 1)
+
+  role = each(Role.all)
+  day = time.Date.from_day_number(0)
+  expect is_allowed_from(full, role, state => state.products.remove("0")) == (role is :contracts)
+  expect is_allowed_from(full, role, state => state.readings.remove(("prod", day)))
+    == (role is :operator)
+  expect is_allowed_from(full, role, state => state.jobs.remove(("2027-01", "0")))
+    == (role is :operator)
+  expect is_allowed_from(full, role, state => state.trials.remove(("2027-01", "0")))
+    == (role is :operator)
+}
+
+test "a partition stays just while a row refers to it" {
+  used: Name = each("prod", "prod-2")
+  var before = with_prod()
+  before.partitions.put("prod-2", Partition {})
+  match each(0..3) {
+    0 => add_products(edit before, 1, used)
+    1 => add_days(edit before, 1, used)
+    else => add_jobs(edit before, 1, used)
+  }
+
+  expect is_allowed_from(before, :contracts, state => state.partitions.remove("prod"))
+    == (used != "prod")
 }
 
 test "rows refer to partitions that exist" {
