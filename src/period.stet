@@ -11,8 +11,13 @@ const days_before = 1
 const days_after = 2
 
 pub type Period { first: Time, pub readonly month: Span, pub readonly size: Size }
+  claim @first.interval >= 0 and @first.interval % 288 == 0 and @size % 288 == 0
+  claim @month.start == 288 and @size == @month.end + 2 * 288
 
 pub fn Period.new(month: Month) -> Period {
+  claim result.interval_at(result.month.start) == 288 * month.first_day().day_number()
+  claim result.interval_at(result.month.end) == 288 * (month.last_day().day_number() + 1)
+
   start = days_before * intervals_per_day
   end = start + month.last_day().day * intervals_per_day
   Period {
@@ -29,11 +34,18 @@ pub fn Period.position_of(self, when: Time) -> Int { when.interval - @first.inte
 // The same for claims, where the arithmetic is exact.
 pub spec fn Period.position(self, when: Time) -> Int { when.interval - @first.interval }
 
+pub spec fn Period.interval_at(self, position: Int) -> Int { @first.interval + position }
+
 pub fn Period.is_in_month(self, when: Time) -> Bool {
   @month.start <= @position_of(when) < @month.end
 }
 
-pub fn Period.dates(self) -> List<time.Date> { @first.date().through(@time_at(@size - 1).date()) }
+pub fn Period.dates(self) -> List<time.Date> {
+  claim result.size * 288 == @size
+  claim every number, date in result { 288 * time.epoch_day(date) == @interval_at(288 * number) }
+
+  @first.date().through(@time_at(@size - 1).date())
+}
 
 test "a period has its month's days and the margins" {
   leap_february = Period(time.YearMonth { year: 2028, month: 2 })

@@ -1,4 +1,5 @@
 // Everything that's stored about one month, copied out of the store so that it can be worked on.
+import time
 import ./calendar { Month }
 import ./period { Period }
 import ./state { Day, Job, Product, State }
@@ -12,6 +13,11 @@ pub data Records {
 }
 
 pub fn Records.new(state: State, month: Month) -> Records {
+  claim result.period == Period(month)
+  claim every name: Text { result.readings.has(name) == state.partitions.has(name) }
+  claim every name, readings in result.readings { are_stored(readings, state, name, result.period) }
+  claim result.products == state.products.entries()
+
   period = Period(month)
   readings = Map.of(state.partitions.all().keys(), name => (name, readings_in(state, name, period)))
   Records {
@@ -29,7 +35,31 @@ fn jobs_in(state: State, month: Month) -> List<(Text, Job)> {
 }
 
 fn readings_in(state: State, partition: Str, period: Period) -> List<Msu?> {
-  period.dates().flat_map(date => (state.readings.get((partition, date)) else Day.unread()).msu)
+  claim are_stored(result, state, partition, period)
+
+  var readings = List<Msu?>()
+  for number, date in period.dates() {
+    invariant readings.size == 288 * number
+    invariant every at in 0..readings.size {
+      readings[at] == state.reading_at(partition, period.interval_at(at))
+    }
+
+    day = state.readings.get((partition, date)) else Day.unread()
+    prove time.date_of_epoch_day(time.epoch_day(date)) == date
+    prove every at in 0..288 {
+      day.msu[at] == state.reading_at(partition, period.interval_at(288 * number + at))
+    }
+
+    readings.extend(day.msu)
+  }
+
+  readings
+}
+
+spec fn are_stored(readings: [Msu?], state: State, partition: Str, period: Period) -> Bool {
+  readings.size == period.size and every at in 0..period.size {
+    readings[at] == state.reading_at(partition, period.interval_at(at))
+  }
 }
 
 // An interval with no reading counts as no use. Replies list those as gaps.

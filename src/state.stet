@@ -62,6 +62,12 @@ pub fn State.jobs_of(self, month: time.YearMonth) -> List<(Text, Job)> {
   @jobs.all().under("{month}").to_list().map((((_, name), job)) => (name, job))
 }
 
+// The reading that's stored for an interval, which is counted as a `Time`'s is.
+pub spec fn State.reading_at(self, partition: Str, interval: Int) -> Msu? {
+  day = @readings.row((partition, time.date_of_epoch_day(interval.floor_div(288)))) else return none
+  day.msu[interval.floor_mod(288)]
+}
+
 // Refuses a request whose `field` names a partition that doesn't exist.
 pub fn State.check_partition(self, name: Str, field: Str) {
   if not @partitions.has(name) {
