@@ -16,6 +16,7 @@ pub fn Records.new(state: State, month: Month) -> Records {
   claim result.period == Period(month)
   claim every name: Text { result.readings.has(name) == state.partitions.has(name) }
   claim every name, readings in result.readings { are_stored(readings, state, name, result.period) }
+  claim are_jobs_of(result.jobs, state, month)
   claim result.products == state.products.entries()
 
   period = Period(month)
@@ -29,9 +30,26 @@ pub fn Records.new(state: State, month: Month) -> Records {
 }
 
 fn jobs_in(state: State, month: Month) -> List<(Text, Job)> {
+  claim are_jobs_of(result, state, month)
+
   start = calendar.midnight(month.first_day())
   earlier = state.jobs_of(start.plus(-1).date().year_month())
   earlier.filter(((_, job)) => job.end() > start) + state.jobs_of(month)
+}
+
+// They're the jobs that are stored under the month, and those under the month before that ran past
+// its end.
+spec fn are_jobs_of(jobs: [(Text, Job)], state: State, month: Month) -> Bool {
+  first_day = time.epoch_day(month.first_day())
+  month_before = time.date_of_epoch_day(first_day - 1).year_month()
+  every name: Text {
+    every job: Job {
+      jobs.has((name, job))
+        == (state.has_job(month, name, job)
+          or (state.has_job(month_before, name, job)
+            and job.start.interval + job.minutes / 5 > 288 * first_day))
+    }
+  }
 }
 
 fn readings_in(state: State, partition: Str, period: Period) -> List<Msu?> {

@@ -59,7 +59,15 @@ pub const database = saved_state.Database<State>.new()
 
 // The jobs that start in a month, with their names.
 pub fn State.jobs_of(self, month: time.YearMonth) -> List<(Text, Job)> {
+  claim every name: Text {
+    every job: Job { result.has((name, job)) == @has_job(month, name, job) }
+  }
+
   @jobs.all().under("{month}").to_list().map((((_, name), job)) => (name, job))
+}
+
+pub spec fn State.has_job(self, month: time.YearMonth, name: Text, job: Job) -> Bool {
+  @jobs.row(("{month}", name)) == job
 }
 
 // The reading that's stored for an interval, which is counted as a `Time`'s is.
