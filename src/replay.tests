@@ -38,13 +38,54 @@ test "jobs can't have used more than their partition did" {
 }
 
 type Few = Int where 0 <= it <= 6
-data SmallJob { recorded_start: Few, planned_start: Few, extra_intervals: Few, msu: Few }
+type Start = Int where 0 <= it <= 17
+type Position = Int where 0 <= it < 24
+data SmallJob { recorded_start: Start, planned_start: Start, extra_intervals: Few, msu: Few }
+
+data Queued { used: List<Msu>, finishes: List<Size?>, largest_backlog: Int, unfinished: Int }
 
 // The model follows each unit of work through two queues, with no sums or running totals.
+// `background` is the work that isn't a job's, or none where there's no reading.
+fn queue_every_unit(background: [Msu?], runs: [Run], cap: Msu?, month: Span) -> Queued {
+  // A job's unit is the interval in which it came due.
+  var other_units = 0, job_units = Deque<Int>()
+  var used = List<Msu>(), largest_backlog = 0
+  var finishes: List<Size?> = runs.map(_ => none)
+  for now, own in background {
+    other_units += own else 0
+    for run in runs {
+      if run.planned_start <= now < run.planned_start + run.intervals {
+        for _ in 0..run.msu { job_units.push_back(now) }
+      }
+    }
+
+    used.push(0)
+    while own is some(own_units) {
+      is_exempt = now < month.start or (now >= month.end and used[now] < own_units)
+      if not is_exempt and cap is some(most) and used[now] >= most { break }
+      if other_units > 0 { other_units -= 1 } else if job_units.pop_front() is none { break }
+      used[now] += 1
+    }
+
+    largest_backlog = max(largest_backlog, other_units + job_units.size)
+    for number, run in runs {
+      last = run.planned_start + run.intervals - 1
+      if finishes[number] is none and now >= last and job_units.all(due => due > last) {
+        finishes[number] = now + 1
+      }
+    }
+  }
+
+  Queued { used, finishes, largest_backlog, unfinished: other_units + job_units.size }
+}
+
 test "a replay agrees with queuing every unit" (
-  background: [Few; 24],
+  other_work: [Few; 24],
   small_jobs: [SmallJob; 3],
-  cap: Few,
+  half_cap: Few?,
+  gaps: [Position?; 6],
+  before_month: Few,
+  after_month: Few,
 ) {
   runs = small_jobs.map(
     small => job(
@@ -54,41 +95,26 @@ test "a replay agrees with queuing every unit" (
       small.msu + 1,
     )
   )
-  var readings: List<Msu?> = background.map(msu => some(msu))
+
+  var background: List<Msu?> = other_work.map(msu => some(msu))
+  for gap in gaps {
+    if gap is some(at) { background[at] = none }
+  }
+
+  // Where a job ran, there's a reading after all.
+  var readings = copy background
   for run in runs {
     for at in run.recorded_start..run.recorded_start + run.intervals {
+      background[at] = background[at] else 0
       readings[at] = (readings[at] else 0) + run.msu
     }
   }
 
-  // A job's unit is the interval in which it came due.
-  var other_units = 0
-  var job_units = Deque<Int>()
-  var used = List<Msu>()
-  var finishes: List<Size?> = runs.map(_ => none)
-  for now in 0..24 {
-    other_units += background[now]
-    for run in runs {
-      if run.planned_start <= now < run.planned_start + run.intervals {
-        for _ in 0..run.msu { job_units.push_back(now) }
-      }
-    }
-
-    used.push(0)
-    for _ in 0..2 * cap {
-      if other_units > 0 { other_units -= 1 } else if job_units.pop_front() is none { break }
-      used[now] += 1
-    }
-
-    for number, run in runs {
-      last = run.planned_start + run.intervals - 1
-      if finishes[number] is none and now >= last and job_units.all(due => due > last) {
-        finishes[number] = now + 1
-      }
-    }
-  }
-
-  replayed = replay(readings, runs, 2 * cap, Span { start: 0, end: 24 })
-  expect replayed.used == used and replayed.unfinished == other_units + job_units.size
-  expect runs.map(run => replayed.finish_of(run)) == finishes
+  cap = half_cap.map(half => Msu(2 * half))
+  month = Span { start: before_month, end: 24 - after_month }
+  model = queue_every_unit(background, runs, cap, month)
+  replayed = replay(readings, runs, cap else max_msu, month)
+  expect replayed.used == model.used and replayed.unfinished == model.unfinished
+  expect replayed.largest_backlog == model.largest_backlog
+  expect runs.map(run => replayed.finish_of(run)) == model.finishes
 }
