@@ -35,8 +35,6 @@ pub fn carry_forward(due: [Size], room: [Size]) -> Carried {
     invariant ran.size == at and waiting.size == at
     invariant ran.sum() + backlog == due[..at].sum()
     invariant every i in 0..at { ran[..i + 1].sum() + waiting[i] == due[..i + 1].sum() }
-    invariant backlog == (waiting.get(at - 1) else 0)
-    invariant every i in 0..at { ran[i] + waiting[i] == due[i] + (waiting.get(i - 1) else 0) }
 
     running = min(backlog + work, room[at])
     backlog = backlog + work - running

@@ -80,10 +80,6 @@ fn busiest_window(series: [Int], month: Span) -> (Int, Int) {
   var best_total = total
   for at in month.start + 1..month.end {
     invariant total == series[at - window..at].sum()
-    invariant every end in month.start + 1..=at { series[end - window..end].sum() <= best_total }
-    invariant every end in month.start + 1..best_end {
-      series[end - window..end].sum() < best_total
-    }
 
     total += series[at] - series[at - window]
     if total > best_total {

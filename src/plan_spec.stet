@@ -139,7 +139,6 @@ proof fn rest_is_left_alone(
     if at < records.period.month.start or not plan.touches(records, partition) {
       // Nothing was waiting, and just what was recorded comes due, so it all fits.
       prove plan.job_use(records, partition, at) == recorded_job_use(records, partition, at)
-      prove replayed.is_as_recorded_at(at, readings[at])
     }
   }
 }

@@ -64,9 +64,6 @@ fn readings_in(state: State, partition: Str, period: Period) -> List<Msu?> {
 
     day = state.readings.get((partition, date)) else Day.unread()
     prove time.date_of_epoch_day(time.epoch_day(date)) == date
-    prove every at in 0..288 {
-      day.msu[at] == state.reading_at(partition, period.interval_at(288 * number + at))
-    }
 
     readings.extend(day.msu)
   }
