@@ -32,6 +32,9 @@ The spec is a short brief. Each of these was decided as written here, and each c
 6. Only contract staff change prices and partitions, and only operators change readings, jobs and
    trials. Strangers see nothing.
 7. What the service has acknowledged is still there after a crash.
+8. A trial leaves the day before the month as recorded, and any partition that it doesn't touch.
+9. A trial that saves money, misses no deadline and finishes its work is always recommended.
+10. Every partition that a product, a reading or a job names exists.
 
 ## Other rules
 - A reading replaces any earlier one for the same time. One request may cover up to 62 days, in

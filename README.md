@@ -79,27 +79,62 @@ lower-case letters, digits, `-` and `_`. An error has an `error` code, a `messag
 
 ## What's proved, and what's tested
 
-Proved of the calculation, for every input on which it returns:
+The proofs cover every input on which the code returns. That it doesn't panic instead, which would
+be a 500, is only tested.
+
+Proved of loading a month (src/records.stet):
+- It has every stored product, and each partition's stored reading for every five minutes from the
+  day before the month to two days after it.
+- It has every job that's stored under the month, or under the month before and ran past its end,
+  and no other.
+
+Proved of a bill (src/billing.stet):
 - A product's peak is the month's highest four-hour average of its partitions' use added together at
-  each moment, rounded up to a whole MSU.
-- Its charge is the sum of each of those MSUs' tier prices, and a lower peak never costs more.
-- In every partition of a trial, the work that runs and the work that's unfinished add up to exactly
-  what was recorded, and a capped partition stays within its cap throughout the month.
-- In a partition's replay, the jobs' work never runs before it's due, and during the month it only
-  waits while the partition is at its cap or has no reading. A job isn't called finished until all
-  the job work that was waiting at its planned end has run.
-- A trial is recommended only if no work is unfinished and each of the month's jobs finishes by its
-  deadline in the replay. If no job is listed late, nothing is unfinished and it saves money, it is
-  recommended.
+  each moment, rounded up to a whole MSU. Of equal peaks, the earliest is given.
+- Its charge is the sum of each of those MSUs' tier prices, and a lower peak never costs more. The
+  total is the sum of the charges.
+
+Proved of a trial's replay of each partition (src/plan.stet):
+- It holds that partition's jobs at their moved times, and the rest of its readings as other work.
+  Neither kind runs before it's due.
+- The work that runs and the work that's unfinished add up to exactly what was recorded.
+- A capped partition stays within its cap throughout the month, and nothing runs where there's no
+  reading. Work only waits while there's no room, and other work never waits for a job.
+- The day before the month runs as recorded. So does all of a partition with no cap and no moved job.
+
+Proved of a trial's report (src/report.stet):
+- It's recommended if, and only if, it saves money, leaves no work unfinished, and each of the
+  month's jobs is done by its deadline. A job is done once its planned end has come, and its
+  partition has run all the job work that was due before then.
+- `late_jobs` lists just the jobs that aren't done in time, each with the first time that it's done.
+  `objections` has just the reasons that apply.
+- `savings` is the bill for the recorded use less the bill for the replayed use. A product costs the
+  same in both if the plan touches none of its partitions.
+- `work` has each partition's figures from its readings and its replay, and they add up.
+- `gaps` names just the partitions that lack a reading in one of the month's windows.
+- A plan is refused just if it names an unknown partition or job, or moves a job out of the month or
+  onto a missing reading, or if the recorded jobs use more than a reading.
+
+Proved of the stored data, for every route (src/state.stet):
+- Only contract staff change partitions and products, and only operators change readings, jobs and
+  trials. Each write checks its caller's role, and the proof is that no route gets round that.
+- Every partition that a product, a reading or a job names exists. A stored trial may name one that
+  has been removed, and then its report is refused.
+
+Those proofs, and the ones of loading a month, assume that Stet's store works as it says.
 
 Only tested:
-- Turning times into intervals and months, finding a month's readings and jobs, and giving each
-  partition's replay its own jobs at their moved times.
-- That the two bills in a report are made from the recorded and the replayed use, and the details in
-  `late_jobs`, `work` and `gaps`.
-- Which work runs first under a cap, against a model that queues every unit.
-- The routes, signing in, simultaneous requests, and surviving crashes and disk faults.
+- Reading and showing times in Brasília's zone.
+- That a reading or a job is stored under the right time and month, and that no job is loaded twice,
+  against plain lists of what was sent around the turn of a month.
+- That a route loads the month and the plan that were asked for, and sends the bill or the report
+  that was worked out. Also that valid changes are accepted, and which error a refusal gives.
+- The minutes and times in `gaps`.
+- Signing in and finding a caller's role, that strangers see nothing, simultaneous requests, and
+  surviving crashes and disk faults.
 - The largest month that the quotas allow, on the built program.
 
-Checked on every change to the stored data: that the right role made it, that products, readings and
-jobs refer to partitions that exist, and the quotas.
+A replay is also tested against a model that queues every unit, with missing readings and time on
+both sides of the month.
+
+Checked on every change to the stored data, and not proved: the quotas.
