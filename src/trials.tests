@@ -44,6 +44,19 @@ test "a recommendation is withdrawn when a deadline is brought forward" {
   })
 }
 
+test "a retry doesn't bring back a recommendation that was withdrawn" {
+  with_bank(bank => {
+    set_up_night(bank)
+    retrying = bank.otto.with_header("idempotency-key", "first-try")
+    expect retrying.put(night_cap, `{"caps":{"prod":100}}`).json_at("recommended") == "true"
+    _ = bank.add_job("ledger", "2027-01-05T22:00", 240, 100, "2027-01-06T05:55")
+
+    reply = retrying.put(night_cap, `{"caps":{"prod":100}}`)
+    expect reply.json_at("recommended") == "false"
+      and reply.json_at("objections") == `["late_jobs"]`
+  })
+}
+
 test "a job from the month before counts only if it ran past midnight" {
   with_bank(bank => {
     _ = bank.submit("prod", "2026-12-31T22:00", 240, [100, 0])
