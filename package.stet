@@ -8,3 +8,5 @@ limits src/main.stet
   may edit ($DATA or data) including $MORE_DATA
   // A change that called this would be left out of the proofs of `State.rules`.
   nobody may use saved_state.Tx.skip_proof
+  // The other modules write by a role's `write`, which lets no figures into a stored response.
+  only src/access, src/accounts may use saved_state.Database.write

@@ -39,7 +39,10 @@ pub Operator is Caller<Text> {
   }
 }
 
-pub type Change = pure fn(edit State) -> Response fails error.Error
+// A change has no reply of its own, and `write` responds with 204. The store keeps that response
+// for a request that repeats an idempotency key, by which time any figure in it could be out of
+// date.
+pub type Change = pure fn(edit State) fails error.Error
 
 // These ask for the role again inside the change, since that's the role that `State.rules` is
 // proved for. A proof doesn't know that it's the one that `admit` saw.
@@ -47,6 +50,7 @@ pub inline fn ContractStaff.write(self, request: Request, change: Change) -> Res
   database.write(request, @caller, (state, tx) => {
     permit(tx.role, :contracts)
     change(edit state)
+    http.empty(204)
   })
 }
 
@@ -54,6 +58,7 @@ pub inline fn Operator.write(self, request: Request, change: Change) -> Response
   database.write(request, @caller, (state, tx) => {
     permit(tx.role, :operator)
     change(edit state)
+    http.empty(204)
   })
 }
 

@@ -31,7 +31,6 @@ fn save(operator: Operator, request: Request, month: Month, job: Name, run: Job)
   operator.write(request, state => {
     state.check_partition(run.partition, "partition")
     state.jobs.put(("{month}", job), run)
-    http.empty(204)
   })
 }
 
@@ -39,6 +38,5 @@ fn delete(operator: Operator, request: Request, month: Month, job: Name) -> Resp
   operator.write(request, state => {
     if not state.jobs.has(("{month}", job)) { fail error.not_found() }
     state.jobs.remove(("{month}", job))
-    http.empty(204)
   })
 }

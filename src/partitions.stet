@@ -20,10 +20,7 @@ fn list(_: SignedIn<Text>, request: Request) -> PartitionList {
 }
 
 fn save(staff: ContractStaff, request: Request, partition: Name) -> Response {
-  staff.write(request, state => {
-    state.partitions.put(partition, Partition {})
-    http.empty(204)
-  })
+  staff.write(request, state => state.partitions.put(partition, Partition {}))
 }
 
 fn delete(staff: ContractStaff, request: Request, partition: Name) -> Response {
@@ -31,6 +28,5 @@ fn delete(staff: ContractStaff, request: Request, partition: Name) -> Response {
     if not state.partitions.has(partition) { fail error.not_found() }
     if state.uses_partition(partition) { fail error.conflict("The partition is still in use.") }
     state.partitions.remove(partition)
-    http.empty(204)
   })
 }

@@ -33,7 +33,6 @@ fn save(staff: ContractStaff, request: Request, product: Name, terms: Product) -
   staff.write(request, state => {
     for at, name in terms.partitions { state.check_partition(name, "partitions[{at}]") }
     state.products.put(product, terms)
-    http.empty(204)
   })
 }
 
@@ -41,6 +40,5 @@ fn delete(staff: ContractStaff, request: Request, product: Name) -> Response {
   staff.write(request, state => {
     if not state.products.has(product) { fail error.not_found() }
     state.products.remove(product)
-    http.empty(204)
   })
 }

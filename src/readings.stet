@@ -37,7 +37,6 @@ fn submit(operator: Operator, request: Request, partition: Name, readings: Readi
   operator.write(request, state => {
     if not state.partitions.has(partition) { fail error.not_found() }
     record(edit state, partition, readings.start, by_interval)
-    http.empty(204)
   })
 }
 
@@ -69,6 +68,5 @@ fn delete_day(operator: Operator, request: Request, partition: Name, date: Date)
   operator.write(request, state => {
     if not state.readings.has((partition, date)) { fail error.not_found() }
     state.readings.remove((partition, date))
-    http.empty(204)
   })
 }

@@ -41,20 +41,18 @@ fn show_report(_: SignedIn<Text>, request: Request, month: Month, trial: Name) -
   })
 }
 
-// The report is worked out before the change, so that it doesn't hold up other writers.
+// The report is worked out before the change, so that it doesn't hold up other writers. A request
+// that repeats an idempotency key skips the change, and still gets a new report.
 fn save(operator: Operator, request: Request, month: Month, trial: Name, plan: Plan) -> Response {
   response = http.json_of(200, database.read(request, state => report_on(state, month, plan)))
-  operator.write(request, state => {
-    state.trials.put(("{month}", trial), plan)
-    response
-  })
+  _ = operator.write(request, state => state.trials.put(("{month}", trial), plan))
+  response
 }
 
 fn delete(operator: Operator, request: Request, month: Month, trial: Name) -> Response {
   operator.write(request, state => {
     if not state.trials.has(("{month}", trial)) { fail error.not_found() }
     state.trials.remove(("{month}", trial))
-    http.empty(204)
   })
 }
 

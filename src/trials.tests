@@ -57,6 +57,19 @@ test "a retry doesn't bring back a recommendation that was withdrawn" {
   })
 }
 
+test "a trial that isn't stored gets an error in place of its report" {
+  with_bank(bank => {
+    set_up_night(bank)
+    retrying = bank.otto.with_header("idempotency-key", "first-try")
+    _ = retrying.put(night_cap, `{"caps":{"prod":100}}`)
+    expect retrying.put(night_cap, `{"caps":{"prod":90}}`).text_at("error") == "key_reused"
+    expect bank.otto.get(night_cap).int_at("caps.prod") == 100
+
+    reply = simulate(() => bank.otto.put(night_cap, `{"caps":{"prod":110}}`))
+    if reply.end is :status(200) { expect bank.otto.get(night_cap).int_at("caps.prod") == 110 }
+  })
+}
+
 test "a job from the month before counts only if it ran past midnight" {
   with_bank(bank => {
     _ = bank.submit("prod", "2026-12-31T22:00", 240, [100, 0])
