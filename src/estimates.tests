@@ -39,6 +39,23 @@ test "an estimate lists the gaps in its readings" {
   })
 }
 
+test "gaps count just the missing minutes in the month's windows" {
+  with_bank(bank => {
+    for partition in ["dev", "prod"] {
+      _ = bank.submit(partition, "2026-12-31T00:00", 1440, [5; 32])
+    }
+
+    for date in ["2026-12-31", "2027-01-10", "2027-01-20"] {
+      _ = bank.otto.delete("/partitions/dev/readings/{date}")
+    }
+
+    reply = bank.otto.get("/months/2027-01/estimate")
+    expect reply.int_at("gaps.size") == 1
+    expect reply.int_at("gaps.0.missing_minutes") == 235 + 2 * 1440
+    expect reply.text_at("gaps.0.first_missing") == local("2026-12-31T20:05")
+  })
+}
+
 test "the first and last months work, and others don't exist" {
   with_bank(bank => {
     _ = bank.add_product("cics", ["prod"])

@@ -44,8 +44,8 @@ fn add_jobs(edit state: State, count: Int, partition: Name = "prod") {
   for number in 0..count { state.jobs.put(("2027-01", "{number}"), job) }
 }
 
-fn add_trials(edit state: State, count: Int) {
-  for number in 0..count { state.trials.put(("2027-01", "{number}"), Plan {}) }
+fn add_trials(edit state: State, count: Int, month: Str = "2027-01") {
+  for number in 0..count { state.trials.put((month, "{number}"), Plan {}) }
 }
 
 test "each table is changed by one role" {
@@ -102,4 +102,20 @@ test "each quota can be reached, and not passed" {
   expect is_allowed(:operator, state => add_days(edit state, 100_000 + extra)) == (extra == 0)
   expect is_allowed(:operator, state => add_jobs(edit state, 10_000 + extra)) == (extra == 0)
   expect is_allowed(:operator, state => add_trials(edit state, 1_000 + extra)) == (extra == 0)
+}
+
+test "a month that's full of jobs and trials leaves the next one its quotas" {
+  var full = with_prod()
+  add_jobs(edit full, 10_000)
+  add_trials(edit full, 1_000)
+  job = Job {
+    partition: "prod",
+    start: at("2027-02-05T22:00"),
+    minutes: 5,
+    msu: 1,
+    deadline: at("2027-02-06T06:00"),
+  }
+
+  expect is_allowed_from(full, :operator, state => state.jobs.put(("2027-02", "ledger"), job))
+  expect is_allowed_from(full, :operator, state => add_trials(edit state, 1, "2027-02"))
 }

@@ -1,3 +1,4 @@
+import json
 import server/scenarios { kill, start }
 import ./scenes { Bank, local, with_bank }
 
@@ -28,6 +29,33 @@ test "a trial is reported, survives a crash and leaves the estimate alone" {
 
     expect bank.otto.delete(night_cap).status() == 204
     expect bank.otto.get("{night_cap}/report").status() == 404
+  })
+}
+
+test "each month keeps its own trials, with all of their caps and moves" {
+  with_bank(bank => {
+    _ = bank.add_product("cics", ["prod"])
+    var sent = List<(Text, Text, Text)>()
+    for number, month in ["2026-12", "2027-01", "2027-02"] {
+      _ = bank.submit("prod", "{month}-05T18:00", 240, [50, 150, 50, 50])
+      _ = bank.add_job("ledger", "{month}-05T22:00", 240, 100, "{month}-06T06:00")
+      plan = json
+        .object()
+        .object("caps", json.object().put("prod", 90 + number))
+        .object("moves", json.object().put("ledger", local("{month}-05T20:00")))
+        .finish()
+      reply = bank.otto.put("/months/{month}/trials/early", plan)
+      expect reply.json_at("recommended") == "true"
+      sent.push(("/months/{month}/trials", plan, reply.body))
+    }
+
+    for (trials, plan, report) in sent {
+      expect bank.carla.get(trials).json_at("trials") == `["early"]`
+      expect bank.carla.get("{trials}/early").body == plan
+      expect bank.carla.get("{trials}/early/report").body == report
+      expect bank.otto.delete("{trials}/early").status() == 204
+      expect bank.carla.get(trials).json_at("trials") == `[]`
+    }
   })
 }
 
