@@ -10,7 +10,8 @@ jobs would then finish late. [NOTES.md](NOTES.md) has the choices that affect it
     ADMIN_NAME=admin ADMIN_PASSWORD='a long password' tmp/main
 
 It listens on `HOST` and `PORT` (127.0.0.1:8080), and keeps its data in the folder `DATA` (data).
-`ADMIN_NAME` and `ADMIN_PASSWORD` are only needed the first time.
+`ADMIN_NAME` and `ADMIN_PASSWORD` are only needed the first time. The data is held in memory, and a
+full quota of readings takes about 400 MB. A report on 100 partitions needs about 60 MB more.
 
 ## An example
 
@@ -74,7 +75,7 @@ lower-case letters, digits, `-` and `_`. An error has an `error` code, a `messag
 | `savings` | The recorded total less the trial's. It's negative if the trial costs more |
 | `recorded`, `trial` | Each product's peak, when that was, and its charge |
 | `late_jobs` | Each job that misses its deadline. `finish` is null if it never finishes |
-| `work` | For each partition, in MSU-minutes: `recorded` = `ran_in_month` + `ran_after_month` + `unfinished`, and the `largest_backlog` |
+| `work` | For each partition, in MSU-minutes: `recorded` = `ran_in_month` + `ran_after_month` + `unfinished`, and the `largest_backlog`. `ran_after_month` is negative if less ran after the month than was recorded there |
 | `gaps` | Partitions with missing readings, which could hide a higher peak |
 
 ## What's proved, and what's tested
@@ -129,6 +130,7 @@ Only tested:
   against plain lists of what was sent around the turn of a month.
 - That a route loads the month and the plan that were asked for, and sends the bill or the report
   that was worked out. Also that valid changes are accepted, and which error a refusal gives.
+- That each report that's sent is from the current records, even when a request is repeated.
 - The minutes and times in `gaps`.
 - Signing in and finding a caller's role, that strangers see nothing, simultaneous requests, and
   surviving crashes and disk faults.

@@ -10,7 +10,7 @@ pub data Work is Json {
   partition: Text,
   recorded: Int,
   ran_in_month: Int,
-  ran_after_month: Int,  // negative if a move brings work from the next month into this one
+  ran_after_month: Int,  // negative if a job's work there was moved earlier, or never ran
   unfinished: Int,
   largest_backlog: Int,
 }
