@@ -1,24 +1,8 @@
 # Notes
 
 ## Open questions for the owner
-The spec is a short brief. Each of these was decided as written here, and all but the last can change
-a figure or a verdict. The examples are at R$100 an MSU.
+The owner has decided these two as well. They're faults, and each becomes a rule with its fix.
 
-1. **Which days make up a month?** A calendar month in Brasília time (UTC−03:00). Some vendors
-   bill from the 2nd to the 1st.
-2. **How is the peak rounded?** The average is taken every five minutes, and the highest is rounded
-   up to a whole MSU. A vendor that averages those over each hour may bill slightly less.
-3. **Are tiers graduated?** Yes: each MSU costs the price of the tier that it falls in. There is no
-   base fee, and a product's current tiers and partitions apply to every month.
-4. **Is a cap hard or soft?** Hard: the partition never uses more than the cap in any five minutes.
-   A soft cap, which only acts once the rolling average reaches it, isn't modeled.
-5. **What runs first under a cap?** Work that isn't a recorded job, and then the jobs' work, oldest
-   first. A delayed job catches up as fast as the cap allows, so one that can't use more processors
-   than it did would finish later than reported. A 10 MSU job that's held back for all four of its
-   hours is reported as done in 25 minutes if 100 MSU is then free. The alternative is to hold each
-   job to its recorded rate, which would recommend fewer caps.
-6. **Does a job that was already late count against a trial?** Yes. The spec says "never", so any
-   late job in the month does, even in a partition that the trial doesn't touch.
 7. **Should gaps in the readings stop a recommendation?** They don't, so that a month can be
    planned before it ends. Every estimate and report lists its gaps. But a gap can make up a saving:
    moving a job to a time when another of its product's partitions has no reading, and really used
@@ -28,22 +12,6 @@ a figure or a verdict. The examples are at R$100 an MSU.
    that month's peak. The report says how much there is. Moving a four-hour job of 100 MSU from
    16:00 to 23:55 on 31 January is recommended as saving R$9,700, and can add R$10,000 to February.
    The alternative is to price both months, or to object to any such work.
-9. **How long may work that isn't a job wait?** For as long as it takes, since it has no deadline. A
-   cap whose backlog of online work takes three weeks to clear is recommended, and only
-   `largest_backlog` shows it. The alternative is a longest wait for each partition.
-10. **Does a cap end with its month?** Not for that month's work. A job that runs past the last
-    midnight only gets what the next month's work leaves under the cap, so it can be reported as
-    never finishing though the cap never held it back in its own month. Lifting the cap at midnight
-    would recommend more trials.
-11. **Should readings that cover more than five minutes be accepted?** They are, as steady use, and
-    aren't listed as gaps. Daily averages turned a bill of R$15,000 into R$5,800. An hourly average
-    can also be less than a short job's rate, which stops the month's reports. The alternative is to
-    refuse such readings, or to flag them.
-12. **Should a job have an earliest start?** It has none, so running a job three weeks before its
-    input exists can be recommended. The alternative is one more time in each job.
-13. **How does an administrator lose access?** They can't. No administrator can remove another, even
-    one who's added later from the settings, so one who leaves can still read everything, and make
-    themselves an account with either role. The alternative is to let one remove another.
 
 ## Rules that must always hold
 1. A product is charged for the highest four-hour average of what its partitions used together, at
@@ -57,12 +25,19 @@ a figure or a verdict. The examples are at R$100 an MSU.
    trials. Strangers see nothing.
 7. What the service has acknowledged is still there after a crash.
 8. A trial leaves the day before the month as recorded, and any partition that it doesn't touch.
-9. A trial that saves money, misses no deadline and finishes its work is always recommended.
+9. A trial is recommended exactly when none of the five objections applies: `late_jobs`,
+   `unfinished_work`, `no_savings`, `missing_readings` and `long_wait`. They're listed in that order.
 10. Every partition that a product, a reading or a job names exists.
+11. Only an administrator can remove an administrator, and one always remains.
 
 ## Other rules
+- A month is a calendar month in Brasília time (UTC−03:00), and every reply gives its times in that.
+- The four-hour average is taken every five minutes, and the highest is rounded up to a whole MSU.
+- Tiers are graduated, and there's no base fee. A product's current tiers and partitions apply to
+  every month.
 - A reading replaces any earlier one for the same time. One request may cover up to 62 days, in
-  steps of 5 minutes to a day.
+  steps of 5 to 60 minutes, each of which counts as steady use. Readings that were stored in longer
+  steps stay, and aren't listed as gaps.
 - A missing reading counts as no use in a peak, and as no room for waiting work.
 - The month's first windows include the last 3 h 55 min of the month before, which a trial leaves
   as recorded. Of equal peaks, the earliest is reported.
@@ -72,20 +47,35 @@ a figure or a verdict. The examples are at R$100 an MSU.
   and also counts in the next month's trials if it runs into that month, where it can't be moved.
 - A job that finishes exactly at its deadline is on time. One that never finishes is late, however
   far off its deadline is.
+- Any late job in the month counts against a trial, even one that was already late, or is in a
+  partition that the trial doesn't touch.
 - Jobs whose work is due in the same five minutes share the room, so a job is only finished when
   all the job work due up to its end has run.
 - A move changes only a job's start. That has to be in the same month, and the whole job has to land
-  on readings. Nothing checks that its input would be ready, or the order of jobs.
+  on readings. A job has no earliest start, so nothing checks that its input would be ready, or the
+  order of jobs.
+- A cap is hard: the partition never uses more than it in any five minutes.
+- Under a cap, work that isn't a job runs first, and then the jobs' work, oldest first. A delayed job
+  catches up as fast as the cap allows, even above its recorded rate.
 - A cap lasts the whole month. A partition without one is taken to have room for 100,000 MSU, so add
   a cap at its real capacity to see whether moved jobs fit.
 - Work left at the month's end gets two more days, in whatever room the next month's readings leave
-  under the cap. After that it's unfinished.
+  under the cap. After that it's unfinished. The cap isn't lifted at midnight for that work, so a job
+  that runs past the month's end can be reported as never finishing.
+- A partition's longest wait is that of its work other than jobs, from the five minutes when it was
+  due to the five minutes when it ran. It's counted oldest first over the whole replay, including the
+  two days after the month, and time with no reading counts as waiting.
+- `long_wait` applies if some of that work never runs, or if any partition's longest wait is above
+  its limit. A trial's limit is a multiple of 5 from 0 to 44,640 minutes, or 15 if it gives none.
+  Limits never change the replay.
 - A trial stores only its plan. Its report always uses the current prices, readings and jobs, and is
   refused if the plan no longer fits them. A request that repeats an `idempotency-key` doesn't store
   the plan again, and still gets a current report on it.
 - A partition can't be removed while a product, a reading or a job refers to it.
 - Administrators come only from the settings. They can read the bank's data, but not change it.
   Removing an account keeps what that person stored.
+- An administrator can remove any who were added before them, but not themselves or a later one
+  (403). That ends the removed one's sign-ins at once, and the settings never add that name again.
 - Limits: the years 2020 to 2999, 100,000 MSU, R$1,000,000 an MSU, and names of 64 characters.
 - Quotas: 100 partitions, 200 products of 100 tiers, 100,000 days of readings over all partitions,
   and 10,000 jobs and 1,000 trials a month.
