@@ -32,7 +32,8 @@ call $carla PUT /products/cics '{"partitions":["prod"],
   "tiers":[{"from_msu":1,"price_per_msu":100},{"from_msu":101,"price_per_msu":50}]}'
 
 call $otto POST /partitions/prod/readings \
-  '{"start":"2027-01-05T18:00:00-03:00","interval_minutes":240,"msu":[50,150,50,50]}'
+  '{"start":"2027-01-05T18:00:00-03:00","interval_minutes":60,
+  "msu":[50,50,50,50,150,150,150,150,50,50,50,50,50,50,50,50]}'
 call $otto PUT /months/2027-01/jobs/ledger-05 '{"partition":"prod","msu":100,"minutes":240,
   "start":"2027-01-05T22:00:00-03:00","deadline":"2027-01-06T06:00:00-03:00"}'
 
@@ -68,6 +69,9 @@ Anyone who is signed in may read everything but the accounts. Each role changes 
 
 Use is in whole MSUs, and money in reais. Times are RFC 3339, on a five-minute boundary. Names have
 lower-case letters, digits, `-` and `_`. An error has an `error` code, a `message` and often a `field`.
+
+`interval_minutes` is at most 60, and five-minute readings are best. An hourly average can still
+flatten a peak. It can also be less than a short job's rate, and then the month's reports are refused.
 
 | A report's field | Meaning |
 |-|-|

@@ -7,8 +7,8 @@ test "each product is charged for the combined peak of its own partitions" {
   with_bank(bank => {
     _ = bank.add_product("cics", ["prod"])
     _ = bank.add_product("zos", ["prod", "dev"])
-    _ = bank.submit("prod", "2027-01-05T08:00", 240, [120, 40, 10])
-    _ = bank.submit("dev", "2027-01-05T08:00", 240, [10, 100, 110])
+    _ = bank.submit_levels("prod", "2027-01-05T08:00", 4, [120, 40, 10])
+    _ = bank.submit_levels("dev", "2027-01-05T08:00", 4, [10, 100, 110])
 
     reply = bank.carla.get("/months/2027-01/estimate")
     expect reply.int_at("bill.charges.0.peak_msu") == 120
@@ -23,7 +23,7 @@ test "each product is charged for the combined peak of its own partitions" {
 test "use just before midnight in Brasília counts in both months" {
   with_bank(bank => {
     _ = bank.add_product("cics", ["prod"])
-    _ = bank.submit("prod", "2026-12-31T20:00", 240, [96])
+    _ = bank.submit_levels("prod", "2026-12-31T20:00", 4, [96])
     expect bank.otto.get("/months/2026-12/estimate").int_at("bill.charges.0.peak_msu") == 96
     expect bank.otto.get("/months/2027-01/estimate").int_at("bill.charges.0.peak_msu") == 94
     expect bank.otto.get("/months/2027-02/estimate").int_at("bill.charges.0.peak_msu") == 0
@@ -32,8 +32,8 @@ test "use just before midnight in Brasília counts in both months" {
 
 test "an estimate lists the gaps in its readings" {
   with_bank(bank => {
-    _ = bank.submit("dev", "2026-12-31T00:00", 1440, [5; 32])
-    _ = bank.submit("prod", "2026-12-31T00:00", 1440, [5; 31])
+    _ = bank.submit_levels("dev", "2026-12-31T00:00", 24, [5; 32])
+    _ = bank.submit_levels("prod", "2026-12-31T00:00", 24, [5; 31])
     expect bank.otto.get("/months/2027-01/estimate").json_at("gaps")
       == `[{"partition":"prod","missing_minutes":1440,"first_missing":"2027-01-31T00:00:00-03:00"}]`
   })
@@ -42,7 +42,7 @@ test "an estimate lists the gaps in its readings" {
 test "gaps count just the missing minutes in the month's windows" {
   with_bank(bank => {
     for partition in ["dev", "prod"] {
-      _ = bank.submit(partition, "2026-12-31T00:00", 1440, [5; 32])
+      _ = bank.submit_levels(partition, "2026-12-31T00:00", 24, [5; 32])
     }
 
     for date in ["2026-12-31", "2027-01-10", "2027-01-20"] {

@@ -39,7 +39,8 @@ fn Night.store(self, bank: Bank) {
     .put("partitions", ["prod"])
     .put("tiers", [Tier { from_msu: 1, price_per_msu: @price.reais }])
   expect bank.carla.put("/products/cics", product.finish()).status() == 204
-  expect bank.submit("prod", "2027-01-05T22:00", 240, [other + 100, other, other]).status() == 204
+  expect bank.submit_levels("prod", "2027-01-05T22:00", 4, [other + 100, other, other]).status()
+    == 204
   expect bank.add_job("ledger", "2027-01-05T22:00", 240, 100, "2027-01-06T{@deadline.clock}")
       .status()
     == 204

@@ -19,14 +19,14 @@ fn set_up_team(name: Str) -> Customer {
   for partition in [name, "{name}-spare"] { _ = carla.put("/partitions/{partition}", "") }
 
   _ = bank.add_product(name, [name])
-  _ = bank.submit(name, "2027-01-05T18:00", 240, [50, 150, 50])
+  _ = bank.submit_levels(name, "2027-01-05T18:00", 4, [50, 150, 50])
   var moves = json.object()
   for job in [name, "{name}-spare"] {
     _ = bank.add_job(job, "2027-01-05T22:00", 240, 50, "2027-01-06T06:00", name)
     moves = moves.put(job, local("2027-01-05T21:00"))
   }
 
-  _ = bank.submit(name, "2027-01-09T00:00", 1440, [1, 1])
+  _ = bank.submit_levels(name, "2027-01-09T00:00", 24, [1, 1])
   _ = otto.delete("/partitions/{name}/readings/2027-01-09")
 
   plan = json

@@ -5,7 +5,7 @@ import time
 import server/http { Request, Response, SignedIn }
 import server/verbs { Verbs }
 import ./access { Operator }
-import ./calendar { Date, Minutes, Time, intervals_per_day, minutes_per_interval }
+import ./calendar { Date, Time, intervals_per_day, minutes_per_interval }
 import ./names { Name }
 import ./state { database, Day, State }
 import ./usage { Msu }
@@ -20,8 +20,12 @@ pub fn add_routes(edit router: http.Router<Text>) {
 
 const max_days_at_once = 62
 
+// An average over a longer time could hide most of a four-hour peak.
+type ReadingMinutes = Int
+  where 5 <= it <= 60 and it % minutes_per_interval == 0, "must be a multiple of 5, from 5 to 60"
+
 // Consecutive readings, each of which is the average use over `interval_minutes`.
-data Readings is Json { start: Time, interval_minutes: Minutes, msu: List<Msu> }
+data Readings is Json { start: Time, interval_minutes: ReadingMinutes, msu: List<Msu> }
 
 fn submit(operator: Operator, request: Request, partition: Name, readings: Readings) -> Response {
   intervals_each = readings.interval_minutes / minutes_per_interval

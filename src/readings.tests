@@ -34,9 +34,22 @@ test "bad readings are refused" {
     expect bank.submit("prod", "2027-01-05T00:00", 5, [1, -1]).text_at("field") == "msu[1]"
     expect bank.submit("prod", "2027-01-05T00:00", 5, [100_001]).text_at("field") == "msu[0]"
     expect bank.submit("prod", "2027-01-05T00:00", 5, []).status() == 400
-    expect bank.submit("prod", "2027-01-05T00:00", 1440, [1; 63]).status() == 400
+    expect bank.submit("prod", "2027-01-05T00:00", 60, [1; 62 * 24 + 1]).status() == 400
     expect bank.submit("prod", "2999-12-31T23:55", 10, [1]).status() == 400
     expect bank.otto.get("/partitions/prod/readings/2027-01-05").status() == 404
+  })
+}
+
+test "a reading can cover an hour, and no more" {
+  with_bank(bank => {
+    for minutes in [65, 1440] {
+      reply = bank.submit("prod", "2027-01-05T00:00", minutes, [1])
+      expect reply.status() == 400 and reply.text_at("field") == "interval_minutes"
+    }
+
+    expect bank.otto.get("/partitions/prod/readings/2027-01-05").status() == 404
+    expect bank.submit("prod", "2027-01-05T00:00", 60, [1]).status() == 204
+    expect stored(bank.otto, "2027-01-05", 11, 13) == "[1,null]"
   })
 }
 

@@ -72,12 +72,13 @@ fn Model.forget_job(edit self, name: JobName, start: Start) {
 fn Model.act(edit self, bank: Bank, action: Action) {
   match action {
     :submit(partition, start, length, msu) => {
-      reply = bank.submit(
-        partition.name,
-        @clock(start.step),
-        5 * length.steps,
-        msu.map(each => Int(each)),
-      )
+      levels = msu.map(each => Int(each))
+      reply = if length is :day {
+        bank.submit_levels(partition.name, @clock(start.step), 24, levels)
+      } else {
+        bank.submit(partition.name, @clock(start.step), 5 * length.steps, levels)
+      }
+
       expect reply.status() == 204
       var step = start.step
       for reading in msu {

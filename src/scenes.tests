@@ -45,6 +45,11 @@ pub fn Bank.submit(self, partition: Str, start: Str, minutes: Int, msu: [Int]) -
   @otto.post("/partitions/{partition}/readings", body.finish())
 }
 
+// Sends hourly readings, which stay at each level for `hours`.
+pub fn Bank.submit_levels(self, partition: Str, start: Str, hours: Size, levels: [Int]) -> Reply {
+  @submit(partition, start, 60, levels.flat_map(msu => List.filled(hours, msu)))
+}
+
 // The product costs R$100 for each of its first 100 MSUs, and R$50 for each one after those.
 pub fn Bank.add_product(self, name: Str, partitions: [Text]) -> Reply {
   tiers = `[{"from_msu":1,"price_per_msu":100},{"from_msu":101,"price_per_msu":50}]`

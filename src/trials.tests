@@ -9,7 +9,7 @@ const night_cap = "/months/2027-01/trials/night-cap"
 // prod uses 50 MSU, and the ledger adds 100 to that from 22:00 to 02:00.
 fn set_up_night(bank: Bank) {
   _ = bank.add_product("cics", ["prod"])
-  _ = bank.submit("prod", "2027-01-05T18:00", 240, [50, 150, 50, 50])
+  _ = bank.submit_levels("prod", "2027-01-05T18:00", 4, [50, 150, 50, 50])
   _ = bank.add_job("ledger", "2027-01-05T22:00", 240, 100, "2027-01-06T06:00")
 }
 
@@ -37,7 +37,7 @@ test "each month keeps its own trials, with all of their caps and moves" {
     _ = bank.add_product("cics", ["prod"])
     var sent = List<(Text, Text, Text)>()
     for number, month in ["2026-12", "2027-01", "2027-02"] {
-      _ = bank.submit("prod", "{month}-05T18:00", 240, [50, 150, 50, 50])
+      _ = bank.submit_levels("prod", "{month}-05T18:00", 4, [50, 150, 50, 50])
       _ = bank.add_job("ledger", "{month}-05T22:00", 240, 100, "{month}-06T06:00")
       plan = json
         .object()
@@ -100,7 +100,7 @@ test "a trial that isn't stored gets an error in place of its report" {
 
 test "a job from the month before counts only if it ran past midnight" {
   with_bank(bank => {
-    _ = bank.submit("prod", "2026-12-31T22:00", 240, [100, 0])
+    _ = bank.submit_levels("prod", "2026-12-31T22:00", 4, [100, 0])
     _ = bank.add_job("until-midnight", "2026-12-31T22:00", 120, 1, "2026-12-31T23:00")
     _ = bank.add_job("year-end", "2026-12-31T22:00", 240, 99, "2027-01-01T02:00")
 
