@@ -59,6 +59,19 @@ pub fn Bank.add_product(self, name: Str, partitions: [Text]) -> Reply {
   )
 }
 
+// Each of these partitions reads the same from 31 December to the end of 2 February, and one
+// product runs in them all, at R$100 an MSU.
+pub fn Bank.set_up_january(self, levels: [(Text, Int)]) {
+  for (partition, msu) in levels {
+    expect @submit_levels(partition, "2026-12-31T00:00", 34 * 24, [msu]).status() == 204
+  }
+
+  partitions = json.encode(levels.map(((partition, _)) => partition))
+  tiers = `[{"from_msu":1,"price_per_msu":100}]`
+  expect @carla.put("/products/zos", "\{\"partitions\":{partitions},\"tiers\":{tiers}}").status()
+    == 204
+}
+
 pub fn Bank.add_job(
   self,
   name: Str,
