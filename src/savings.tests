@@ -1,6 +1,7 @@
 // Whether the bank would really get the savings that a report shows.
 import json
 import server/scenarios { Reply }
+import ./pricing { Brl }
 import ./scenes { Bank, local, with_bank }
 
 with scenarios
@@ -28,5 +29,85 @@ test "a charge that's moved into the next month isn't a saving" {
     later = bank.otto.get("{trial}/report")
     expect later.json_at("next_month_cost") == "3000.00" and later.json_at("savings") == "6700.00"
     expect later.json_at("recommended") == "true"
+  })
+}
+
+// These count five-minute steps from the start of 31 January.
+type EveningStep = Int where 192 <= it < 288
+type FebruaryStep = Int where 288 <= it <= 400
+
+type JobSteps = Int where 12 <= it <= 96
+type Extra = Int where 10 <= it <= 100
+type Cap = Int where 50 <= it <= 150
+
+// prod uses 50 MSU, and more while the job runs. It also has busy hours just after the month, and
+// on 20 February, which is past the end of a replay.
+data MonthEnd {
+  job_start: EveningStep,
+  job_steps: JobSteps,
+  job_msu: Extra,
+  busy_start: FebruaryStep,
+  busy_msu: Extra?,
+  later_msu: Extra?,
+}
+
+fn clock(step: EveningStep) -> Text {
+  "2027-01-31T{(step / 12).zero_pad(2)}:{(step % 12 * 5).zero_pad(2)}"
+}
+
+// What prod uses from 31 January to 2 February, if the job starts at `start`.
+fn MonthEnd.use_with(self, start: EveningStep, cap: Cap?) -> List<Int> {
+  var used = List<Int>(), waiting = 0
+  for step in 0..3 * 288 {
+    own = 50 + if @busy_start <= step < @busy_start + 48 { @busy_msu else 0 } else { 0 }
+    waiting += own + if start <= step < start + @job_steps { @job_msu } else { 0 }
+    running = if cap is some(most) { min(waiting, max(most, own)) } else { waiting }
+    used.push(running)
+    waiting -= running
+  }
+
+  used
+}
+
+// Stores that use, and returns the estimates for January and February.
+fn bills_for(bank: Bank, used: [Int]) -> (Brl, Brl) {
+  expect bank.submit("prod", "2027-01-31T00:00", 5, used).status() == 204
+  (estimate(bank, "2027-01"), estimate(bank, "2027-02"))
+}
+
+fn estimate(bank: Bank, month: Str) -> Brl {
+  json.decode<Brl>(bank.otto.get("/months/{month}/estimate").json_at("bill.total"))
+}
+
+data Idea { new_start: EveningStep, cap: Cap? }
+
+fn Idea.plan(self) -> Text {
+  var plan = json.object().object("moves", json.object().put("close", local(clock(@new_start))))
+  if @cap is some(msu) { plan = plan.object("caps", json.object().put("prod", msu)) }
+  plan.finish()
+}
+
+test "savings are what the estimates show once the trial has been carried out" (
+  rounds: [(MonthEnd, Idea); 6],
+) {
+  set_time_limit(120s)
+  with_bank(bank => {
+    bank.set_up_january([("prod", 50)])
+    for (end, idea) in rounds {
+      _ = bank.submit_levels("prod", "2027-02-20T10:00", 4, [50 + (end.later_msu else 0)])
+      (january, february) = bills_for(bank, end.use_with(end.job_start, none))
+      _ = bank.add_job(
+        "close",
+        clock(end.job_start),
+        5 * end.job_steps,
+        end.job_msu,
+        "2027-02-03T00:00",
+      )
+      savings = json.decode<Brl>(bank.otto.put(trial, idea.plan()).json_at("savings"))
+
+      // A rise in February counts against the trial, and a fall doesn't count for it.
+      (new_january, new_february) = bills_for(bank, end.use_with(idea.new_start, idea.cap))
+      expect savings == min(january - new_january, january + february - new_january - new_february)
+    }
   })
 }
