@@ -8,10 +8,6 @@ The owner has decided these two as well. They're faults, and each becomes a rule
    moving a job to a time when another of its product's partitions has no reading, and really used
    50 MSU, is recommended as saving R$5,000, and saves nothing. The alternative is an objection
    whenever a product that saves has a gap.
-8. **Should work that a trial pushes into the next month be priced?** It isn't, and it could raise
-   that month's peak. The report says how much there is. Moving a four-hour job of 100 MSU from
-   16:00 to 23:55 on 31 January is recommended as saving R$9,700, and can add R$10,000 to February.
-   The alternative is to price both months, or to object to any such work.
 
 ## Rules that must always hold
 1. A product is charged for the highest four-hour average of what its partitions used together, at
@@ -29,6 +25,7 @@ The owner has decided these two as well. They're faults, and each becomes a rule
    `unfinished_work`, `no_savings`, `missing_readings` and `long_wait`. They're listed in that order.
 10. Every partition that a product, a reading or a job names exists.
 11. Only an administrator can remove an administrator, and one always remains.
+12. Savings never include money that the trial adds to next month's estimate.
 
 ## Other rules
 - A month is a calendar month in Brasília time (UTC−03:00), and every reply gives its times in that.
@@ -62,6 +59,9 @@ The owner has decided these two as well. They're faults, and each becomes a rule
 - Work left at the month's end gets two more days, in whatever room the next month's readings leave
   under the cap. After that it's unfinished. The cap isn't lifted at midnight for that work, so a job
   that runs past the month's end can be reported as never finishing.
+- `next_month_cost` compares the totals of the next month's estimate, so one product's fall there
+  offsets another's rise. The trial's use replaces the readings from the month's last day to two
+  days after it. A fall in that total adds nothing to the savings.
 - A partition's longest wait is that of its work other than jobs, from the five minutes when it was
   due to the five minutes when it ran. It's counted oldest first over the whole replay, including the
   two days after the month, and time with no reading counts as waiting.

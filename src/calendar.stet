@@ -12,6 +12,13 @@ const last_year = 2999
 pub type Month = time.YearMonth where first_year <= it.year <= last_year
 pub type Date = time.Date where first_year <= it.year <= last_year
 
+// A trial is also priced in the month after its own, which can be just past the last year.
+pub type PricedMonth = time.YearMonth where first_year <= it.year <= last_year + 1
+
+pub fn month_after(month: Month) -> PricedMonth {
+  month.plus_months(1) else panic("the calendar goes on past the last year")
+}
+
 // A length of time that's a whole number of intervals, up to a day.
 pub type Minutes = Int
   where 5 <= it <= 1440 and it % minutes_per_interval == 0,

@@ -2,7 +2,7 @@
 import ./plan { Plan }
 import ./records { Records }
 import ./replay { Replay }
-import ./usage { Usage }
+import ./usage { Msu, Usage }
 
 pub type Outcome {
   pub readonly records: read Records,
@@ -34,6 +34,13 @@ pub fn Outcome.usage(self) -> Usage {
   for partition, replayed in @replays { usage[partition] = replayed.used }
 
   usage
+}
+
+// A partition's replayed use in an interval, which is counted as a `Time`'s is. It's none outside
+// the period.
+pub spec fn Outcome.use_at(self, partition: Text, interval: Int) -> Msu? {
+  replayed = @replays.get(partition) else return none
+  replayed.used.get(interval - @records.period.interval_at(0))
 }
 
 pub proof fn untouched_use_is_as_recorded(outcome: Outcome, partition: Text) {

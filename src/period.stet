@@ -1,7 +1,7 @@
 // A billing month with a margin on each side. The planner's lists have an item for each interval of
 // a period, and it refers to a time by its position in those.
 import time
-import ./calendar { Month, Time, intervals_per_day }
+import ./calendar { PricedMonth, Time, intervals_per_day }
 import ./usage { Span }
 
 // The day before holds the start of any window or job that reaches into the month.
@@ -14,7 +14,7 @@ pub type Period { first: Time, pub readonly month: Span, pub readonly size: Size
   claim @first.interval >= 0 and @first.interval % 288 == 0 and @size % 288 == 0
   claim @month.start == 288 and @size == @month.end + 2 * 288
 
-pub fn Period.new(month: Month) -> Period {
+pub fn Period.new(month: PricedMonth) -> Period {
   claim result.interval_at(result.month.start) == 288 * month.first_day().day_number()
   claim result.interval_at(result.month.end) == 288 * (month.last_day().day_number() + 1)
 
@@ -38,6 +38,10 @@ pub spec fn Period.interval_at(self, position: Int) -> Int { @first.interval + p
 
 pub fn Period.is_in_month(self, when: Time) -> Bool {
   @month.start <= @position_of(when) < @month.end
+}
+
+pub fn Period.follows(self, earlier: Period) -> Bool {
+  @time_at(@month.start) == earlier.time_at(earlier.month.end)
 }
 
 pub fn Period.dates(self) -> List<time.Date> {

@@ -1,6 +1,6 @@
 // Everything that's stored about one month, copied out of the store so that it can be worked on.
 import time
-import ./calendar { Month }
+import ./calendar { PricedMonth }
 import ./period { Period }
 import ./state { Day, Job, Product, State }
 import ./usage { Msu, Usage }
@@ -12,7 +12,7 @@ pub data Records {
   jobs: List<(Text, Job)>,  // those that ran in the month, even if they began the night before
 }
 
-pub fn Records.new(state: State, month: Month) -> Records {
+pub fn Records.new(state: State, month: PricedMonth) -> Records {
   claim result.period == Period(month)
   claim every name: Text { result.readings.has(name) == state.partitions.has(name) }
   claim every name, readings in result.readings { are_stored(readings, state, name, result.period) }
@@ -29,7 +29,7 @@ pub fn Records.new(state: State, month: Month) -> Records {
   }
 }
 
-fn jobs_in(state: State, month: Month) -> List<(Text, Job)> {
+fn jobs_in(state: State, month: PricedMonth) -> List<(Text, Job)> {
   claim are_jobs_of(result, state, month)
 
   start = calendar.midnight(month.first_day())
@@ -39,7 +39,7 @@ fn jobs_in(state: State, month: Month) -> List<(Text, Job)> {
 
 // They're the jobs that are stored under the month, and those under the month before that ran past
 // its end.
-spec fn are_jobs_of(jobs: [(Text, Job)], state: State, month: Month) -> Bool {
+spec fn are_jobs_of(jobs: [(Text, Job)], state: State, month: PricedMonth) -> Bool {
   first_day = time.epoch_day(month.first_day())
   month_before = time.date_of_epoch_day(first_day - 1).year_month()
   every name: Text {

@@ -3,6 +3,7 @@
 import json { Json }
 import ./billing { Bill, Gaps }
 import ./deadlines { LateJob }
+import ./next_month
 import ./outcome { Outcome, untouched_use_is_as_recorded }
 import ./plan { Plan }
 import ./pricing { Brl }
@@ -13,6 +14,7 @@ pub data Report is Json {
   recommended: Bool,
   objections: List<Objection>,
   savings: Brl,  // negative if the trial costs more
+  next_month_cost: Brl,
   late_jobs: List<LateJob>,
   recorded: Bill,
   trial: Bill,
@@ -22,7 +24,9 @@ pub data Report is Json {
 
 pub type Objection = late_jobs | unfinished_work | no_savings
 
-pub fn report(records: Records, plan: Plan) -> Report {
+// `next` has the records of the month after.
+pub fn report(records: Records, next: Records, plan: Plan) -> Report {
+  require next.period.follows(records.period)
   spec tried = Outcome(records, plan)
   claim succeeds == plan.fits(records)
 
@@ -46,11 +50,24 @@ pub fn report(records: Records, plan: Plan) -> Report {
       and result.recommended == result.objections.is_empty()
   }
 
-  // The savings are what the recorded use costs, less what the replayed use does.
+  // The savings are what the recorded use costs, less what the replayed use does, and less any rise
+  // in the next month's estimate.
   claim if succeeds {
     result.recorded.is_for(records.products, records.usage(), records.period)
       and result.trial.is_for(records.products, tried.usage(), records.period)
-      and result.savings == result.recorded.total - result.trial.total
+      and result.savings == result.recorded.total - result.trial.total - result.next_month_cost
+  }
+
+  spec next_recorded = billing.bill(next.products, next.usage(), next.period)
+  spec next_trial = billing.bill(next.products, next_month.usage_after(tried, next), next.period)
+  claim if succeeds {
+    result.next_month_cost == max(next_trial.total - next_recorded.total, 0)
+  }
+
+  // Over the two months together, the bank keeps at least what's reported as saved.
+  claim if succeeds {
+    result.trial.total + next_trial.total + result.savings
+      <= result.recorded.total + next_recorded.total
   }
 
   // No saving is made up: a product costs the same if the plan touches none of its partitions.
@@ -103,7 +120,8 @@ pub fn report(records: Records, plan: Plan) -> Report {
     }
   }
 
-  savings = recorded.total - trial.total
+  next_month_cost = next_month.added_cost(outcome, next)
+  savings = recorded.total - trial.total - next_month_cost
   late_jobs = deadlines.find_late_jobs(outcome)
 
   var objections = List<Objection>()
@@ -115,6 +133,7 @@ pub fn report(records: Records, plan: Plan) -> Report {
     recommended: objections.is_empty(),
     objections,
     savings,
+    next_month_cost,
     late_jobs,
     recorded,
     trial,

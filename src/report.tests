@@ -1,9 +1,14 @@
 import ./names { Name }
 import ./samples { add_job, at, end_readings, quiet_january }
+import ./state { Product }
 import ./usage { Msu }
 
 fn cap_prod(msu: Msu) -> Plan { Plan { caps: Map.of_pairs([("prod", msu)]) } }
 fn move(name: Name, start: Str) -> Plan { Plan { moves: Map.of_pairs([(name, at(start))]) } }
+
+fn report_on(january: Records, plan: Plan) -> Report {
+  report(january, samples.february_after(january), plan)
+}
 
 // The ledger adds 100 MSU to prod for four hours, so the peak is 200.
 fn january_with_ledger(start: Str, deadline: Str) -> Records {
@@ -14,11 +19,11 @@ fn january_with_ledger(start: Str, deadline: Str) -> Records {
 
 test "a cap is recommended if the job ends at its deadline, and not if it's any lower" {
   records = january_with_ledger("2027-01-05T22:00", "2027-01-06T06:00")
-  just_in_time = report(records, cap_prod(100))
+  just_in_time = report_on(records, cap_prod(100))
   expect just_in_time.recommended and just_in_time.savings == 500
   expect just_in_time.work[1].largest_backlog == 50 * 240
 
-  too_low = report(records, cap_prod(99))
+  too_low = report_on(records, cap_prod(99))
   expect not too_low.recommended and too_low.objections == [:late_jobs] and too_low.savings == 510
   expect too_low.late_jobs == [
     LateJob {
@@ -35,17 +40,17 @@ test "a cap is recommended if the job ends at its deadline, and not if it's any 
 test "a move saves money by separating two jobs, unless it then ends too late" {
   var records = january_with_ledger("2027-01-05T22:00", "2027-01-06T06:00")
   add_job(edit records, "cards", "2027-01-05T22:00", 240, 60, "2027-01-06T06:00")
-  in_time = report(records, move("cards", "2027-01-06T02:00"))
+  in_time = report_on(records, move("cards", "2027-01-06T02:00"))
   expect in_time.recommended and in_time.savings == 600
-  expect report(records, move("cards", "2027-01-06T02:05")).objections == [:late_jobs]
+  expect report_on(records, move("cards", "2027-01-06T02:05")).objections == [:late_jobs]
 }
 
 test "a trial that saves nothing, or costs more, isn't recommended" {
   var records = january_with_ledger("2027-01-05T22:00", "2027-01-06T06:00")
   add_job(edit records, "cards", "2027-01-06T02:00", 240, 60, "2027-01-06T06:00")
-  expect report(records, Plan {}).objections == [:no_savings]
+  expect report_on(records, Plan {}).objections == [:no_savings]
 
-  stacked = report(records, move("cards", "2027-01-05T22:00"))
+  stacked = report_on(records, move("cards", "2027-01-05T22:00"))
   expect stacked.savings == -600 and not stacked.recommended
 }
 
@@ -55,37 +60,54 @@ test "a cap can raise the peak, by delaying work into another partition's busy h
   first = records.period.position_of(at("2027-01-06T02:00"))
   for edit reading in dev[first..first + 48] { reading = 150 }
 
-  expect report(records, cap_prod(100)).savings == -500
+  expect report_on(records, cap_prod(100)).savings == -500
 }
 
 test "a job that was already late counts against a trial" {
   var records = january_with_ledger("2027-01-05T22:00", "2027-01-06T06:00")
   add_job(edit records, "backup", "2027-01-10T01:00", 60, 1, "2027-01-10T01:30")
-  reported = report(records, cap_prod(100))
+  reported = report_on(records, cap_prod(100))
   expect not reported.recommended
     and reported.late_jobs.map(late => late.was_already_late) == [true]
 }
 
 test "the month's last job may finish in the next month" {
-  reported = report(january_with_ledger("2027-01-31T22:00", "2027-02-01T06:00"), cap_prod(100))
+  reported = report_on(january_with_ledger("2027-01-31T22:00", "2027-02-01T06:00"), cap_prod(100))
   expect reported.recommended and reported.work[1].ran_after_month == 50 * 120
 }
 
+test "lowering the next month's estimate adds nothing to the savings" {
+  records = january_with_ledger("2027-01-31T23:00", "2027-02-01T06:00")
+  reported = report_on(records, move("ledger", "2027-01-20T00:00"))
+  expect reported.next_month_cost == 0 and reported.savings == -750
+}
+
+test "one product's fall in the next month offsets another's rise" {
+  var records = january_with_ledger("2027-01-31T22:00", "2027-02-01T06:00")
+  records.products.push(("cics", Product { ..records.products[0].1, partitions: ["prod"] }))
+  edit dev = records.readings.get("dev") else panic("dev exists")
+  first = records.period.position_of(at("2027-02-01T02:00"))
+  for edit reading in dev[first..first + 48] { reading = 200 }
+
+  // zos's peak rises from 250 to 300, and cics's falls from 150 to 100.
+  expect report_on(records, cap_prod(100)).next_month_cost == 0
+}
+
 test "a job from the night before the month can be made late" {
-  reported = report(january_with_ledger("2026-12-31T22:00", "2027-01-01T03:55"), cap_prod(100))
+  reported = report_on(january_with_ledger("2026-12-31T22:00", "2027-01-01T03:55"), cap_prod(100))
   expect reported.late_jobs.map(late => late.finish) == [some(at("2027-01-01T04:00"))]
 }
 
 test "work is unfinished if the readings end first, and its job is late however far off its deadline" {
   var records = january_with_ledger("2027-01-05T22:00", "2999-01-01T00:00")
   end_readings(edit records, "2027-01-06T03:00")
-  reported = report(records, cap_prod(100))
+  reported = report_on(records, cap_prod(100))
   expect reported.objections == [:late_jobs, :unfinished_work]
   expect reported.work[1].unfinished == 50 * 180 and reported.late_jobs[0].finish is none
 }
 
 test "a cap of nothing saves the most, and isn't recommended even with no jobs to be late" {
-  reported = report(quiet_january(), cap_prod(0))
+  reported = report_on(quiet_january(), cap_prod(0))
   expect reported.savings > 0 and reported.objections == [:unfinished_work]
   expect reported.work[1].unfinished == reported.work[1].recorded
 }
@@ -104,7 +126,7 @@ test "the reported work adds up" (
 
   var plan = cap_prod(cap)
   plan.moves["cards"] = at("2027-02-01T00:00").plus(-12 * hours_before_month_end)
-  for work in report(records, plan).work {
+  for work in report_on(records, plan).work {
     expect work.recorded == work.ran_in_month + work.ran_after_month + work.unfinished
   }
 }

@@ -28,6 +28,20 @@ pub fn quiet_january() -> Records {
   }
 }
 
+// February, with no readings but those that January's records have.
+pub fn february_after(january: Records) -> Records {
+  period = Period(time.YearMonth { year: 2027, month: 2 })
+  first = january.period.position_of(period.time_at(0))
+  var readings = Map<Text, List<Msu?>>()
+  for partition, earlier in january.readings {
+    var series = copy earlier[first..]
+    series.grow_to(period.size, none)
+    readings[partition] = series
+  }
+
+  Records { period, products: january.products, readings, jobs: [] }
+}
+
 // Adds a job to prod, and its use to the readings.
 pub fn add_job(
   edit records: Records,

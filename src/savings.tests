@@ -32,6 +32,16 @@ test "a charge that's moved into the next month isn't a saving" {
   })
 }
 
+test "the last month has trials too" {
+  with_bank(bank => {
+    _ = bank.add_product("cics", ["prod"])
+    _ = bank.submit_levels("prod", "2999-12-31T16:00", 4, [96, 0])
+    _ = bank.add_job("close", "2999-12-31T16:00", 240, 96, "2999-12-31T23:55")
+    reply = bank.otto.put("/months/2999-12/trials/idea", move("close", "2999-12-31T18:00"))
+    expect reply.json_at("next_month_cost") == "4600.00"
+  })
+}
+
 // These count five-minute steps from the start of 31 January.
 type EveningStep = Int where 192 <= it < 288
 type FebruaryStep = Int where 288 <= it <= 400

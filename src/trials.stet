@@ -57,7 +57,8 @@ fn delete(operator: Operator, request: Request, month: Month, trial: Name) -> Re
 }
 
 fn report_on(state: State, month: Month, plan: Plan) -> Report {
-  report.report(Records(state, month), plan) catch Misfit(misfit) { fail refusal(misfit) }
+  (records, next) = (Records(state, month), Records(state, calendar.month_after(month)))
+  report.report(records, next, plan) catch Misfit(misfit) { fail refusal(misfit) }
 }
 
 fn refusal(misfit: Misfit) -> error.Error {
