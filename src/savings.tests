@@ -32,6 +32,31 @@ test "a charge that's moved into the next month isn't a saving" {
   })
 }
 
+test "a move into another partition's gap isn't recommended until the gap is filled" {
+  with_bank(bank => {
+    bank.set_up_january([("prod", 0), ("dev", 50)])
+    _ = bank.submit_levels("prod", "2027-01-05T18:00", 4, [100])
+    _ = bank.add_job("ledger", "2027-01-05T18:00", 240, 100, "2027-01-06T06:00")
+    _ = bank.otto.delete("/partitions/dev/readings/2027-01-06")
+    _ = bank.submit_levels("dev", "2027-01-06T04:00", 20, [50])
+
+    unknown = bank.otto.put(trial, move("ledger", "2027-01-06T00:00"))
+    expect unknown.json_at("savings") == "5000.00" and unknown.json_at("recommended") == "false"
+    expect unknown.json_at("objections") == `["missing_readings"]`
+
+    _ = bank.submit_levels("dev", "2027-01-06T00:00", 4, [50])
+    busy = bank.otto.get("{trial}/report")
+    expect busy.json_at("savings") == "0.00" and busy.json_at("objections") == `["no_savings"]`
+
+    // A gap at another time is only listed.
+    _ = bank.submit_levels("dev", "2027-01-06T00:00", 4, [0])
+    _ = bank.otto.delete("/partitions/dev/readings/2027-01-20")
+    idle = bank.otto.get("{trial}/report")
+    expect idle.json_at("savings") == "5000.00" and idle.json_at("recommended") == "true"
+    expect idle.text_at("gaps.0.partition") == "dev"
+  })
+}
+
 test "the last month has trials too" {
   with_bank(bank => {
     _ = bank.add_product("cics", ["prod"])
