@@ -43,6 +43,12 @@ pub spec fn Outcome.use_at(self, partition: Text, interval: Int) -> Msu? {
   replayed.used.get(interval - @records.period.interval_at(0))
 }
 
+pub spec fn Outcome.runs_more_at(self, partition: Text, at: Int) -> Bool {
+  replayed = @replays.get(partition) else return false
+  readings = @records.readings.get(partition) else return false
+  0 <= at < min(readings.size, replayed.used.size) and replayed.used[at] > (readings[at] else 0)
+}
+
 pub proof fn untouched_use_is_as_recorded(outcome: Outcome, partition: Text) {
   require not outcome.plan.touches(outcome.records, partition)
   claim outcome.records.usage().get(partition) == outcome.usage().get(partition)

@@ -77,6 +77,10 @@ spec fn are_stored(readings: [Msu?], state: State, partition: Str, period: Perio
   }
 }
 
+pub spec fn Records.is_unread_at(self, partition: Text, at: Int) -> Bool {
+  @readings.get(partition) is some(readings) and readings.get(at) is some(none)
+}
+
 // An interval with no reading counts as no use. Replies list those as gaps.
 pub fn Records.usage(self) -> Usage {
   claim every name, _ in result { @readings.has(name) }

@@ -40,6 +40,17 @@ pub fn report(records: Records, next: Records, plan: Plan) -> Report {
         and every _, replayed in tried.replays { replayed.unfinished == 0 })
   }
 
+  // Wherever a recommended trial adds to a product's use, all of that product's use is known.
+  claim if succeeds and result.recommended {
+    every (_, product) in records.products {
+      every at in records.period.month.start..records.period.size {
+        if any name in product.partitions { tried.runs_more_at(name, at) } {
+          every name in product.partitions { not records.is_unread_at(name, at) }
+        }
+      }
+    }
+  }
+
   claim if succeeds { deadlines.lists_late_jobs(result.late_jobs, tried) }
 
   claim if succeeds {
