@@ -1,14 +1,5 @@
 # Notes
 
-## Open questions for the owner
-The owner has decided these two as well. They're faults, and each becomes a rule with its fix.
-
-7. **Should gaps in the readings stop a recommendation?** They don't, so that a month can be
-   planned before it ends. Every estimate and report lists its gaps. But a gap can make up a saving:
-   moving a job to a time when another of its product's partitions has no reading, and really used
-   50 MSU, is recommended as saving R$5,000, and saves nothing. The alternative is an objection
-   whenever a product that saves has a gap.
-
 ## Rules that must always hold
 1. A product is charged for the highest four-hour average of what its partitions used together, at
    the same moments. Peaks at different times are never added up.
@@ -36,6 +27,9 @@ The owner has decided these two as well. They're faults, and each becomes a rule
   steps of 5 to 60 minutes, each of which counts as steady use. Readings that were stored in longer
   steps stay, and aren't listed as gaps.
 - A missing reading counts as no use in a peak, and as no room for waiting work.
+- `missing_readings` applies if, in some five minutes in or after the month, a trial runs more in a
+  partition than was recorded, and another that shares a product with it has no reading. Other gaps
+  draw no objection, so that a month can be planned before it ends.
 - The month's first windows include the last 3 h 55 min of the month before, which a trial leaves
   as recorded. Of equal peaks, the earliest is reported.
 - Readings include the jobs' use. A month has no trial reports (409) while a job's reading is

@@ -3,6 +3,7 @@
 import json { Json }
 import ./billing { Bill, Gaps }
 import ./deadlines { LateJob }
+import ./missing_readings
 import ./next_month
 import ./outcome { Outcome, untouched_use_is_as_recorded }
 import ./plan { Plan }
@@ -22,7 +23,7 @@ pub data Report is Json {
   gaps: List<Gaps>,
 }
 
-pub type Objection = late_jobs | unfinished_work | no_savings
+pub type Objection = late_jobs | unfinished_work | no_savings | missing_readings
 
 // `next` has the records of the month after.
 pub fn report(records: Records, next: Records, plan: Plan) -> Report {
@@ -30,14 +31,16 @@ pub fn report(records: Records, next: Records, plan: Plan) -> Report {
   spec tried = Outcome(records, plan)
   claim succeeds == plan.fits(records)
 
-  // It's recommended just if it saves money, misses no deadline and leaves no work unfinished.
+  // It's recommended just if it saves money, misses no deadline, leaves no work unfinished and
+  // relies on no missing reading.
   claim if succeeds {
     result.recommended
       == (result.savings > 0
         and (every (name, job) in records.jobs {
           deadlines.is_done_by(tried, name, job, job.deadline)
         })
-        and every _, replayed in tried.replays { replayed.unfinished == 0 })
+        and (every _, replayed in tried.replays { replayed.unfinished == 0 })
+        and not missing_readings.relies_on_gap(tried))
   }
 
   // Wherever a recommended trial adds to a product's use, all of that product's use is known.
@@ -58,6 +61,7 @@ pub fn report(records: Records, next: Records, plan: Plan) -> Report {
       and result.objections.has(:unfinished_work)
         == (any _, replayed in tried.replays { replayed.unfinished != 0 })
       and result.objections.has(:no_savings) == (result.savings <= 0)
+      and result.objections.has(:missing_readings) == missing_readings.relies_on_gap(tried)
       and result.recommended == result.objections.is_empty()
   }
 
@@ -139,6 +143,7 @@ pub fn report(records: Records, next: Records, plan: Plan) -> Report {
   if not late_jobs.is_empty() { objections.push(:late_jobs) }
   if replays.any((_, replayed) => replayed.unfinished != 0) { objections.push(:unfinished_work) }
   if savings <= 0 { objections.push(:no_savings) }
+  if missing_readings.adds_use_beside_gap(outcome) { objections.push(:missing_readings) }
 
   Report {
     recommended: objections.is_empty(),

@@ -112,6 +112,38 @@ test "a cap of nothing saves the most, and isn't recommended even with no jobs t
   expect reported.work[1].unfinished == reported.work[1].recorded
 }
 
+fn remove_dev_reading(edit records: Records, time: Str) {
+  edit dev = records.readings.get("dev") else panic("dev exists")
+  dev[records.period.position_of(at(time))] = none
+}
+
+test "a gap is an objection just while a cap's delayed work runs, even after the month" {
+  for (gap, is_objection) in [
+    ("2027-02-01T01:55", false),
+    ("2027-02-01T02:00", true),
+    ("2027-02-01T05:55", true),
+    ("2027-02-01T06:00", false),
+  ] {
+    var records = january_with_ledger("2027-01-31T22:00", "2027-02-01T06:00")
+    remove_dev_reading(edit records, gap)
+    expect report_on(records, cap_prod(100)).objections.has(:missing_readings) == is_objection
+  }
+}
+
+test "a gap in a partition that shares no product is no objection" {
+  var records = january_with_ledger("2027-01-05T22:00", "2027-01-06T06:00")
+  remove_dev_reading(edit records, "2027-01-06T03:00")
+  expect report_on(records, cap_prod(100)).objections == [:missing_readings]
+
+  zos = records.products[0].1
+  records.products = [
+    ("cics", Product { ..zos, partitions: ["prod"] }),
+    ("tools", Product { ..zos, partitions: ["dev"] }),
+  ]
+
+  expect report_on(records, cap_prod(100)).recommended
+}
+
 type SmallCap = Int where 0 <= it <= 160
 type Hours = Int where 1 <= it <= 744
 
