@@ -80,7 +80,7 @@ flatten a peak. It can also be less than a short job's rate, and then the month'
 | `next_month_cost` | What the trial's use adds to the next month's estimate, or 0 if it adds nothing. It's from all of that month's readings so far, so it can change as more arrive, and so can the verdict |
 | `recorded`, `trial` | This month's bills: each product's peak, when that was, and its charge |
 | `late_jobs` | Each job that misses its deadline. `finish` is null if it never finishes |
-| `work` | For each partition, in MSU-minutes: `recorded` = `ran_in_month` + `ran_after_month` + `unfinished`, and the `largest_backlog`. `ran_after_month` is negative if less ran after the month than was recorded there |
+| `work` | For each partition, in MSU-minutes: `recorded` = `ran_in_month` + `ran_after_month` + `unfinished`, and the `largest_backlog`. `ran_after_month` is negative if less ran after the month than was recorded there. `longest_wait_minutes` is the longest that any work other than jobs waited, or null if some never runs |
 | `gaps` | Partitions with missing readings. A gap draws the objection `missing_readings` only if the trial adds use at that time, in a partition that shares a product. Other gaps can still hide a peak |
 
 ## What's proved, and what's tested

@@ -73,6 +73,44 @@ pub fn Carried.cleared_at(self, due_by: Size) -> Size? {
   end
 }
 
+// Whether all the work runs, and none of it more than `wait` intervals after the one when it's due.
+pub spec fn Carried.runs_within(self, wait: Int) -> Bool {
+  every due_by in 1..=@ran.size { @has_cleared(due_by, min(due_by + wait, @ran.size)) }
+}
+
+// Returns the most intervals that any work waited, given that the oldest runs first. Returns none
+// if some of it never runs.
+pub fn Carried.longest_wait(self) -> Size? {
+  require @ran.size == @waiting.size
+  claim every wait: Int {
+    if wait >= 0 {
+      @runs_within(wait) == (result is some(longest) and longest <= wait)
+    }
+  }
+
+  // Each backlog only has to be tried against the longest wait so far, so this takes one pass.
+  ran_before = running_totals(@ran)
+  var longest: Size = 0
+  for due_by in 1..=@ran.size {
+    while ran_before[min(due_by + longest, @ran.size)] - ran_before[due_by] < @waiting[due_by - 1] {
+      if due_by + longest >= @ran.size { return none }
+      longest += 1
+    }
+  }
+
+  longest
+}
+
+fn running_totals(amounts: [Size]) -> List<Int> {
+  claim result.size == amounts.size + 1
+  claim every end in 0..=amounts.size { result[end] == amounts[..end].sum() }
+
+  var totals: List<Int> = [0]
+  for at, amount in amounts { totals.push(totals[at] + amount) }
+
+  totals
+}
+
 // By any time, no more has run than has come due, and the difference is what's waiting.
 pub proof fn nothing_runs_early(carried: Carried, end: Int) {
   require 0 <= end <= carried.ran.size

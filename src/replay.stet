@@ -10,6 +10,8 @@ pub type Replay {
   pub readonly other: ProofOnly<Carried>,  // and the rest
   pub readonly largest_backlog: Int,
   pub readonly unfinished: Int,
+  // of the other work, in intervals. It's none if some never runs
+  pub readonly longest_wait: Size?,
 }
   claim @jobs.ran.size == @used.size and @jobs.waiting.size == @used.size
   claim @other.ran.size == @used.size and @other.waiting.size == @used.size
@@ -17,6 +19,11 @@ pub type Replay {
   claim @unfinished == @other.waiting_after(@used.size - 1) + @jobs.waiting_after(@used.size - 1)
   claim every at in 0..@used.size { @other.waiting[at] + @jobs.waiting[at] <= @largest_backlog }
   claim any at in 0..@used.size { @other.waiting[at] + @jobs.waiting[at] == @largest_backlog }
+  claim every wait: Int {
+    if wait >= 0 {
+      @other.runs_within(wait) == (@longest_wait is some(longest) and longest <= wait)
+    }
+  }
 
 // The recorded jobs use more than the partition's reading for this interval, or it has none.
 pub data JobsExceedReading { position: Size }
@@ -88,6 +95,7 @@ pub fn replay(readings: [Msu?], runs: [Run], cap: Msu, month: Span) -> Replay {
     used: add_up(other.ran, jobs.ran),
     largest_backlog: backlogs.max() else panic("a month isn't empty"),
     unfinished: backlogs[size - 1],
+    longest_wait: other.longest_wait(),
     jobs,
     other: proof_only(other),
   }

@@ -29,6 +29,17 @@ test "the cap doesn't hold back the neighboring months' work" {
   expect replayed.used == [9, 5, 5, 9, 5, 5] and replayed.unfinished == 1
 }
 
+test "the longest wait is the other work's, and includes time with no reading" {
+  expect replay([10, 0, 0, 0, 0, 0], [job(0, 0, 1, 8)], 2, six_intervals).longest_wait == 0
+  expect replay([10, 0, 0, 0, 0, 0], [], 4, six_intervals).longest_wait == 2
+  expect replay([10, none, none, 0, 0, 0], [], 4, six_intervals).longest_wait == 4
+  expect replay([10, none, none, none, none, 0], [], 4, six_intervals).longest_wait is none
+}
+
+test "waits are counted oldest first after the month too" {
+  expect replay([6, 9, 9, 9, 9, 0], [], 5, Span { start: 0, end: 1 }).longest_wait == 1
+}
+
 test "jobs can't have used more than their partition did" {
   runs = [job(1, 1, 2, 3), job(2, 2, 1, 3)]
   expect replay([5, 5, 5, 5, 5, 5], runs, 9, six_intervals) fails JobsExceedReading { position: 2 }
@@ -42,17 +53,23 @@ type Start = Int where 0 <= it <= 17
 type Position = Int where 0 <= it < 24
 data SmallJob { recorded_start: Start, planned_start: Start, extra_intervals: Few, msu: Few }
 
-data Queued { used: List<Msu>, finishes: List<Size?>, largest_backlog: Int, unfinished: Int }
+data Queued {
+  used: List<Msu>,
+  finishes: List<Size?>,
+  largest_backlog: Int,
+  unfinished: Int,
+  longest_wait: Int?,
+}
 
 // The model follows each unit of work through two queues, with no sums or running totals.
 // `background` is the work that isn't a job's, or none where there's no reading.
 fn queue_every_unit(background: [Msu?], runs: [Run], cap: Msu?, month: Span) -> Queued {
-  // A job's unit is the interval in which it came due.
-  var other_units = 0, job_units = Deque<Int>()
-  var used = List<Msu>(), largest_backlog = 0
+  // A unit is the interval in which it came due.
+  var other_units = Deque<Int>(), job_units = Deque<Int>()
+  var used = List<Msu>(), largest_backlog = 0, longest_wait = 0
   var finishes: List<Size?> = runs.map(_ => none)
   for now, own in background {
-    other_units += own else 0
+    for _ in 0..(own else 0) { other_units.push_back(now) }
     for run in runs {
       if run.planned_start <= now < run.planned_start + run.intervals {
         for _ in 0..run.msu { job_units.push_back(now) }
@@ -63,11 +80,16 @@ fn queue_every_unit(background: [Msu?], runs: [Run], cap: Msu?, month: Span) -> 
     while own is some(own_units) {
       is_exempt = now < month.start or (now >= month.end and used[now] < own_units)
       if not is_exempt and cap is some(most) and used[now] >= most { break }
-      if other_units > 0 { other_units -= 1 } else if job_units.pop_front() is none { break }
+      if other_units.pop_front() is some(due) {
+        longest_wait = max(longest_wait, now - due)
+      } else if job_units.pop_front() is none {
+        break
+      }
+
       used[now] += 1
     }
 
-    largest_backlog = max(largest_backlog, other_units + job_units.size)
+    largest_backlog = max(largest_backlog, other_units.size + job_units.size)
     for number, run in runs {
       last = run.planned_start + run.intervals - 1
       if finishes[number] is none and now >= last and job_units.all(due => due > last) {
@@ -76,7 +98,13 @@ fn queue_every_unit(background: [Msu?], runs: [Run], cap: Msu?, month: Span) -> 
     }
   }
 
-  Queued { used, finishes, largest_backlog, unfinished: other_units + job_units.size }
+  Queued {
+    used,
+    finishes,
+    largest_backlog,
+    unfinished: other_units.size + job_units.size,
+    longest_wait: if other_units.is_empty() { longest_wait } else { none },
+  }
 }
 
 test "a replay agrees with queuing every unit" (
@@ -116,5 +144,6 @@ test "a replay agrees with queuing every unit" (
   replayed = replay(readings, runs, cap else max_msu, month)
   expect replayed.used == model.used and replayed.unfinished == model.unfinished
   expect replayed.largest_backlog == model.largest_backlog
+  expect replayed.longest_wait.map(wait => Int(wait)) == model.longest_wait
   expect runs.map(run => replayed.finish_of(run)) == model.finishes
 }

@@ -6,14 +6,17 @@ import ./usage { Msu }
 
 // Where a partition's work for the month went, in MSU-minutes. `recorded` is the sum of the next
 // three.
-pub data Work is Json {
+pub data Work {
   partition: Text,
   recorded: Int,
   ran_in_month: Int,
   ran_after_month: Int,  // negative if a job's work there was moved earlier, or never ran
   unfinished: Int,
   largest_backlog: Int,
+  longest_wait_minutes: Int?,  // of the work other than jobs. It's none if some of that never runs
 }
+
+pub Work is Json { writes_null = true }
 
 pub fn account_for(outcome: Outcome, partition: Text) -> Work {
   claim result.describes(outcome, partition)
@@ -34,6 +37,7 @@ pub fn account_for(outcome: Outcome, partition: Text) -> Work {
     ran_after_month: msu_minutes(replayed.used[end..]) - recorded_msu_minutes(readings[end..]),
     unfinished: replayed.unfinished * minutes_per_interval,
     largest_backlog: replayed.largest_backlog * minutes_per_interval,
+    longest_wait_minutes: replayed.longest_wait.map(wait => wait * minutes_per_interval),
   }
 }
 
@@ -64,4 +68,8 @@ pub spec fn Work.describes(self, outcome: Outcome, partition: Text) -> Bool {
     and @ran_in_month == 5 * replayed.used[month.start..month.end].sum()
     and @unfinished == 5 * replayed.unfinished
     and @largest_backlog == 5 * replayed.largest_backlog
+    and match replayed.longest_wait {
+      some(wait) => @longest_wait_minutes is some(minutes) and minutes == 5 * wait
+      none => @longest_wait_minutes is none
+    }
 }
