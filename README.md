@@ -62,7 +62,7 @@ Anyone who is signed in may read everything but the accounts. Each role changes 
 | `POST /partitions/:name/readings` | operator | `start`, `interval_minutes`, `msu` |
 | `DELETE /partitions/:name/readings/:date` | operator | |
 | `PUT`, `DELETE /months/:month/jobs/:name` | operator | `partition`, `start`, `minutes`, `msu`, `deadline` |
-| `PUT`, `DELETE /months/:month/trials/:name` | operator | `caps`, `moves`. A `PUT` responds with the report |
+| `PUT`, `DELETE /months/:month/trials/:name` | operator | `caps`, `moves`, `max_wait_minutes`. A `PUT` responds with the report |
 | `GET /partitions`, `/products`, `/partitions/:name/readings/:date` | any | |
 | `GET /months/:month/estimate`, `/jobs`, `/trials`, `/trials/:name`, `/trials/:name/report` | any | |
 | `GET /healthz` | public | |
@@ -73,9 +73,13 @@ lower-case letters, digits, `-` and `_`. An error has an `error` code, a `messag
 `interval_minutes` is at most 60, and five-minute readings are best. An hourly average can still
 flatten a peak. It can also be less than a short job's rate, and then the month's reports are refused.
 
+`max_wait_minutes` limits how long each partition's work other than jobs may wait, as in
+`{"caps":{"prod":100},"max_wait_minutes":{"prod":45}}`. A limit is a multiple of 5, from 0 to 44,640,
+and a partition without one gets 15. A longer wait draws the objection `long_wait`.
+
 | A report's field | Meaning |
 |-|-|
-| `recommended`, `objections` | It's recommended if none of `late_jobs`, `unfinished_work`, `no_savings` and `missing_readings` applies |
+| `recommended`, `objections` | It's recommended if none of `late_jobs`, `unfinished_work`, `no_savings`, `missing_readings` and `long_wait` applies |
 | `savings` | The recorded total, less the trial's, less `next_month_cost`. It's negative if the trial costs more |
 | `next_month_cost` | What the trial's use adds to the next month's estimate, or 0 if it adds nothing. It's from all of that month's readings so far, so it can change as more arrive, and so can the verdict |
 | `recorded`, `trial` | This month's bills: each product's peak, when that was, and its charge |

@@ -2,7 +2,7 @@
 part plan_spec
 
 import json { Json }
-import ./calendar { Time }
+import ./calendar { Time, minutes_per_interval }
 import ./names { Name }
 import ./period { Period }
 import ./records { Records }
@@ -11,14 +11,28 @@ import ./schedule { Run }
 import ./state { Job }
 import ./usage { Msu, max_msu }
 
+// Up to 31 days.
+pub type WaitLimit = Int
+  where 0 <= it <= 44_640 and it % minutes_per_interval == 0,
+    "must be a multiple of 5, from 0 to 44640"
+
+const default_wait_limit = 15
+
 pub data Plan is Json {
-  caps: Map<Name, Msu> = Map(),    // by partition
-  moves: Map<Name, Time> = Map(),  // each job's new start
+  caps: Map<Name, Msu> = Map(),                    // by partition
+  moves: Map<Name, Time> = Map(),                  // each job's new start
+  max_wait_minutes: Map<Name, WaitLimit> = Map(),  // by partition
+}
+
+// The longest that the partition's work other than jobs may wait, in minutes.
+pub fn Plan.wait_limit(self, partition: Str) -> WaitLimit {
+  @max_wait_minutes.get(partition) else default_wait_limit
 }
 
 // Why a plan can't be tried on the records as they stand.
 pub type Misfit =
   | unknown_partition(Text)
+  | limit_for_unknown_partition(Text)
   | unknown_job(Text)
   | moved_out_of_month(Text)
   | moved_into_gap(Text)
@@ -56,6 +70,10 @@ pub fn Plan.try_on(self, records: Records) -> Map<Text, Replay> {
 
   for partition, _ in @caps {
     if not records.readings.has(partition) { fail Misfit.unknown_partition(partition) }
+  }
+
+  for partition, _ in @max_wait_minutes {
+    if not records.readings.has(partition) { fail Misfit.limit_for_unknown_partition(partition) }
   }
 
   for name, start in @moves { check_move(records, name, start) }

@@ -3,6 +3,7 @@ part of plan
 
 pub spec fn Plan.fits(self, records: Records) -> Bool {
   (every partition, _ in @caps { records.readings.has(partition) })
+    and (every partition, _ in @max_wait_minutes { records.readings.has(partition) })
     and (every name, start in @moves { is_valid_move(records, name, start) })
     and (every partition, readings in records.readings {
       covers_jobs(readings, records, partition)

@@ -9,7 +9,7 @@ import ./outcome { Outcome, untouched_use_is_as_recorded }
 import ./plan { Plan }
 import ./pricing { Brl }
 import ./records { Records }
-import ./work { Work, account_for }
+import ./work { Work, account_for, has_long_wait, keeps_wait_limits }
 
 pub data Report is Json {
   recommended: Bool,
@@ -23,7 +23,7 @@ pub data Report is Json {
   gaps: List<Gaps>,
 }
 
-pub type Objection = late_jobs | unfinished_work | no_savings | missing_readings
+pub type Objection = late_jobs | unfinished_work | no_savings | missing_readings | long_wait
 
 // `next` has the records of the month after.
 pub fn report(records: Records, next: Records, plan: Plan) -> Report {
@@ -31,8 +31,8 @@ pub fn report(records: Records, next: Records, plan: Plan) -> Report {
   spec tried = Outcome(records, plan)
   claim succeeds == plan.fits(records)
 
-  // It's recommended just if it saves money, misses no deadline, leaves no work unfinished and
-  // relies on no missing reading.
+  // It's recommended just if it saves money, misses no deadline, leaves no work unfinished, relies
+  // on no missing reading and keeps no online work waiting too long.
   claim if succeeds {
     result.recommended
       == (result.savings > 0
@@ -40,7 +40,8 @@ pub fn report(records: Records, next: Records, plan: Plan) -> Report {
           deadlines.is_done_by(tried, name, job, job.deadline)
         })
         and (every _, replayed in tried.replays { replayed.unfinished == 0 })
-        and not missing_readings.relies_on_gap(tried))
+        and not missing_readings.relies_on_gap(tried)
+        and keeps_wait_limits(tried))
   }
 
   // Wherever a recommended trial adds to a product's use, all of that product's use is known.
@@ -62,6 +63,7 @@ pub fn report(records: Records, next: Records, plan: Plan) -> Report {
         == (any _, replayed in tried.replays { replayed.unfinished != 0 })
       and result.objections.has(:no_savings) == (result.savings <= 0)
       and result.objections.has(:missing_readings) == missing_readings.relies_on_gap(tried)
+      and result.objections.has(:long_wait) == not keeps_wait_limits(tried)
       and result.recommended == result.objections.is_empty()
   }
 
@@ -144,6 +146,7 @@ pub fn report(records: Records, next: Records, plan: Plan) -> Report {
   if replays.any((_, replayed) => replayed.unfinished != 0) { objections.push(:unfinished_work) }
   if savings <= 0 { objections.push(:no_savings) }
   if missing_readings.adds_use_beside_gap(outcome) { objections.push(:missing_readings) }
+  if has_long_wait(outcome) { objections.push(:long_wait) }
 
   Report {
     recommended: objections.is_empty(),

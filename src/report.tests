@@ -1,4 +1,5 @@
 import ./names { Name }
+import ./pricing { Tier }
 import ./samples { add_job, at, end_readings, quiet_january }
 import ./state { Product }
 import ./usage { Msu }
@@ -108,7 +109,7 @@ test "work is unfinished if the readings end first, and its job is late however 
 
 test "a cap of nothing saves the most, and isn't recommended even with no jobs to be late" {
   reported = report_on(quiet_january(), cap_prod(0))
-  expect reported.savings > 0 and reported.objections == [:unfinished_work]
+  expect reported.savings > 0 and reported.objections == [:unfinished_work, :long_wait]
   expect reported.work[1].unfinished == reported.work[1].recorded
 }
 
@@ -142,6 +143,19 @@ test "a gap in a partition that shares no product is no objection" {
   ]
 
   expect report_on(records, cap_prod(100)).recommended
+}
+
+test "the objections are listed in one order" {
+  var records = january_with_ledger("2027-01-05T22:00", "2027-01-06T02:00")
+  remove_dev_reading(edit records, "2027-01-10T12:00")
+  records.products = [
+    ("free", Product { ..records.products[0].1, tiers: [Tier { from_msu: 1, price_per_msu: 0 }] }),
+  ]
+
+  var plan = move("ledger", "2027-01-10T12:00")
+  plan.caps["dev"] = 0
+  expect report_on(records, plan).objections
+    == [:late_jobs, :unfinished_work, :no_savings, :missing_readings, :long_wait]
 }
 
 type SmallCap = Int where 0 <= it <= 160

@@ -78,12 +78,11 @@ pub spec fn State.reading_at(self, partition: Str, interval: Int) -> Msu? {
 
 // Refuses a request whose `field` names a partition that doesn't exist.
 pub fn State.check_partition(self, name: Str, field: Str) {
-  if not @partitions.has(name) {
-    fail error.with_field(
-      error.conflict("there is no such partition", code: "unknown_partition"),
-      field,
-    )
-  }
+  if not @partitions.has(name) { fail error.with_field(no_such_partition(), field) }
+}
+
+pub fn no_such_partition() -> error.Error {
+  error.conflict("there is no such partition", code: "unknown_partition")
 }
 
 pub State is saved_state.Stored {

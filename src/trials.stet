@@ -10,7 +10,7 @@ import ./names { Name }
 import ./plan { Misfit, Plan }
 import ./records { Records }
 import ./report { Report }
-import ./state { database, State }
+import ./state { database, no_such_partition, State }
 
 pub fn add_routes(edit router: http.Router<Text>) {
   router.read("GET /months/:month/trials", list)
@@ -63,8 +63,8 @@ fn report_on(state: State, month: Month, plan: Plan) -> Report {
 
 fn refusal(misfit: Misfit) -> error.Error {
   (failure, field) = match misfit {
-    :unknown_partition(name) =>
-      (error.conflict("there is no such partition", code: "unknown_partition"), "caps.{name}")
+    :unknown_partition(name) => (no_such_partition(), "caps.{name}")
+    :limit_for_unknown_partition(name) => (no_such_partition(), "max_wait_minutes.{name}")
     :unknown_job(name) =>
       (error.conflict("no such job starts in the month", code: "unknown_job"), "moves.{name}")
     :moved_out_of_month(name) => (error.bad_request("must be in the month"), "moves.{name}")

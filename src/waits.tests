@@ -1,6 +1,6 @@
 // How long a cap keeps online work waiting.
 import json
-import server/scenarios { Reply }
+import server/scenarios { Reply, kill, start }
 import ./scenes { Bank, with_bank }
 
 with scenarios
@@ -25,5 +25,61 @@ test "a report gives each partition's longest wait" {
       expect reply.json_at("work.0.longest_wait_minutes") == "0"
       expect reply.json_at("work.1.longest_wait_minutes") == wait
     }
+  })
+}
+
+test "a partition with no limit may keep work waiting for 15 minutes" {
+  with_bank(bank => {
+    set_up_busy_morning(bank)
+    brief = try_cap(bank, 113)
+    expect brief.json_at("savings") == "700.00" and brief.json_at("recommended") == "true"
+
+    longer = try_cap(bank, 112)
+    expect longer.json_at("savings") == "800.00" and longer.json_at("objections") == `["long_wait"]`
+    expect try_cap(bank, 0).json_at("objections") == `["unfinished_work","long_wait"]`
+  })
+}
+
+test "a trial's own limit decides the verdict and nothing else, and outlasts a restart" {
+  with_bank(bank => {
+    set_up_busy_morning(bank)
+    strict = bank.otto.put(trial, `{"caps":{"prod":100},"max_wait_minutes":{"dev":50,"prod":45}}`)
+    expect strict.json_at("savings") == "2000.00"
+      and strict.json_at("objections") == `["long_wait"]`
+
+    enough = bank.otto.put(trial, `{"caps":{"prod":100},"max_wait_minutes":{"dev":0,"prod":50}}`)
+    expect enough.json_at("recommended") == "true"
+    for field in ["savings", "trial", "work"] {
+      expect enough.json_at(field) == strict.json_at(field)
+    }
+
+    kill()
+    start([])
+    expect bank.carla.get("{trial}/report").body == enough.body
+    expect bank.carla.get(trial).json_at("max_wait_minutes") == `{"dev":0,"prod":50}`
+  })
+}
+
+test "no limit is long enough for work that never runs" {
+  with_bank(bank => {
+    set_up_busy_morning(bank)
+    reply = bank.otto.put(trial, `{"caps":{"prod":0},"max_wait_minutes":{"prod":44640}}`)
+    expect reply.json_at("objections") == `["unfinished_work","long_wait"]`
+  })
+}
+
+test "a bad limit is refused as a bad cap is" {
+  with_bank(bank => {
+    bad_cap = bank.otto.put(trial, `{"caps":{"prod":-1}}`)
+    for minutes in [7, -5, 44_645] {
+      reply = bank.otto.put(trial, "\{\"max_wait_minutes\":\{\"prod\":{minutes}}}")
+      expect reply.status() == 400 and reply.text_at("error") == bad_cap.text_at("error")
+      expect reply.text_at("field") == bad_cap.text_at("field").replace("caps", "max_wait_minutes")
+    }
+
+    unknown = bank.otto.put(trial, `{"max_wait_minutes":{"nowhere":5}}`)
+    expect unknown.status() == 409 and unknown.text_at("error") == "unknown_partition"
+    expect unknown.text_at("field") == "max_wait_minutes.nowhere"
+    expect bank.otto.get(trial).status() == 404
   })
 }

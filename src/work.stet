@@ -41,6 +41,22 @@ pub fn account_for(outcome: Outcome, partition: Text) -> Work {
   }
 }
 
+pub fn has_long_wait(outcome: Outcome) -> Bool {
+  claim result == not keeps_wait_limits(outcome)
+
+  outcome.replays.any((partition, replayed) => match replayed.longest_wait {
+    some(wait) => wait * minutes_per_interval > outcome.plan.wait_limit(partition)
+    none => true
+  })
+}
+
+// All the work other than jobs runs, and none of it later than its partition's limit allows.
+pub spec fn keeps_wait_limits(outcome: Outcome) -> Bool {
+  every partition, replayed in outcome.replays {
+    replayed.other.runs_within((outcome.plan.max_wait_minutes.get(partition) else 15) / 5)
+  }
+}
+
 fn msu_minutes(series: [Msu]) -> Int {
   claim result == 5 * series.sum()
 
