@@ -70,6 +70,7 @@
   Removing an account keeps what that person stored.
 - An administrator can remove any who were added before them, but not themselves or a later one
   (403). That ends the removed one's sign-ins at once, and the settings never add that name again.
+  Administrators that were added before this rule can't remove each other.
 - Limits: the years 2020 to 2999, 100,000 MSU, R$1,000,000 an MSU, and names of 64 characters.
 - Quotas: 100 partitions, 200 products of 100 tiers, 100,000 days of readings over all partitions,
   and 10,000 jobs and 1,000 trials a month.

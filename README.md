@@ -13,6 +13,16 @@ It listens on `HOST` and `PORT` (127.0.0.1:8080), and keeps its data in the fold
 `ADMIN_NAME` and `ADMIN_PASSWORD` are only needed the first time. The data is held in memory, and a
 full quota of readings takes about 400 MB. A report on 100 partitions needs about 60 MB more.
 
+To replace an administrator:
+1. Restart with a new `ADMIN_NAME` and `ADMIN_PASSWORD`. No account may have that name, and the
+   settings can't have added it before.
+2. Log in as the new one, find the old one's `id` in `GET /accounts`, and send `DELETE /accounts/:id`.
+   That ends their sign-ins at once, and no restart brings them back.
+3. Check the rest of that list, since any accounts that they made still work.
+
+An administrator can't remove themselves, or one who was added after them. Those that were added
+by a release without this rule can't remove each other, but a new one can remove them all.
+
 ## An example
 
 The administrator makes accounts for Carla, of the contract staff, and Otto, an operator.

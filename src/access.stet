@@ -2,11 +2,13 @@
 import error
 import json { Json }
 import server/http { Request, Response, SignedIn }
+import server/members
 import server/verbs { Caller, NoDatabase }
 import ./state { database, State }
 
 // `number` is how the members library stores a role, so it must never change. A higher number
-// doesn't include the lower ones: the administrator only manages accounts.
+// doesn't include the lower ones: the administrator only manages accounts. Theirs is only the first
+// administrator's number, and each later one's is higher.
 pub table Role  | number: Int {
   operator      | 1
   contracts     | 2
@@ -16,7 +18,20 @@ pub table Role  | number: Int {
 pub Role is Json
 
 pub fn role_with_number(number: Int) -> Role {
+  if number > Role.administrator.number { return :administrator }
   Role.all.first_where(role => role.number == number) else panic("every member is given a role")
+}
+
+// The members library only lets someone remove those whose number is lower than their own. So a new
+// administrator can remove all who were there before, and nobody can remove the newest.
+pub fn number_for_new_administrator(existing: [members.Member]) -> Int {
+  claim result >= Role.administrator.number
+  claim every member in existing { member.role < result }
+
+  var number = Role.administrator.number
+  for member in existing { number = max(number, member.role + 1) }
+
+  number
 }
 
 // A handler that takes one of these runs only for a member who has that role.

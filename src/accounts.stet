@@ -68,7 +68,8 @@ fn add(caller: Staff<Text>, request: Request, new: NewAccount) -> Response {
   })
 }
 
-// What the member stored is the bank's, so it stays.
+// `as_staff` refuses to remove the caller or a later administrator. What the member stored is the
+// bank's, so it stays.
 fn remove(caller: Staff<Text>, request: Request, id: Str) -> Response {
   database.write(request, caller, (_, tx) => {
     members.remove_account(edit tx, id, members.as_staff(caller), database)

@@ -1,4 +1,6 @@
-import server/scenarios { anonymous }
+import json { Json }
+import tasks
+import server/scenarios { TestClient, anonymous, move_clock, start }
 import ./scenes { account_json, add_member, logged_in, with_server }
 
 with scenarios
@@ -20,11 +22,74 @@ test "only the administrator manages accounts" {
   })
 }
 
-test "the administrator can't be removed" {
+test "the only administrator can't be removed" {
   with_server(() => {
     admin = logged_in("admin")
     id = admin.get("/accounts").text_at("accounts.0.id")
     expect admin.delete("/accounts/{id}").status() == 403
+  })
+}
+
+fn restart_with_administrator(name: Str) {
+  start(["ADMIN_NAME={name}", "ADMIN_PASSWORD={name} password"])
+}
+
+fn path_of(name: Str) -> Text {
+  reply = anonymous().post("/login", "name={name}&password={name}+password", :form)
+  "/accounts/{reply.text_at("id")}"
+}
+
+fn names_seen_by(administrator: TestClient) -> List<Text> {
+  json.decode<AccountList>(administrator.get("/accounts").body).accounts.map(each => each.name)
+}
+
+test "a new administrator can remove an earlier one for good" {
+  with_server(() => {
+    (admin, otto) = (logged_in("admin"), add_member("otto", "operator"))
+    restart_with_administrator("bea")
+    bea = logged_in("bea")
+    expect bea.get("/accounts").text_at("accounts.2.role") == "administrator"
+    expect bea.put("/partitions/prod", "").status() == 403
+    expect bea.post("/accounts", account_json("carla", "contracts")).status() == 201
+    expect admin.delete(path_of("bea")).status() == 403
+    expect bea.delete(path_of("bea")).status() == 403
+    expect otto.delete(path_of("admin")).status() == 403
+    expect bea.delete(path_of("admin")).status() == 204
+
+    for name in ["bea", "admin", "Admin"] {
+      expect admin.get("/accounts").status() == 401
+      restart_with_administrator(name)
+      expect anonymous().post("/login", "name=admin&password=admin+password", :form).status() == 401
+      expect names_seen_by(bea) == ["otto", "bea", "carla"]
+    }
+  })
+}
+
+test "an administrator can remove just the earlier ones, even if the clock was set back" {
+  with_server(() => {
+    names: List<Text> = ["admin", "zoe", "bea"]
+    for name in names[1..] {
+      move_clock(-24h)
+      restart_with_administrator(name)
+    }
+
+    (remover, removed) = (each(0..3), each(0..3))
+    status = logged_in(names[remover]).delete(path_of(names[removed])).status()
+    expect status == if removed < remover { 204 } else { 403 }
+  })
+}
+
+test "one administrator remains when they all remove each other at once" {
+  with_server(() => {
+    names: List<Text> = ["admin", "bea", "caio"]
+    for name in names[1..] { restart_with_administrator(name) }
+
+    (clients, paths) = (names.map(name => logged_in(name)), names.map(name => path_of(name)))
+    _ = simulate(
+      only: [],
+      () => tasks.map_index(9, pair => clients[pair / 3].delete(paths[pair % 3])),
+    )
+    expect names_seen_by(clients[2]) == ["caio"]
   })
 }
 

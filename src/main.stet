@@ -50,7 +50,8 @@ pub fn main() {
   // Check the settings first, since opening the data may upgrade it, and that can't be undone.
   http_config.validate(host)
   with saved_state.Store = database.open() {
-    members.add_admin_from_env("ADMIN_NAME", "ADMIN_PASSWORD", database, Role.administrator.number)
+    number = access.number_for_new_administrator(database.members().list().items)
+    members.add_admin_from_env("ADMIN_NAME", "ADMIN_PASSWORD", database, number)
     cores.each(config.core_count(port), _ => {
       http.serve(
         host,
