@@ -138,6 +138,17 @@ test "a stored trial has no report once the readings contradict its jobs" {
 
     reply = bank.otto.get("{night_cap}/report")
     expect reply.status() == 409 and reply.text_at("field") == "partitions.prod"
-    expect reply.text_at("message").contains("2027-01-06T02:00:00")
+    expect reply.text_at("message").contains("2027-01-05T23:00:00-03:00")
+  })
+}
+
+test "a job that uses more than its reading is reported in Brasília's time" {
+  with_bank(bank => {
+    bank.set_up_january([("prod", 50)])
+    _ = bank.add_job("ledger", "2027-01-05T22:00", 240, 100, "2027-01-06T06:00")
+
+    reply = bank.otto.put(night_cap, `{}`)
+    expect reply.status() == 409 and reply.text_at("error") == "jobs_exceed_reading"
+    expect reply.text_at("message").contains("2027-01-05T22:00:00-03:00")
   })
 }
