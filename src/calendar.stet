@@ -55,7 +55,8 @@ pub fn Time.is_supported(self) -> Bool {
   earliest <= self < too_late
 }
 
-pub fn Time.moment(self) -> Moment {
+// This is private because a Moment is shown in UTC.
+fn Time.moment(self) -> Moment {
   Moment.from_seconds((@interval * minutes_per_interval - utc_offset_minutes) * 60)
 }
 
