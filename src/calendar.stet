@@ -1,4 +1,5 @@
 // Time as the planner counts it: in five-minute intervals, on Brasília's calendar.
+import error { Sentence }
 import time
 
 pub const minutes_per_interval = 5
@@ -59,6 +60,16 @@ pub fn Time.is_supported(self) -> Bool {
 fn Time.moment(self) -> Moment {
   Moment.from_seconds((@interval * minutes_per_interval - utc_offset_minutes) * 60)
 }
+
+// The time as it's shown elsewhere. An error's message can be built from numbers, but not from
+// text.
+pub fn Time.for_error(self) -> Sentence {
+  (date, minutes) = (@date(), @of_day() * minutes_per_interval)
+  day: Sentence = "{date.year}-{two_digits(date.month)}-{two_digits(date.day)}"
+  "{day}T{two_digits(minutes / 60)}:{two_digits(minutes % 60)}:00-03:00"
+}
+
+fn two_digits(number: Int) -> Sentence { "{number / 10}{number % 10}" }
 
 pub fn Time.plus(self, intervals: Int) -> Time { Time { interval: @interval + intervals } }
 

@@ -25,3 +25,8 @@ test "a time reads back as it was shown" (intervals: u16) {
   shown = at("2027-01-01T00:00:00Z").plus(intervals)
   expect Time.read("{shown}") == shown
 }
+
+test "an error shows a time as other replies do" (intervals: u16) {
+  shown = at("2027-08-01T00:00:00Z").plus(intervals)
+  expect "{shown.for_error()}" == "{shown}"
+}

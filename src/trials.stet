@@ -74,7 +74,7 @@ fn refusal(misfit: Misfit) -> error.Error {
     )
     :jobs_exceed_reading(name, when) => (
       error.conflict(
-        "the reading for {when.moment()} is missing, or less than its jobs used",
+        "the reading for {when.for_error()} is missing, or less than its jobs used",
         code: "jobs_exceed_reading",
       ),
       "partitions.{name}",
