@@ -23,8 +23,19 @@ data Tier is Json { from_msu: Int, price_per_msu: Int }
 data Product is Json { partitions: List<Text>, tiers: List<Tier> }
 data Readings is Json { start: Moment, interval_minutes: Int, msu: List<Int> }
 data Job is Json { partition: Text, start: Moment, minutes: Int, msu: Int, deadline: Moment }
-data Plan is Json { caps: Map<Text, Int>, moves: Map<Text, Moment> }
-data Report is Json { recommended: Bool, savings: Brl, late_jobs: List<json.RawJson> }
+
+data Plan is Json {
+  caps: Map<Text, Int>,
+  moves: Map<Text, Moment>,
+  max_wait_minutes: Map<Text, Int>,
+}
+
+data Report is Json {
+  recommended: Bool,
+  objections: List<Text>,
+  savings: Brl,
+  late_jobs: List<json.RawJson>,
+}
 
 // Starts the server, and waits until it says that it's ready.
 fn start() -> exec.Child {
@@ -110,6 +121,7 @@ fn main() {
   plan = Plan {
     caps: Map.of(List.filled_by(partition_count, long_name), name => (name, max_msu / 2)),
     moves: Map.of(List.filled_by(job_count, long_name), name => (name, january + 1h)),
+    max_wait_minutes: Map.of(List.filled_by(partition_count, long_name), name => (name, 44_640)),
   }
 
   began = Clock.monotonic()
@@ -131,6 +143,10 @@ fn main() {
   }
 
   if report.recommended or report.late_jobs.size != job_count { panic("every job should be late") }
+
+  if report.objections != ["late_jobs", "unfinished_work", "long_wait"] {
+    panic("the objections are wrong")
+  }
 
   // On Windows, :term is a kill.
   stopped = exec.stop(server, :term, 10s)
