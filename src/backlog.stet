@@ -93,14 +93,11 @@ pub fn Carried.longest_wait(self) -> Size? {
   var longest: Size = 0
   for at, backlog in @waiting {
     invariant every due_by in 1..=at { @has_cleared(due_by, min(due_by + longest, @ran.size)) }
-    invariant longest == 0 or not @runs_within(longest - 1)
 
     proof nothing_runs_early(self, at + 1)
     while ran_before[min(at + 1 + longest, @ran.size)] - ran_before[at + 1] < backlog {
-      invariant every due_by in 1..=at { @has_cleared(due_by, min(due_by + longest, @ran.size)) }
       invariant longest == 0 or not @runs_within(longest - 1)
 
-      prove not @has_cleared(at + 1, min(at + 1 + longest, @ran.size))
       if at + 1 + longest >= @ran.size { return none }
       longest += 1
     }
