@@ -11,7 +11,7 @@ jobs would then finish late. [NOTES.md](NOTES.md) has the choices that affect it
 
 It listens on `HOST` and `PORT` (127.0.0.1:8080), and keeps its data in the folder `DATA` (data).
 `ADMIN_NAME` and `ADMIN_PASSWORD` are only needed the first time. The data is held in memory, and a
-full quota of readings takes about 400 MB. A report on 100 partitions needs about 60 MB more.
+full quota of readings takes about 400 MB. A report on 100 partitions needs about 80 MB more.
 
 To replace an administrator:
 1. Restart with a new `ADMIN_NAME` and `ADMIN_PASSWORD`. No account may have that name, and the
@@ -123,14 +123,20 @@ Proved of a trial's replay of each partition (src/plan.stet):
 - The day before the month runs as recorded. So does all of a partition with no cap and no moved job.
 
 Proved of a trial's report (src/report.stet):
-- It's recommended if, and only if, it saves money, leaves no work unfinished, and each of the
-  month's jobs is done by its deadline. A job is done once its planned end has come, and its
-  partition has run all the job work that was due before then.
+- It's recommended if, and only if, it saves money, leaves no work unfinished, adds no use while a
+  partition that shares a product has no reading, runs all work other than jobs within its
+  partition's limit, and has each of the month's jobs done by its deadline. A job is done once its
+  planned end has come, and its partition has run all the job work that was due before then.
 - `late_jobs` lists just the jobs that aren't done in time, each with the first time that it's done.
   `objections` has just the reasons that apply.
-- `savings` is the bill for the recorded use less the bill for the replayed use. A product costs the
-  same in both if the plan touches none of its partitions.
+- `savings` is the bill for the recorded use, less the bill for the replayed use, less
+  `next_month_cost`. A product costs the same in both bills if the plan touches none of its
+  partitions.
+- `next_month_cost` is the rise, if any, in the next month's bill when the replayed use takes the
+  place of its readings. So the two months' bills together fall by at least `savings`.
 - `work` has each partition's figures from its readings and its replay, and they add up.
+  `longest_wait_minutes` is the least time within which all its work other than jobs ran, oldest
+  first, and is null just if some never did.
 - `gaps` names just the partitions that lack a reading in one of the month's windows.
 - A plan is refused just if it names an unknown partition or job, or moves a job out of the month or
   onto a missing reading, or if the recorded jobs use more than a reading.
@@ -147,12 +153,17 @@ Only tested:
 - Reading and showing times in Brasília's zone.
 - That a reading or a job is stored under the right time and month, and that no job is loaded twice,
   against plain lists of what was sent around the turn of a month.
-- That a route loads the month and the plan that were asked for, and sends the bill or the report
-  that was worked out. Also that valid changes are accepted, and which error a refusal gives.
+- That a route loads the month and the plan that were asked for, and for a report the month after,
+  and sends the bill or the report that was worked out. Also that valid changes are accepted, and
+  which error a refusal gives.
+- That `savings` agrees with both months' estimates once the trial's use is stored as readings.
+- The order of `objections`, and that a limit on waiting changes only the verdict.
 - That each report that's sent is from the current records, even when a request is repeated.
 - The minutes and times in `gaps`.
 - Signing in and finding a caller's role, that strangers see nothing, simultaneous requests, and
   surviving crashes and disk faults.
+- Who can remove an administrator, that one always remains, and that a removed one stays out. All
+  that's proved is that the rank worked out for a new one is above every member's.
 - The largest month that the quotas allow, on the built program.
 
 A replay is also tested against a model that queues every unit, with missing readings and time on
