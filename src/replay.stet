@@ -10,7 +10,8 @@ pub type Replay {
   pub readonly other: ProofOnly<Carried>,  // and the rest
   pub readonly largest_backlog: Int,
   pub readonly unfinished: Int,
-  // of the other work, in intervals. It's none if some never runs
+
+  // The other work's, in intervals. It's none if some of that work never runs.
   pub readonly longest_wait: Size?,
 }
   claim @jobs.ran.size == @used.size and @jobs.waiting.size == @used.size
