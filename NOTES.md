@@ -4,19 +4,24 @@
 1. A product is charged for the highest four-hour average of what its partitions used together, at
    the same moments. Peaks at different times are never added up.
 2. Each MSU of a peak is charged once, at its tier's price, and a lower peak never costs more.
-3. A trial never destroys or invents work. Every unit runs or is reported as unfinished, and none
-   runs before it's due.
+3. A trial never destroys or invents work. Every unit runs or is reported as unfinished, even if its
+   job is held or never starts, and none runs before it's due.
 4. A capped partition never uses more than its cap during the month.
 5. A trial that misses a deadline, or leaves work unfinished, is never recommended.
 6. Only contract staff change prices and partitions, and only operators change readings, jobs and
    trials. Strangers see nothing.
 7. What the service has acknowledged is still there after a crash.
-8. A trial leaves the day before the month as recorded, and any partition that it doesn't touch.
+8. A trial leaves the day before the month as recorded, and any partition that it doesn't touch. It
+   touches one if it caps it, or moves or holds one of its jobs.
 9. A trial is recommended exactly when none of the five objections applies: `late_jobs`,
    `unfinished_work`, `no_savings`, `missing_readings` and `long_wait`. They're listed in that order.
 10. Every partition that a product, a reading or a job names exists.
 11. Only an administrator can remove an administrator, and one always remains.
 12. Savings never include money that the trial adds to next month's estimate.
+13. In a trial, none of a job's work runs before all its predecessors have finished, or before its
+    `not_before`, or faster than its `max_msu`.
+14. Where no job has `after`, `not_before` or `max_msu`, every bill and `work` figure is what it was
+    before jobs had those fields.
 
 ## Other rules
 - A month is a calendar month in Brasília time (UTC−03:00), and every reply gives its times in that.
@@ -40,14 +45,29 @@
   far off its deadline is.
 - Any late job in the month counts against a trial, even one that was already late, or is in a
   partition that the trial doesn't touch.
-- Jobs whose work is due in the same five minutes share the room, so a job is only finished when
-  all the job work due up to its end has run.
-- A move changes only a job's start. That has to be in the same month, and the whole job has to land
-  on readings. A job has no earliest start, so nothing checks that its input would be ready, or the
-  order of jobs.
+- A job's `after` has up to 20 different names of jobs that are stored under the same month, in any
+  partition. Its `not_before` is no later than its start, and its `max_msu` no less than its `msu`.
+  A field that wasn't given isn't listed.
+- Jobs may be stored and deleted in any order. While one of a month's jobs names a predecessor that
+  doesn't exist, or that as recorded ends after that job starts, storing a trial or asking for a
+  report gets 409 `bad_predecessor`, ahead of any fault in how the plan fits. Its `field` is
+  `jobs.JOB.after.PREDECESSOR`. Stored plans can still be read and deleted.
+- A move changes only a job's planned start. That has to be in the same month (400), and not before
+  its `not_before` (409 `moved_too_early`), and the whole job has to land on readings, in that order.
+- In a trial, a job starts at its planned start or when its last predecessor finishes, whichever is
+  later, whether or not there's room. Its work comes due from then, at its recorded rate, and isn't
+  backlog before. It may be held past the month's end, or into missing readings. If it's still held
+  when the replay ends, it never starts.
+- A job finishes at the end of the five minutes in which its own last work runs.
+- `held_by` is the predecessor that finished last, and never finishing counts as last. Of those that
+  tie, it's the name that sorts first, whatever their order in `after`.
+- A job that runs in from the month before starts as recorded, and only its `max_msu` applies. It
+  can't be a predecessor of the month's jobs.
 - A cap is hard: the partition never uses more than it in any five minutes.
-- Under a cap, work that isn't a job runs first, and then the jobs' work, oldest first. A delayed job
-  catches up as fast as the cap allows, even above its recorded rate.
+- Under a cap, work that isn't a job runs first, and then the jobs' work, oldest first. Work that's
+  due in the same five minutes goes in order of its jobs' recorded starts, and then of their names.
+- A delayed job catches up as fast as the cap and its `max_msu` allow, even above its recorded rate.
+  Room that it can't use goes to the next work in that order.
 - A cap lasts the whole month. A partition without one is taken to have room for 100,000 MSU, so add
   a cap at its real capacity to see whether moved jobs fit.
 - Work left at the month's end gets two more days, in whatever room the next month's readings leave
