@@ -4,9 +4,10 @@ import json { Json }
 import server/http { Request, Response, SignedIn }
 import server/verbs { Verbs }
 import ./access { Operator }
-import ./calendar { Month }
+import ./calendar { Minutes, Month, Time }
 import ./names { Name }
-import ./state { database, Job }
+import ./state { database, Job, Predecessors }
+import ./usage { PositiveMsu }
 
 pub fn add_routes(edit router: http.Router<Text>) {
   router.read("GET /months/:month/jobs", list)
@@ -22,12 +23,41 @@ fn list(_: SignedIn<Text>, request: Request, month: Month) -> JobList {
   database.read(request, state => JobList { jobs: Map.of_pairs(state.jobs_of(month)) })
 }
 
-// Jobs and readings may arrive in either order, so it's a trial that checks that they agree.
-fn save(operator: Operator, request: Request, month: Month, job: Name, run: Job) -> Response {
-  if run.start.date().year_month() != month {
+// A job as it's sent. Reading it straight into a `Job` would refuse a `not_before` or a `max_msu`
+// that doesn't suit the other fields without naming it.
+data SentJob {
+  partition: Name,
+  start: Time,
+  minutes: Minutes,
+  msu: PositiveMsu,
+  deadline: Time,
+  after: Predecessors?,
+  not_before: Time?,
+  max_msu: PositiveMsu?,
+} where start < deadline, "the deadline must be after the start"
+
+SentJob is Json
+
+fn check_job(take sent: SentJob, month: Month) -> Job {
+  SentJob { partition, start, minutes, msu, deadline, after, not_before, max_msu } = take sent
+  if start.date().year_month() != month {
     fail error.with_field(error.bad_request("must be in the month"), "start")
   }
 
+  if not_before is some(ready) and ready > start {
+    fail error.with_field(error.bad_request("must be no later than the start"), "not_before")
+  }
+
+  if max_msu is some(most) and most < msu {
+    fail error.with_field(error.bad_request("must be at least the job's msu"), "max_msu")
+  }
+
+  Job { partition, start, minutes, msu, deadline, after, not_before, max_msu }
+}
+
+// Jobs and readings may arrive in any order, so it's a trial that checks that they agree.
+fn save(operator: Operator, request: Request, month: Month, job: Name, sent: SentJob) -> Response {
+  run = check_job(sent, month)
   operator.write(request, state => {
     state.check_partition(run.partition, "partition")
     state.jobs.put(("{month}", job), run)

@@ -1,5 +1,5 @@
-import server/scenarios
-import ./scenes { local, with_bank }
+import server/scenarios { Reply }
+import ./scenes { Bank, local, with_bank }
 
 with scenarios
 
@@ -28,5 +28,53 @@ test "bad jobs are refused" {
     _ = bank.add_job("ledger", start, 60, 50, deadline)
     in_january = bank.otto.get("/months/2027-01/jobs").json_at("jobs.ledger")
     expect bank.otto.put("/months/2027-02/jobs/ledger", in_january).text_at("field") == "start"
+  })
+}
+
+fn add_ledger(
+  bank: Bank,
+  after: List<Text>? = none,
+  not_before: Str? = none,
+  max_msu: Int? = none,
+) -> Reply {
+  (start, deadline) = ("2027-01-05T22:00", "2027-01-06T06:00")
+  bank.add_job("ledger", start, 120, 100, deadline, "prod", after, not_before, max_msu)
+}
+
+fn job_names(count: Size) -> List<Text> { List.filled_by(count, number => "job-{number}") }
+
+test "a job's optional fields are listed just if they were given, and outlast a restart" {
+  with_bank(bank => {
+    _ = add_ledger(bank)
+    plain = bank.carla.get("/months/2027-01/jobs")
+    for field in ["after", "not_before", "max_msu"] { expect not plain.body.contains(field) }
+
+    expect add_ledger(bank, ["post", "cards"], "2027-01-05T19:00", 120).status() == 204
+    scenarios.kill()
+    scenarios.start([])
+    jobs = bank.carla.get("/months/2027-01/jobs")
+    expect jobs.json_at("jobs.ledger.after") == `["post","cards"]`
+    expect jobs.text_at("jobs.ledger.not_before") == local("2027-01-05T19:00")
+    expect jobs.int_at("jobs.ledger.max_msu") == 120
+  })
+}
+
+test "each optional field can be at its limits, and is named if it's past them" {
+  with_bank(bank => {
+    expect add_ledger(bank, job_names(0), "2026-12-01T00:00", 100_000).status() == 204
+    expect add_ledger(bank, job_names(20), "2027-01-05T22:00", 100).status() == 204
+    for (reply, field) in [
+      (add_ledger(bank, max_msu: 99), "max_msu"),
+      (add_ledger(bank, max_msu: 100_001), "max_msu"),
+      (add_ledger(bank, not_before: "2027-01-05T22:05"), "not_before"),
+      (add_ledger(bank, not_before: "2027-01-05T21:59"), "not_before"),
+      (add_ledger(bank, after: ["post", "post"]), "after"),
+      (add_ledger(bank, after: job_names(21)), "after"),
+      (add_ledger(bank, after: ["POST"]), "after[0]"),
+    ] {
+      expect reply.status() == 400 and reply.text_at("field") == field
+    }
+
+    expect bank.carla.get("/months/2027-01/jobs").int_at("jobs.ledger.after.size") == 20
   })
 }

@@ -26,6 +26,9 @@ fn set_up_team(name: Str) -> Customer {
     moves = moves.put(job, local("2027-01-05T21:00"))
   }
 
+  (start, deadline) = ("2027-01-06T02:00", "2027-01-06T06:00")
+  _ = bank.add_job("{name}-next", start, 60, 10, deadline, name, [name], start, 20)
+
   _ = bank.submit_levels(name, "2027-01-09T00:00", 24, [1, 1])
   _ = otto.delete("/partitions/{name}/readings/2027-01-09")
 

@@ -80,12 +80,18 @@ pub fn Bank.add_job(
   msu: Int,
   deadline: Str,
   partition: Str = "prod",
+  after: List<Text>? = none,
+  not_before: Str? = none,
+  max_msu: Int? = none,
 ) -> Reply {
-  body = json.object()
+  var body = json.object()
     .put("partition", partition)
     .put("start", local(start))
     .put("minutes", minutes)
     .put("msu", msu)
     .put("deadline", local(deadline))
+  if after is some(names) { body = body.put("after", names) }
+  if not_before is some(time) { body = body.put("not_before", local(time)) }
+  if max_msu is some(most) { body = body.put("max_msu", most) }
   @otto.put("/months/{start[..7]}/jobs/{name}", body.finish())
 }

@@ -26,9 +26,23 @@ pub data Day { msu: List<Msu?> } where msu.size == intervals_per_day
 
 pub fn Day.unread() -> Day { Day { msu: List.filled(intervals_per_day, none) } }
 
+pub type Predecessors = List<Name>
+  where it.size <= 20 and Set.of(it).size == it.size, "must name at most 20 jobs, and none twice"
+
 // One run of a batch job, which used `msu` of its partition's readings for all of its minutes.
-pub data Job { partition: Name, start: Time, minutes: Minutes, msu: PositiveMsu, deadline: Time }
-  where start < deadline, "the deadline must be after the start"
+pub data Job {
+  partition: Name,
+  start: Time,
+  minutes: Minutes,
+  msu: PositiveMsu,
+  deadline: Time,
+  after: Predecessors? = none,   // the jobs of its month that have to finish before it starts
+  not_before: Time? = none,      // when its input is ready
+  max_msu: PositiveMsu? = none,  // the fastest that it can run
+}
+  where start < deadline, "the deadline must be after the start",
+    (not_before else start) <= start,
+    (max_msu else msu) >= msu
 
 pub Job is Json
 
