@@ -31,6 +31,8 @@ pub fn Plan.wait_limit(self, partition: Str) -> WaitLimit {
 
 // Why a plan can't be tried on the records as they stand.
 pub type Misfit =
+  | unknown_predecessor(job: Text, predecessor: Text)
+  | late_predecessor(job: Text, predecessor: Text)
   | unknown_partition(Text)
   | limit_for_unknown_partition(Text)
   | unknown_job(Text)
@@ -67,6 +69,9 @@ pub fn Plan.try_on(self, records: Records) -> Map<Text, Replay> {
         and @leaves_the_rest_alone(replayed, records, partition, readings)
     }
   }
+
+  numbers = records.job_numbers()
+  for (name, job) in records.jobs { check_predecessors(records, numbers, name, job) }
 
   for partition, _ in @caps {
     if not records.readings.has(partition) { fail Misfit.unknown_partition(partition) }
@@ -119,6 +124,15 @@ fn Plan.runs_in(self, records: Records, partition: Text) -> List<Run> {
   records.jobs.filter_map(((name, job)) => {
     if job.partition == partition { @run_of(name, job, records.period) } else { none }
   })
+}
+
+// Chains stop at the month's end, so a job from the month before has no predecessors here.
+fn check_predecessors(records: Records, numbers: Map<Text, Size>, name: Str, job: Job) {
+  if not records.period.is_in_month(job.start) { return }
+  for predecessor in job.after else [] {
+    number = numbers.get(predecessor) else fail Misfit.unknown_predecessor(name, predecessor)
+    if records.jobs[number].1.end() > job.start { fail Misfit.late_predecessor(name, predecessor) }
+  }
 }
 
 fn check_move(records: Records, name: Str, new_start: Time) {

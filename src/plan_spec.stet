@@ -2,12 +2,22 @@
 part of plan
 
 pub spec fn Plan.fits(self, records: Records) -> Bool {
-  (every partition, _ in @caps { records.readings.has(partition) })
+  (every (_, job) in records.jobs { has_valid_predecessors(records, job) })
+    and (every partition, _ in @caps { records.readings.has(partition) })
     and (every partition, _ in @max_wait_minutes { records.readings.has(partition) })
     and (every name, start in @moves { is_valid_move(records, name, start) })
     and (every partition, readings in records.readings {
       covers_jobs(readings, records, partition)
     })
+}
+
+// Each is one of the month's jobs, and as recorded it had ended when this one started.
+spec fn has_valid_predecessors(records: Records, job: Job) -> Bool {
+  every name in records.predecessors_of(job) {
+    records.job_number(name) is some(number)
+      and records.jobs.get(number) is some((_, earlier))
+      and earlier.start.interval + earlier.minutes / 5 <= job.start.interval
+  }
 }
 
 spec fn covers_jobs(readings: [Msu?], records: Records, partition: Text) -> Bool {

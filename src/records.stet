@@ -1,6 +1,7 @@
 // Everything that's stored about one month, copied out of the store so that it can be worked on.
 import time
 import ./calendar { PricedMonth }
+import ./names { Name }
 import ./period { Period }
 import ./state { Day, Job, Product, State }
 import ./usage { Msu, Usage }
@@ -74,6 +75,32 @@ fn readings_in(state: State, partition: Str, period: Period) -> List<Msu?> {
 spec fn are_stored(readings: [Msu?], state: State, partition: Str, period: Period) -> Bool {
   readings.size == period.size and every at in 0..period.size {
     readings[at] == state.reading_at(partition, period.interval_at(at))
+  }
+}
+
+// Where each of the month's own jobs is in `jobs`, by name. One from the month before may have the
+// same name, and is left out.
+pub fn Records.job_numbers(self) -> Map<Text, Size> {
+  claim every name: Text { result.get(name) == @job_number(name) }
+
+  var numbers = Map<Text, Size>()
+  for number, (name, job) in @jobs {
+    if @period.is_in_month(job.start) { _ = numbers.get_or_insert(name, number) }
+  }
+
+  numbers
+}
+
+pub spec fn Records.job_number(self, name: Text) -> Size? {
+  @jobs.find_where(((each, job)) => each == name and @period.month.has(@period.position(job.start)))
+}
+
+// The names of the jobs that this one has to wait for in the month's trials.
+pub spec fn Records.predecessors_of(self, job: Job) -> [Name] {
+  if @period.month.has(@period.position(job.start)) and job.after is some(names) {
+    names
+  } else {
+    []
   }
 }
 

@@ -63,6 +63,14 @@ fn report_on(state: State, month: Month, plan: Plan) -> Report {
 
 fn refusal(misfit: Misfit) -> error.Error {
   (failure, field) = match misfit {
+    :unknown_predecessor(job, predecessor) => (
+      error.conflict("no such job starts in the month", code: "bad_predecessor"),
+      "jobs.{job}.after.{predecessor}",
+    )
+    :late_predecessor(job, predecessor) => (
+      error.conflict("as recorded, it ends after the job starts", code: "bad_predecessor"),
+      "jobs.{job}.after.{predecessor}",
+    )
     :unknown_partition(name) => (no_such_partition(), "caps.{name}")
     :limit_for_unknown_partition(name) => (no_such_partition(), "max_wait_minutes.{name}")
     :unknown_job(name) =>
