@@ -1,6 +1,6 @@
 // Trials of jobs that wait for each other. The night is 5 to 6 January.
 import server/scenarios { Reply, kill, start }
-import ./scenes { Bank, with_bank }
+import ./scenes { Bank, move, with_bank }
 
 with scenarios
 
@@ -59,5 +59,19 @@ test "a job from the month before isn't a predecessor, and its own aren't looked
 
     _ = bank.add_job("close", "2027-01-01T02:00", 60, 10, morning)
     expect bank.otto.put(trial, `{}`).status() == 200
+  })
+}
+
+test "a job can't be moved to before its input is ready" {
+  with_bank(bank => {
+    set_up_chain(bank)
+    _ = bank.add_job("post", "2027-01-05T20:00", 120, 100, morning, not_before: "2027-01-05T19:00")
+
+    too_early = bank.otto.put(trial, move("post", "2027-01-05T18:55"))
+    expect too_early.status() == 409 and too_early.text_at("error") == "moved_too_early"
+    expect too_early.text_at("field") == "moves.post" and bank.otto.get(trial).status() == 404
+
+    ready = bank.otto.put(trial, move("post", "2027-01-05T19:00"))
+    expect ready.json_at("savings") == "2500.00" and ready.json_at("recommended") == "true"
   })
 }

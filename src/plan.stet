@@ -37,6 +37,7 @@ pub type Misfit =
   | limit_for_unknown_partition(Text)
   | unknown_job(Text)
   | moved_out_of_month(Text)
+  | moved_too_early(Text)
   | moved_into_gap(Text)
   | jobs_exceed_reading(Text, Time)
 
@@ -144,6 +145,7 @@ fn check_move(records: Records, name: Str, new_start: Time) {
   ) else fail Misfit.unknown_job(name)
 
   if not period.is_in_month(new_start) { fail Misfit.moved_out_of_month(name) }
+  if job.not_before is some(ready) and new_start < ready { fail Misfit.moved_too_early(name) }
 
   // A time with no readings would look idle, and the saving would be false.
   readings = records.readings.get(job.partition) else panic("a job's partition exists")

@@ -26,7 +26,8 @@ spec fn covers_jobs(readings: [Msu?], records: Records, partition: Text) -> Bool
   }
 }
 
-// The job starts in the month both before and after the move, and all of it lands on readings.
+// The job starts in the month both before and after the move, its input is ready by then, and all
+// of it lands on readings.
 spec fn is_valid_move(records: Records, name: Str, new_start: Time) -> Bool {
   period = records.period
   (_, job) = records.jobs.first_where(
@@ -36,6 +37,7 @@ spec fn is_valid_move(records: Records, name: Str, new_start: Time) -> Bool {
   readings = records.readings.get(job.partition) else return false
   start = period.position(new_start)
   period.month.has(start)
+    and (if job.not_before is some(ready) { ready.interval <= new_start.interval })
     and every at in start..start + job.minutes / 5 { readings.get(at) is some(some(_)) }
 }
 

@@ -2,15 +2,11 @@
 import json
 import server/scenarios { Reply }
 import ./pricing { Brl }
-import ./scenes { Bank, local, with_bank }
+import ./scenes { Bank, local, move, with_bank }
 
 with scenarios
 
 const trial = "/months/2027-01/trials/idea"
-
-fn move(job: Str, start: Str) -> Text {
-  json.object().object("moves", json.object().put(job, local(start))).finish()
-}
 
 test "a charge that's moved into the next month isn't a saving" {
   with_bank(bank => {

@@ -39,6 +39,11 @@ pub fn with_bank(scene: fn(Bank)) {
 // Completes a time in Brasília, such as 2027-01-05T22:00.
 pub fn local(time: Str) -> Text { "{time}:00-03:00" }
 
+// A plan that moves one job.
+pub fn move(job: Str, start: Str) -> Text {
+  json.object().object("moves", json.object().put(job, local(start))).finish()
+}
+
 pub fn Bank.submit(self, partition: Str, start: Str, minutes: Int, msu: [Int]) -> Reply {
   body =
     json.object().put("start", local(start)).put("interval_minutes", minutes).put("msu", copy msu)

@@ -76,6 +76,10 @@ fn refusal(misfit: Misfit) -> error.Error {
     :unknown_job(name) =>
       (error.conflict("no such job starts in the month", code: "unknown_job"), "moves.{name}")
     :moved_out_of_month(name) => (error.bad_request("must be in the month"), "moves.{name}")
+    :moved_too_early(name) => (
+      error.conflict("must be no earlier than the job's not_before", code: "moved_too_early"),
+      "moves.{name}",
+    )
     :moved_into_gap(name) => (
       error.conflict("the partition has no readings for some of that time", code: "moved_into_gap"),
       "moves.{name}",
