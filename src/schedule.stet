@@ -5,8 +5,13 @@ pub type Schedule = recorded | planned
 
 // A job's place in a `Period`. A move changes only its start, so it's the same work on both
 // schedules.
-pub data Run { recorded_start: Size, planned_start: Size, intervals: Size, msu: Msu }
-  where intervals >= 1
+pub data Run {
+  recorded_start: Size,
+  planned_start: Size,
+  intervals: Size,
+  msu: Msu,
+  max_msu: Msu = usage.max_msu,
+} where intervals >= 1, msu <= max_msu
 
 pub fn Run.start(self, schedule: Schedule) -> Size {
   match schedule {
