@@ -52,27 +52,6 @@ pub spec fn Carried.has_cleared(self, due_by: Int, end: Int) -> Bool {
     and @ran[..end].sum() >= range_list(0, due_by).sum(at => @came_due(at))
 }
 
-// Returns the first time, from `due_by` on, when all the work that was due before `due_by` has run,
-// given that the oldest runs first. Returns none if some of it never does.
-pub fn Carried.cleared_at(self, due_by: Size) -> Size? {
-  require 1 <= due_by <= @ran.size, @ran.size == @waiting.size
-  claim match result {
-    some(end) => due_by <= end <= @ran.size
-      and @ran[due_by..end].sum() >= @waiting[due_by - 1]
-      and (end == due_by or @ran[due_by..end - 1].sum() < @waiting[due_by - 1])
-    none => @ran[due_by..].sum() < @waiting[due_by - 1]
-  }
-
-  var left: Int = @waiting[due_by - 1], end = due_by
-  while left > 0 {
-    if end == @ran.size { return none }
-    left -= @ran[end]
-    end += 1
-  }
-
-  end
-}
-
 // Whether all the work runs, and none of it more than `wait` intervals after the one when it's due.
 pub spec fn Carried.runs_within(self, wait: Int) -> Bool {
   every due_by in 1..=@ran.size { @has_cleared(due_by, min(due_by + wait, @ran.size)) }

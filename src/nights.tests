@@ -1,6 +1,6 @@
 // Trials of jobs that wait for each other. The night is 5 to 6 January.
 import server/scenarios { Reply, kill, start }
-import ./scenes { Bank, move, with_bank }
+import ./scenes { Bank, local, move, with_bank }
 
 with scenarios
 
@@ -73,5 +73,20 @@ test "a job can't be moved to before its input is ready" {
 
     ready = bank.otto.put(trial, move("post", "2027-01-05T19:00"))
     expect ready.json_at("savings") == "2500.00" and ready.json_at("recommended") == "true"
+  })
+}
+
+test "a delayed job catches up no faster than its max_msu" {
+  with_bank(bank => {
+    bank.set_up_january([("prod", 50)])
+    _ = bank.submit_levels("prod", "2027-01-05T22:00", 4, [200])
+    (start, deadline) = ("2027-01-05T22:00", "2027-01-06T02:30")
+    _ = bank.add_job("serial", start, 240, 10, deadline)
+    expect bank.otto.put(trial, `{"caps":{"prod":190}}`).json_at("recommended") == "true"
+
+    _ = bank.add_job("serial", start, 240, 10, deadline, max_msu: 20)
+    slow = bank.otto.get("{trial}/report")
+    expect slow.json_at("objections") == `["late_jobs"]`
+    expect slow.text_at("late_jobs.0.finish") == local("2027-01-06T04:00")
   })
 }

@@ -1,19 +1,22 @@
 // A plan's replays, kept together with the plan and the records that they came from.
 import ./plan { Plan }
+import ./progress { Progress }
 import ./records { Records }
-import ./replay { Replay }
+import ./replay { Replay, Replays }
 import ./usage { Msu, Usage }
 
 pub type Outcome {
   pub readonly records: read Records,
   pub readonly plan: read Plan,
   pub readonly replays: Map<Text, Replay>,  // by partition
+  pub readonly jobs: List<Progress>,        // in the order of the records' jobs
 }
+  claim @plan.is_followed_by(@jobs, @records)
   claim every partition, _ in @records.readings { @replays.has(partition) }
   claim every partition, replayed in @replays {
     @records.readings.get(partition) is some(readings)
       and @plan.is_obeyed_by(replayed, partition, readings, @records.period)
-      and @plan.is_replayed_by(replayed, @records, partition, readings)
+      and @plan.is_replayed_by(replayed, @jobs, @records, partition, readings)
       and @plan.leaves_the_rest_alone(replayed, @records, partition, readings)
   }
 
@@ -23,7 +26,8 @@ pub fn Outcome.new(records: Records, plan: Plan) -> Outcome {
     identical(result.records, records) and identical(result.plan, plan)
   }
 
-  Outcome { records, plan, replays: plan.try_on(records) }
+  Replays { partitions, jobs } = plan.try_on(records)
+  Outcome { records, plan, replays: partitions, jobs }
 }
 
 pub fn Outcome.usage(self) -> Usage {

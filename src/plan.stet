@@ -5,8 +5,9 @@ import json { Json }
 import ./calendar { Time, minutes_per_interval }
 import ./names { Name }
 import ./period { Period }
+import ./progress { Progress }
 import ./records { Records }
-import ./replay { JobsExceedReading, Replay }
+import ./replay { JobsExceedReading, Replay, Replays }
 import ./schedule { Run }
 import ./state { Job }
 import ./usage { Msu, max_msu }
@@ -42,31 +43,32 @@ pub type Misfit =
   | jobs_exceed_reading(Text, Time)
 
 // Replays every partition, since a late job counts wherever it runs.
-pub fn Plan.try_on(self, records: Records) -> Map<Text, Replay> {
+pub fn Plan.try_on(self, records: Records) -> Replays {
   claim succeeds == @fits(records)
+  claim if succeeds { @is_followed_by(result.jobs, records) }
   claim if succeeds {
     every partition, readings in records.readings {
-      result.get(partition) is some(replayed)
+      result.partitions.get(partition) is some(replayed)
         and @is_obeyed_by(replayed, partition, readings, records.period)
     }
   }
 
   claim if succeeds {
-    every partition, _ in result { records.readings.has(partition) }
+    every partition, _ in result.partitions { records.readings.has(partition) }
   }
 
-  // Each replay holds all of its partition's work, with the jobs at their moved times.
+  // Each replay holds all of its partition's work, with the jobs at their new times.
   claim if succeeds {
     every partition, readings in records.readings {
-      result.get(partition) is some(replayed)
-        and @is_replayed_by(replayed, records, partition, readings)
+      result.partitions.get(partition) is some(replayed)
+        and @is_replayed_by(replayed, result.jobs, records, partition, readings)
     }
   }
 
   // The day before the month runs as recorded, and so does all of a partition that isn't touched.
   claim if succeeds {
     every partition, readings in records.readings {
-      result.get(partition) is some(replayed)
+      result.partitions.get(partition) is some(replayed)
         and @leaves_the_rest_alone(replayed, records, partition, readings)
     }
   }
@@ -84,47 +86,13 @@ pub fn Plan.try_on(self, records: Records) -> Map<Text, Replay> {
 
   for name, start in @moves { check_move(records, name, start) }
 
-  var replays = Map<Text, Replay>()
-  for partition, readings in records.readings {
-    replays[partition] = @replay_partition(records, partition, readings)
-  }
-
-  replays
-}
-
-fn Plan.replay_partition(self, records: Records, partition: Text, readings: [Msu?]) -> Replay {
-  proved require @moves_within(records.period)
-  claim succeeds == covers_jobs(readings, records, partition)
-  claim if succeeds { @is_obeyed_by(result, partition, readings, records.period) }
-  claim if succeeds { @is_replayed_by(result, records, partition, readings) }
-  claim if succeeds { @leaves_the_rest_alone(result, records, partition, readings) }
-
-  cap = @caps.get(partition) else max_msu
-  replayed = replay.replay(
-    readings,
-    @runs_in(records, partition),
-    cap,
-    records.period.month,
+  period = records.period
+  runs = records.jobs.map(((name, job)) => @run_of(name, job, period))
+  replay.replay(
+    records.readings, runs, @caps, period.month, period.size,
   ) catch JobsExceedReading(e) {
-    fail Misfit.jobs_exceed_reading(partition, records.period.time_at(e.position))
+    fail Misfit.jobs_exceed_reading(e.partition, period.time_at(e.position))
   }
-
-  proof rest_is_left_alone(self, replayed, records, partition, readings, readings.size)
-  replayed
-}
-
-fn Plan.runs_in(self, records: Records, partition: Text) -> List<Run> {
-  claim every at: Int {
-    schedule.demand_at(result, :recorded, at) == recorded_job_use(records, partition, at)
-  }
-
-  claim every at: Int {
-    schedule.demand_at(result, :planned, at) == @job_use(records, partition, at)
-  }
-
-  records.jobs.filter_map(((name, job)) => {
-    if job.partition == partition { @run_of(name, job, records.period) } else { none }
-  })
 }
 
 // Chains stop at the month's end, so a job from the month before has no predecessors here.
@@ -154,16 +122,17 @@ fn check_move(records: Records, name: Str, new_start: Time) {
 }
 
 // A job that began in the month before stays where it is, even if one of this month's has its name.
-pub fn Plan.run_of(self, name: Str, job: Job, period: Period) -> Run {
-  claim result.recorded_start == period.position(job.start)
-  claim result.planned_start == @start_of(name, job, period)
-  claim result.intervals == job.minutes / 5 and result.msu == job.msu
+fn Plan.run_of(self, name: Text, job: Job, period: Period) -> Run {
+  claim @gives_run(result, name, job, period)
 
   new_start = if period.is_in_month(job.start) { @moves.get(name) } else { none }
   Run {
+    name,
+    partition: job.partition,
     recorded_start: period.position_of(job.start),
     planned_start: period.position_of(new_start else job.start),
     intervals: job.intervals(),
     msu: job.msu,
+    max_msu: job.max_msu else max_msu,
   }
 }

@@ -10,7 +10,7 @@ fn january_with_ledger() -> Records {
 
 test "an empty plan runs everything as it was recorded" {
   records = january_with_ledger()
-  for partition, replayed in Plan {}.try_on(records) {
+  for partition, replayed in Plan {}.try_on(records).partitions {
     expect records.usage().get(partition) == replayed.used
   }
 }
@@ -23,7 +23,7 @@ test "a plan has to fit the records" {
   expect move("ledger", "2026-12-31T23:55").try_on(records) fails :moved_out_of_month("ledger")
   expect move("ledger", "2027-02-01T00:00").try_on(records) fails :moved_out_of_month("ledger")
   expect move("ledger", "2027-01-19T23:05").try_on(records) fails :moved_into_gap("ledger")
-  expect move("ledger", "2027-01-19T23:00").try_on(records).size == 2
+  expect move("ledger", "2027-01-19T23:00").try_on(records).partitions.size == 2
 
   end_readings(edit records, "2027-01-05T22:55")
   expect Plan {}.try_on(records) fails :jobs_exceed_reading("prod", _)

@@ -41,10 +41,6 @@ spec fn is_valid_move(records: Records, name: Str, new_start: Time) -> Bool {
     and every at in start..start + job.minutes / 5 { readings.get(at) is some(some(_)) }
 }
 
-spec fn Plan.moves_within(self, period: Period) -> Bool {
-  every _, start in @moves { period.month.has(period.position(start)) }
-}
-
 // All of the partition's work is accounted for, and it stays within the cap that the plan gives it.
 pub spec fn Plan.is_obeyed_by(
   self,
@@ -60,11 +56,29 @@ pub spec fn Plan.is_obeyed_by(
     }
 }
 
-// Every interval follows the rules, for the plan's cap and for the use that the plan gives the
-// jobs.
+// There's one for each of the records' jobs, and it starts when the plan says.
+pub spec fn Plan.is_followed_by(self, jobs: [Progress], records: Records) -> Bool {
+  jobs.size == records.jobs.size and every number, (name, job) in records.jobs {
+    @gives_run(jobs[number].run, name, job, records.period)
+      and jobs[number].start == @start_of(name, job, records.period)
+  }
+}
+
+pub spec fn Plan.gives_run(self, run: Run, name: Text, job: Job, period: Period) -> Bool {
+  run.name == name
+    and run.partition == job.partition
+    and run.recorded_start == period.position(job.start)
+    and run.planned_start == @start_of(name, job, period)
+    and run.intervals == job.minutes / 5
+    and run.msu == job.msu
+    and run.max_msu == (job.max_msu else 100_000)
+}
+
+// Every interval follows the rules, for the plan's cap and for these jobs.
 pub spec fn Plan.is_replayed_by(
   self,
   replayed: Replay,
+  jobs: [Progress],
   records: Records,
   partition: Text,
   readings: [Msu?],
@@ -74,7 +88,8 @@ pub spec fn Plan.is_replayed_by(
       at,
       readings[at],
       recorded_job_use(records, partition, at),
-      @job_use(records, partition, at),
+      jobs,
+      partition,
       @caps.get(partition) else max_msu,
       records.period.month,
     )
@@ -84,13 +99,6 @@ pub spec fn Plan.is_replayed_by(
 // What a partition's jobs used in an interval.
 pub spec fn recorded_job_use(records: Records, partition: Text, at: Int) -> Int {
   records.jobs.sum(((_, job)) => use_by(job, records.period.position(job.start), partition, at))
-}
-
-// What they would use at their planned times, if nothing held them back.
-pub spec fn Plan.job_use(self, records: Records, partition: Text, at: Int) -> Int {
-  records.jobs.sum(
-    ((name, job)) => use_by(job, @start_of(name, job, records.period), partition, at)
-  )
 }
 
 spec fn use_by(job: Job, start: Int, partition: Text, at: Int) -> Int {
@@ -131,27 +139,4 @@ pub spec fn Plan.touches(self, records: Records, partition: Text) -> Bool {
 
 pub spec fn Plan.touches_any(self, records: Records, partitions: [Text]) -> Bool {
   any partition in partitions { @touches(records, partition) }
-}
-
-proof fn rest_is_left_alone(
-  plan: Plan,
-  replayed: Replay,
-  records: Records,
-  partition: Text,
-  readings: [Msu?],
-  end: Int,
-) {
-  require 0 <= end <= readings.size
-  require plan.moves_within(records.period),
-    plan.is_replayed_by(replayed, records, partition, readings)
-  claim plan.leaves_the_rest_alone(replayed, records, partition, readings[..end])
-
-  if end > 0 {
-    at = end - 1
-    rest_is_left_alone(plan, replayed, records, partition, readings, at)
-    if at < records.period.month.start or not plan.touches(records, partition) {
-      // Nothing was waiting, and just what was recorded comes due, so it all fits.
-      prove plan.job_use(records, partition, at) == recorded_job_use(records, partition, at)
-    }
-  }
 }

@@ -65,6 +65,10 @@ pub spec fn Progress.due_by(self, end: Int) -> Int {
   @run.msu * max(0, min(end - @start, @run.intervals))
 }
 
+pub spec fn Progress.due_in(self, at: Int) -> Int {
+  if @start <= at < @start + @run.intervals { @run.msu } else { 0 }
+}
+
 pub spec fn Progress.ran_in(self, at: Int) -> Int { @done_by(at + 1) - @done_by(at) }
 
 pub spec fn Progress.waiting_after(self, at: Int) -> Int { @due_by(at + 1) - @done_by(at + 1) }

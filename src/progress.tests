@@ -3,8 +3,16 @@ import ./usage { PositiveMsu, max_msu }
 // Places all of a job that uses 4 in each of the intervals 1 and 2, and returns the room that's
 // left and its finish.
 fn place(take room: List<Size>, fastest: PositiveMsu = max_msu) -> (List<Size>, Size?) {
-  var job =
-    Progress(Run { recorded_start: 0, planned_start: 1, intervals: 2, msu: 4, max_msu: fastest })
+  var job = Progress(Run {
+    name: "post",
+    partition: "prod",
+    recorded_start: 0,
+    planned_start: 1,
+    intervals: 2,
+    msu: 4,
+    max_msu: fastest,
+  })
+
   var left = room
   while job.next_due() is not none { job.place_next(edit left) }
 

@@ -1,12 +1,20 @@
-// Runs one partition's work again, with its jobs moved and under a cap.
+// Runs each partition's work again, with its jobs moved and under a cap.
 import ./backlog { Carried, carry_forward }
+import ./chains { Rooms }
+import ./names { Name }
+import ./progress { Progress }
 import ./schedule { Run }
 import ./usage { Msu, Span, max_msu }
 
-// Work is counted in MSU-intervals.
+pub data Replays {
+  partitions: Map<Text, Replay>,
+  jobs: List<Progress>,  // in the order of their runs
+}
+
+// One partition's replay. Work is counted in MSU-intervals.
 pub type Replay {
   pub readonly used: List<Msu>,            // in each interval, by all work
-  pub readonly jobs: Carried,              // the jobs' share of that
+  pub readonly jobs: ProofOnly<Carried>,   // the jobs' share of that
   pub readonly other: ProofOnly<Carried>,  // and the rest
   pub readonly largest_backlog: Int,
   pub readonly unfinished: Int,
@@ -17,7 +25,6 @@ pub type Replay {
   claim @jobs.ran.size == @used.size and @jobs.waiting.size == @used.size
   claim @other.ran.size == @used.size and @other.waiting.size == @used.size
   claim every at in 0..@used.size { @used[at] == @other.ran[at] + @jobs.ran[at] }
-  claim @unfinished == @other.waiting_after(@used.size - 1) + @jobs.waiting_after(@used.size - 1)
   claim every at in 0..@used.size { @other.waiting[at] + @jobs.waiting[at] <= @largest_backlog }
   claim any at in 0..@used.size { @other.waiting[at] + @jobs.waiting[at] == @largest_backlog }
   claim every wait: Int {
@@ -27,89 +34,132 @@ pub type Replay {
   }
 
 // The recorded jobs use more than the partition's reading for this interval, or it has none.
-pub data JobsExceedReading { position: Size }
+pub data JobsExceedReading { partition: Text, position: Size }
 
-// Work that isn't a job has the first call on the partition, and the jobs get what it leaves.
-// For a partition with no cap, pass `max_msu`.
-pub fn replay(readings: [Msu?], runs: [Run], cap: Msu, month: Span) -> Replay {
-  require month.end <= readings.size
-  claim fails == any at in 0..readings.size {
-    schedule.demand_at(runs, :recorded, at) > (readings[at] else 0)
-  }
-
-  claim if succeeds { result.used.size == readings.size }
-
-  // No work is destroyed or invented.
-  claim if succeeds {
-    result.used.sum() + result.unfinished == readings.sum(reading => reading else 0)
-      and result.unfinished >= 0
-  }
-
-  claim if succeeds {
-    every at in month.start..month.end { result.used[at] <= cap }
-  }
-
-  // The jobs' work is part of that use, and never runs before it's due. During the month, it only
-  // waits if the partition is at its cap or has no reading.
-  claim if succeeds {
-    result.jobs.ran.size == readings.size and result.jobs.waiting.size == readings.size
-  }
-
-  claim if succeeds {
-    every at in 0..readings.size {
-      result.jobs.ran[at] <= result.used[at]
-        and result.jobs.ran[..at + 1].sum() + result.jobs.waiting[at]
-          == schedule.demand(runs, :planned, readings.size)[..at + 1].sum()
+// Work that isn't a job has the first call on a partition, and the jobs get what it leaves.
+pub fn replay(
+  readings: Map<Text, List<Msu?>>,
+  runs: [Run],
+  caps: Map<Name, Msu>,
+  month: Span,
+  size: Size,
+) -> Replays {
+  require month.end <= size, every _, series in readings { series.size == size }
+  claim fails == any partition, series in readings {
+    any at in 0..size {
+      schedule.recorded_use_at(runs, partition, at) > (series[at] else 0)
     }
   }
 
   claim if succeeds {
-    every at in month.start..month.end {
-      result.jobs.waiting[at] == 0 or result.used[at] == cap or readings[at] is none
+    result.jobs.size == runs.size and every number, run in runs { result.jobs[number].run == run }
+  }
+
+  claim if succeeds {
+    every partition, _ in result.partitions { readings.has(partition) }
+  }
+
+  claim if succeeds {
+    every partition, series in readings {
+      result.partitions.get(partition) is some(replayed)
+        and replayed.is_for(
+          partition,
+          series,
+          runs,
+          result.jobs,
+          caps.get(partition) else max_msu,
+          month,
+        )
     }
   }
 
-  // Every interval follows the rules, for the other work as well as the jobs'.
-  claim if succeeds {
-    every at in 0..readings.size {
-      result.follows_rules_at(
+  var others = Map<Text, OtherWork>(), rooms = Rooms()
+  for partition, series in readings {
+    other = run_other_work(partition, series, runs, caps.get(partition) else max_msu, month)
+    rooms[partition] = other.room_left
+    others[partition] = other
+  }
+
+  jobs = chains.run_jobs(runs, edit rooms, size)
+
+  var partitions = Map<Text, Replay>()
+  for partition, other in others {
+    partitions[partition] = add_jobs(partition, other, jobs, rooms[partition])
+  }
+
+  Replays { partitions, jobs }
+}
+
+// A partition's work other than jobs, and the room that it leaves in each interval.
+data OtherWork { carried: Carried, room_left: List<Size> }
+
+fn run_other_work(
+  partition: Text,
+  readings: [Msu?],
+  runs: [Run],
+  cap: Msu,
+  month: Span,
+) -> OtherWork {
+  size = readings.size
+  due = without_jobs(partition, readings, schedule.recorded_use(runs, partition, size))
+  limits = List.filled_by(size, at => limit(readings[at], due[at], cap, month, at))
+  carried = carry_forward(due, limits)
+  OtherWork { room_left: List.filled_by(size, at => limits[at] - carried.ran[at]), carried }
+}
+
+// `unused` is what the jobs left of the room that they were given.
+fn add_jobs(partition: Text, other: OtherWork, jobs: [Progress], unused: [Size]) -> Replay {
+  size = unused.size
+  taken: List<Size> = List.filled_by(size, at => other.room_left[at] - unused[at])
+  carried = carry_forward(chains.work_due(jobs, partition, size), taken)
+  backlogs = List.filled_by(size, at => other.carried.waiting[at] + carried.waiting[at])
+  Replay {
+    used: add_up(other.carried.ran, carried.ran),
+    largest_backlog: backlogs.max() else panic("a month isn't empty"),
+    unfinished: other.carried.waiting[size - 1] + chains.unfinished(jobs, partition),
+    longest_wait: other.carried.longest_wait(),
+    jobs: proof_only(carried),
+    other: proof_only(other.carried),
+  }
+}
+
+// No work is destroyed or invented, the cap holds, and every interval follows the rules.
+pub spec fn Replay.is_for(
+  self,
+  partition: Text,
+  readings: [Msu?],
+  runs: [Run],
+  jobs: [Progress],
+  cap: Int,
+  month: Span,
+) -> Bool {
+  @used.size == readings.size
+    and month.end <= readings.size
+    and @used.sum() + @unfinished == readings.sum(reading => reading else 0)
+    and @unfinished >= 0
+    and (every at in month.start..month.end { @used[at] <= cap })
+    and every at in 0..readings.size {
+      @follows_rules_at(
         at,
         readings[at],
-        schedule.demand_at(runs, :recorded, at),
-        schedule.demand_at(runs, :planned, at),
+        schedule.recorded_use_at(runs, partition, at),
+        jobs,
+        partition,
         cap,
         month,
       )
     }
-  }
-
-  size = readings.size
-  other_due = without_jobs(readings, schedule.demand(runs, :recorded, size))
-  limits = List.filled_by(size, at => limit(readings[at], other_due[at], cap, month, at))
-  other = carry_forward(other_due, limits)
-
-  room_left: List<Size> = List.filled_by(size, at => limits[at] - other.ran[at])
-  jobs = carry_forward(schedule.demand(runs, :planned, size), room_left)
-
-  backlogs = List.filled_by(size, at => other.waiting[at] + jobs.waiting[at])
-  Replay {
-    used: add_up(other.ran, jobs.ran),
-    largest_backlog: backlogs.max() else panic("a month isn't empty"),
-    unfinished: backlogs[size - 1],
-    longest_wait: other.longest_wait(),
-    jobs,
-    other: proof_only(other),
-  }
 }
 
-// NOTES.md's rules for one interval, given what the jobs used in it and what they're planned to.
+// NOTES.md's rules for one interval, given what the partition's jobs were recorded as using in it.
 // Keep `room` apart from `limit`, which it checks.
 pub spec fn Replay.follows_rules_at(
   self,
   at: Int,
   reading: Msu?,
   recorded_jobs: Int,
-  planned_jobs: Int,
+  jobs: [Progress],
+  partition: Text,
   cap: Int,
   month: Span,
 ) -> Bool {
@@ -127,10 +177,16 @@ pub spec fn Replay.follows_rules_at(
   0 <= at < @used.size
     and other_due >= 0
     and @other.came_due(at) == other_due
-    and @jobs.came_due(at) == planned_jobs
+    and @jobs.came_due(at) == chains.due_in(jobs, partition, at)
+    and @jobs.ran[at] == chains.ran_in(jobs, partition, at)
+    and @jobs.waiting[at] == chains.waiting_after(jobs, partition, at)
     and @used[at] <= room
     and (@other.waiting[at] == 0 or @other.ran[at] == room)
-    and (@jobs.waiting[at] == 0 or @used[at] == room)
+    and every job in jobs {
+      if job.run.partition == partition and job.waiting_after(at) != 0 {
+        @used[at] == room or job.ran_in(at) == job.run.max_msu
+      }
+    }
 }
 
 pub spec fn Replay.is_as_recorded_at(self, at: Int, reading: Msu?) -> Bool {
@@ -150,7 +206,7 @@ fn limit(reading: Msu?, other_due: Size, cap: Msu, month: Span, at: Int) -> Size
   if at < month.end { cap } else { max(cap, other_due) }
 }
 
-fn without_jobs(readings: [Msu?], job_use: [Size]) -> List<Size> {
+fn without_jobs(partition: Text, readings: [Msu?], job_use: [Size]) -> List<Size> {
   require readings.size == job_use.size
   claim fails == any at in 0..readings.size { job_use[at] > (readings[at] else 0) }
   claim if succeeds {
@@ -164,7 +220,8 @@ fn without_jobs(readings: [Msu?], job_use: [Size]) -> List<Size> {
 
   var rest = List<Size>()
   for at, reading in readings {
-    rest.push(Size.of((reading else 0) - job_use[at]) else fail JobsExceedReading { position: at })
+    rest.push(Size.of((reading else 0) - job_use[at])
+      else fail JobsExceedReading { partition, position: at })
   }
 
   rest
@@ -180,18 +237,4 @@ fn add_up(first: [Size], second: [Size]) -> List<Msu> {
   for at in 0..first.size { sums.push(first[at] + second[at]) }
 
   sums
-}
-
-// Returns when the job's last work has run, or none if it never does. Jobs whose work comes due in
-// the same interval share the room, so this waits for all of theirs.
-pub fn Replay.finish_of(self, run: Run) -> Size? {
-  // It's the first time by which the job is done, and none only if there's no such time.
-  claim if result is some(finish) { run.planned_end() <= finish <= @jobs.ran.size }
-  claim every end in 0..=@jobs.ran.size {
-    (result is some(finish) and finish <= end) == @jobs.has_cleared(run.planned_end(), end)
-  }
-
-  finish = @jobs.cleared_at(run.planned_end())
-  proof backlog.nothing_runs_early(@jobs, run.planned_end())
-  finish
 }

@@ -36,9 +36,7 @@ pub fn report(records: Records, next: Records, plan: Plan) -> Report {
   claim if succeeds {
     result.recommended
       == (result.savings > 0
-        and (every (name, job) in records.jobs {
-          deadlines.is_done_by(tried, name, job, job.deadline)
-        })
+        and (every number in 0..records.jobs.size { deadlines.is_on_time(tried, number) })
         and (every _, replayed in tried.replays { replayed.unfinished == 0 })
         and not missing_readings.relies_on_gap(tried)
         and keeps_wait_limits(tried))

@@ -1,51 +1,46 @@
-// When a partition's jobs run, as recorded and as a trial plans them.
-import ./usage { Msu }
+// When the jobs run, as recorded and as a trial plans them.
+import ./usage { PositiveMsu }
 
-pub type Schedule = recorded | planned
-
-// A job's place in a `Period`. A move changes only its start, so it's the same work on both
-// schedules.
+// A job's place in a `Period`. A move changes only its start, so it's the same work at either time.
 pub data Run {
+  name: Text,
+  partition: Text,
   recorded_start: Size,
   planned_start: Size,
   intervals: Size,
-  msu: Msu,
-  max_msu: Msu = usage.max_msu,
+  msu: PositiveMsu,
+  max_msu: PositiveMsu = usage.max_msu,
 } where intervals >= 1, msu <= max_msu
 
-pub fn Run.start(self, schedule: Schedule) -> Size {
-  match schedule {
-    :recorded => @recorded_start
-    :planned => @planned_start
-  }
-}
-
-pub fn Run.planned_end(self) -> Size { @planned_start + @intervals }
-
-// What the jobs would use in each of `size` intervals, if nothing held them back.
-pub fn demand(runs: [Run], schedule: Schedule, size: Size) -> List<Size> {
-  require every run in runs { run.start(schedule) + run.intervals <= size }
+// What a partition's jobs used in each of `size` intervals.
+pub fn recorded_use(runs: [Run], partition: Text, size: Size) -> List<Size> {
   claim result.size == size
-  claim every at in 0..size { result[at] == demand_at(runs, schedule, at) }
-  claim result.sum() == runs.sum(run => run.msu * run.intervals)
+  claim every at in 0..size { result[at] == recorded_use_at(runs, partition, at) }
+  claim result.sum() == total_work(runs, partition)
 
   var totals: List<Size> = List.filled(size, 0)
   for run in runs {
-    add_run(edit totals, run.start(schedule), run.intervals, run.msu)
+    if run.partition == partition {
+      add_use(edit totals, run.recorded_start, run.intervals, run.msu)
+    }
   }
 
   totals
 }
 
-pub spec fn demand_at(runs: [Run], schedule: Schedule, at: Int) -> Int {
-  runs.sum(run => if run.start(schedule) <= at < run.start(schedule) + run.intervals {
-    run.msu
-  } else {
-    0
-  })
+pub spec fn recorded_use_at(runs: [Run], partition: Text, at: Int) -> Int {
+  runs.sum(run => if run.partition == partition { run.recorded_use_at(at) } else { 0 })
 }
 
-fn add_run(edit totals: List<Size>, start: Size, intervals: Size, msu: Msu) {
+pub spec fn Run.recorded_use_at(self, at: Int) -> Int {
+  if @recorded_start <= at < @recorded_start + @intervals { @msu } else { 0 }
+}
+
+pub spec fn total_work(runs: [Run], partition: Text) -> Int {
+  runs.sum(run => if run.partition == partition { run.msu * run.intervals } else { 0 })
+}
+
+pub fn add_use(edit totals: List<Size>, start: Size, intervals: Size, msu: PositiveMsu) {
   require start + intervals <= totals.size
   claim totals.size == (old totals).size
   claim every at in 0..totals.size {
@@ -57,12 +52,16 @@ fn add_run(edit totals: List<Size>, start: Size, intervals: Size, msu: Msu) {
   for at in start..start + intervals { totals[at] += msu }
 }
 
-test "overlapping jobs add up, on either schedule" {
-  runs = [
-    Run { recorded_start: 0, planned_start: 3, intervals: 2, msu: 5 },
-    Run { recorded_start: 1, planned_start: 1, intervals: 2, msu: 1 },
-  ]
+test "a partition's overlapping jobs add up" {
+  post = Run {
+    name: "post",
+    partition: "prod",
+    recorded_start: 0,
+    planned_start: 3,
+    intervals: 2,
+    msu: 5,
+  }
 
-  expect demand(runs, :recorded, 5) == [5, 6, 1, 0, 0]
-  expect demand(runs, :planned, 5) == [0, 1, 1, 5, 5]
+  runs = [post, Run { ..post, recorded_start: 1, msu: 1 }, Run { ..post, partition: "dev" }]
+  expect recorded_use(runs, "prod", 5) == [5, 6, 1, 0, 0]
 }
