@@ -1,4 +1,5 @@
-// Runs all of a trial's jobs, in the room that the partitions' other work leaves them.
+// Runs all of a trial's jobs, each after its predecessors, in the room that the partitions' other
+// work leaves them.
 import ./calendar { intervals_per_day }
 import ./progress { Progress }
 import ./schedule { Run }
@@ -8,11 +9,16 @@ pub type Rooms = Map<Text, List<Size>>
 
 // Returns each run's progress after `size` intervals, and takes what they use out of `rooms`. Work
 // is placed in the order in which it has a call on the room, so none of it has to be moved again.
+// A job that never starts is held until `size`.
 pub fn run_jobs(runs: [Run], edit rooms: Rooms, size: Size) -> List<Progress> {
+  claim every job in result { starts_when_ready(job, result, size) }
+
   var jobs = runs.map(run => Progress(run))
   var order: List<Size> = List.filled_by(runs.size, number => number)
   order.sort_by(number => (runs[number].recorded_start, runs[number].name[..]))
 
+  // How many of each job's predecessors are known to have finished, so that a long hold is cheap.
+  var cleared: List<Size> = List.filled(runs.size, 0)
   var todays = List<Size>()
   for now in 0..size {
     // Going through every job in every interval would take most of a report's time.
@@ -23,14 +29,41 @@ pub fn run_jobs(runs: [Run], edit rooms: Rooms, size: Size) -> List<Progress> {
     }
 
     for number in todays {
-      if jobs[number].next_due() == now {
-        edit room = rooms.get(runs[number].partition) else panic("a job's partition exists")
+      if jobs[number].next_due() != now { continue }
+
+      run = runs[number]
+      cleared[number] = count_finished(jobs, run.after, cleared[number], now)
+      if cleared[number] < run.after.size {
+        jobs[number].hold()
+      } else {
+        edit room = rooms.get(run.partition) else panic("a job's partition exists")
         jobs[number].place_next(edit room)
       }
     }
   }
 
   jobs
+}
+
+// Counts the jobs at the front of `numbers` that have finished by `now`. The first `known` have.
+fn count_finished(jobs: [Progress], numbers: [Size], known: Size, now: Size) -> Size {
+  var count = known
+  while count < numbers.size and jobs[numbers[count]].finish() is some(end) and end <= now {
+    count += 1
+  }
+
+  count
+}
+
+// The job has started just when its planned start has come and all its predecessors have finished.
+pub spec fn starts_when_ready(job: Progress, jobs: [Progress], size: Int) -> Bool {
+  every at in 0..size {
+    (job.start <= at) == (job.run.planned_start <= at and are_done_by(jobs, job.run.after, at))
+  }
+}
+
+pub spec fn are_done_by(jobs: [Progress], numbers: [Size], end: Int) -> Bool {
+  every number in numbers { number < jobs.size and jobs[number].is_done_by(end) }
 }
 
 // The work of a partition's jobs that comes due in each of `size` intervals.

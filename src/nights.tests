@@ -90,3 +90,15 @@ test "a delayed job catches up no faster than its max_msu" {
     expect slow.text_at("late_jobs.0.finish") == local("2027-01-06T04:00")
   })
 }
+
+test "moving a job later makes its successor late, and saves nothing" {
+  with_bank(bank => {
+    set_up_chain(bank)
+    reply = bank.otto.put(trial, move("post", "2027-01-06T03:00"))
+    expect reply.json_at("recorded.total") == "15000.00" and reply.json_at("savings") == "0.00"
+    expect reply.json_at("objections") == `["late_jobs","no_savings"]`
+    expect reply.int_at("late_jobs.size") == 1 and reply.text_at("late_jobs.0.job") == "ledger"
+    expect reply.text_at("late_jobs.0.start") == local("2027-01-05T22:00")
+    expect reply.text_at("late_jobs.0.finish") == local("2027-01-06T07:00")
+  })
+}

@@ -17,7 +17,7 @@ pub type Outcome {
     @records.readings.get(partition) is some(readings)
       and @plan.is_obeyed_by(replayed, partition, readings, @records.period)
       and @plan.is_replayed_by(replayed, @jobs, @records, partition, readings)
-      and @plan.leaves_the_rest_alone(replayed, @records, partition, readings)
+      and @plan.leaves_the_rest_alone(replayed, @jobs, @records, partition, readings)
   }
 
 pub fn Outcome.new(records: Records, plan: Plan) -> Outcome {
@@ -54,6 +54,6 @@ pub spec fn Outcome.runs_more_at(self, partition: Text, at: Int) -> Bool {
 }
 
 pub proof fn untouched_use_is_as_recorded(outcome: Outcome, partition: Text) {
-  require not outcome.plan.touches(outcome.records, partition)
+  require not outcome.plan.touches(outcome.jobs, partition)
   claim outcome.records.usage().get(partition) == outcome.usage().get(partition)
 }

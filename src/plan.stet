@@ -3,6 +3,7 @@ part plan_spec
 
 import json { Json }
 import ./calendar { Time, minutes_per_interval }
+import ./chains
 import ./names { Name }
 import ./period { Period }
 import ./progress { Progress }
@@ -47,6 +48,12 @@ pub fn Plan.try_on(self, records: Records) -> Replays {
   claim succeeds == @fits(records)
   claim if succeeds { @is_followed_by(result.jobs, records) }
   claim if succeeds {
+    every number, (_, job) in records.jobs {
+      runs_as_allowed(job, result.jobs[number], result.jobs, records)
+    }
+  }
+
+  claim if succeeds {
     every partition, readings in records.readings {
       result.partitions.get(partition) is some(replayed)
         and @is_obeyed_by(replayed, partition, readings, records.period)
@@ -69,12 +76,12 @@ pub fn Plan.try_on(self, records: Records) -> Replays {
   claim if succeeds {
     every partition, readings in records.readings {
       result.partitions.get(partition) is some(replayed)
-        and @leaves_the_rest_alone(replayed, records, partition, readings)
+        and @leaves_the_rest_alone(replayed, result.jobs, records, partition, readings)
     }
   }
 
   numbers = records.job_numbers()
-  for (name, job) in records.jobs { check_predecessors(records, numbers, name, job) }
+  predecessors = records.jobs.map(((name, job)) => find_predecessors(records, numbers, name, job))
 
   for partition, _ in @caps {
     if not records.readings.has(partition) { fail Misfit.unknown_partition(partition) }
@@ -87,7 +94,11 @@ pub fn Plan.try_on(self, records: Records) -> Replays {
   for name, start in @moves { check_move(records, name, start) }
 
   period = records.period
-  runs = records.jobs.map(((name, job)) => @run_of(name, job, period))
+  runs = List.filled_by(records.jobs.size, number => {
+    (name, job) = records.jobs[number]
+    @run_of(name, job, predecessors[number], period)
+  })
+
   replay.replay(
     records.readings, runs, @caps, period.month, period.size,
   ) catch JobsExceedReading(e) {
@@ -95,13 +106,20 @@ pub fn Plan.try_on(self, records: Records) -> Replays {
   }
 }
 
-// Chains stop at the month's end, so a job from the month before has no predecessors here.
-fn check_predecessors(records: Records, numbers: Map<Text, Size>, name: Str, job: Job) {
-  if not records.period.is_in_month(job.start) { return }
-  for predecessor in job.after else [] {
+// Returns their positions in the records. Chains stop at the month's end, so a job from the month
+// before has none.
+fn find_predecessors(
+  records: Records,
+  numbers: Map<Text, Size>,
+  name: Str,
+  job: Job,
+) -> List<Size> {
+  if not records.period.is_in_month(job.start) { return [] }
+  (job.after else []).map(predecessor => {
     number = numbers.get(predecessor) else fail Misfit.unknown_predecessor(name, predecessor)
     if records.jobs[number].1.end() > job.start { fail Misfit.late_predecessor(name, predecessor) }
-  }
+    number
+  })
 }
 
 fn check_move(records: Records, name: Str, new_start: Time) {
@@ -122,8 +140,8 @@ fn check_move(records: Records, name: Str, new_start: Time) {
 }
 
 // A job that began in the month before stays where it is, even if one of this month's has its name.
-fn Plan.run_of(self, name: Text, job: Job, period: Period) -> Run {
-  claim @gives_run(result, name, job, period)
+fn Plan.run_of(self, name: Text, job: Job, after: [Size], period: Period) -> Run {
+  claim @gives_run(result, name, job, period) and result.after == after
 
   new_start = if period.is_in_month(job.start) { @moves.get(name) } else { none }
   Run {
@@ -134,5 +152,6 @@ fn Plan.run_of(self, name: Text, job: Job, period: Period) -> Run {
     intervals: job.intervals(),
     msu: job.msu,
     max_msu: job.max_msu else max_msu,
+    after,
   }
 }

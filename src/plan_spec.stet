@@ -56,11 +56,34 @@ pub spec fn Plan.is_obeyed_by(
     }
 }
 
-// There's one for each of the records' jobs, and it starts when the plan says.
+// There's one for each of the records' jobs, and it starts when the plan and its predecessors let
+// it.
 pub spec fn Plan.is_followed_by(self, jobs: [Progress], records: Records) -> Bool {
   jobs.size == records.jobs.size and every number, (name, job) in records.jobs {
     @gives_run(jobs[number].run, name, job, records.period)
-      and jobs[number].start == @start_of(name, job, records.period)
+      and are_predecessors(jobs[number].run.after, records, job)
+      and chains.starts_when_ready(jobs[number], jobs, records.period.size)
+  }
+}
+
+pub spec fn are_predecessors(numbers: [Size], records: Records, job: Job) -> Bool {
+  names = records.predecessors_of(job)
+  numbers.size == names.size and every at, name in names { records.job_number(name) == numbers[at] }
+}
+
+// None of the job's work runs before its predecessors have finished, or before its input is ready,
+// or faster than it can.
+spec fn runs_as_allowed(job: Job, progress: Progress, jobs: [Progress], records: Records) -> Bool {
+  every at in 0..records.period.size {
+    if progress.ran_in(at) != 0 {
+      (every name in records.predecessors_of(job) {
+        records.job_number(name) is some(number)
+          and number < jobs.size
+          and jobs[number].is_done_by(at)
+      })
+        and (if job.not_before is some(ready) { ready.interval <= records.period.interval_at(at) })
+        and (if job.max_msu is some(most) { progress.ran_in(at) <= most })
+    }
   }
 }
 
@@ -118,25 +141,26 @@ pub spec fn Plan.start_of(self, name: Text, job: Job, period: Period) -> Int {
 pub spec fn Plan.leaves_the_rest_alone(
   self,
   replayed: Replay,
+  jobs: [Progress],
   records: Records,
   partition: Text,
   readings: [Msu?],
 ) -> Bool {
   every at in 0..readings.size {
-    if at < records.period.month.start or not @touches(records, partition) {
+    if at < records.period.month.start or not @touches(jobs, partition) {
       replayed.is_as_recorded_at(at, readings[at])
     }
   }
 }
 
-// Whether the plan caps the partition, or changes when one of its jobs starts.
-pub spec fn Plan.touches(self, records: Records, partition: Text) -> Bool {
-  @caps.has(partition) or any (name, job) in records.jobs {
-    job.partition == partition
-      and @start_of(name, job, records.period) != records.period.position(job.start)
+// Whether the plan caps the partition, or one of its jobs is moved or held.
+pub spec fn Plan.touches(self, jobs: [Progress], partition: Text) -> Bool {
+  @caps.has(partition) or any job in jobs {
+    job.run.partition == partition
+      and (job.run.planned_start != job.run.recorded_start or job.start != job.run.planned_start)
   }
 }
 
-pub spec fn Plan.touches_any(self, records: Records, partitions: [Text]) -> Bool {
-  any partition in partitions { @touches(records, partition) }
+pub spec fn Plan.touches_any(self, jobs: [Progress], partitions: [Text]) -> Bool {
+  any partition in partitions { @touches(jobs, partition) }
 }

@@ -5,7 +5,7 @@ import ./schedule { Run }
 // earliest room that it can. So it may be placed well ahead of the time when it came due.
 pub type Progress {
   pub readonly run: Run,
-  pub readonly start: Size,
+  pub readonly start: Size,       // as planned, until it's held
   pub readonly placed: Size = 0,  // how many of its intervals' work has been looked at
   pub readonly done: Size = 0,    // the work that has found room
 
@@ -24,6 +24,14 @@ pub fn Progress.new(take run: Run) -> Progress {
 // The interval whose work is placed next, or none if it has all been placed.
 pub fn Progress.next_due(self) -> Size? {
   if @placed < @run.intervals { @start + @placed } else { none }
+}
+
+// Puts off the start by one interval.
+pub fn Progress.hold(edit self) {
+  require @placed == 0
+
+  @start += 1
+  @reached = @start
 }
 
 // Places the work that's due next, and takes what it uses out of `room`. Work that finds no room

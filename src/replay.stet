@@ -56,6 +56,10 @@ pub fn replay(
   }
 
   claim if succeeds {
+    every job in result.jobs { chains.starts_when_ready(job, result.jobs, size) }
+  }
+
+  claim if succeeds {
     every partition, _ in result.partitions { readings.has(partition) }
   }
 

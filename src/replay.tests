@@ -66,116 +66,165 @@ test "work that's due together goes by recorded start, and then by name" {
   expect replay_prod([3, 6, 0, 0, 0, 0], runs, 3, six_intervals).1 == [some(5), some(4), some(3)]
 }
 
+test "a held job's work isn't backlog until it's due, and is unfinished if it never is" {
+  runs = [job(0, 3, 2, 4), Run { ..job(2, 2, 3, 5), after: [0] }]
+  (replayed, finishes) = replay_prod([4, 4, 5, 5, 5, 0], runs, max_msu, six_intervals)
+  expect replayed.used == [0, 0, 0, 4, 4, 5] and finishes == [some(5), none]
+  expect replayed.largest_backlog == 0 and replayed.unfinished == 10
+}
+
+test "a job that's held into missing readings waits for room" {
+  runs = [job(0, 2, 1, 4), Run { ..job(1, 1, 2, 5), after: [0] }]
+  (replayed, finishes) = replay_prod([4, 5, 5, none, none, 0], runs, max_msu, six_intervals)
+  expect replayed.used == [0, 0, 4, 0, 0, 10] and finishes == [some(3), some(6)]
+  expect replayed.largest_backlog == 10 and replayed.unfinished == 0
+}
+
 type Few = Int where 0 <= it <= 6
 type Start = Int where 0 <= it <= 17
 type Position = Int where 0 <= it < 24
+type PartitionName = prod | dw
 
+// `after` says which of the jobs before this one in the list it waits for.
 data SmallJob {
+  partition: PartitionName,
   recorded_start: Start,
   planned_start: Start,
   extra_intervals: Few,
   msu: Few,
   extra_speed: Few?,
+  after: [Bool; 3],
 }
 
-data Queued {
-  used: List<Msu>,
-  finishes: List<Size?>,
-  largest_backlog: Int,
-  unfinished: Int,
-  longest_wait: Int?,
-}
+data SmallPartition { other_work: [Few; 24], half_cap: Few?, gaps: [Position?; 6] }
 
-// The model follows each unit of work through two queues, with no sums or running totals.
 // `background` is the work that isn't a job's, or none where there's no reading.
-fn queue_every_unit(background: [Msu?], runs: [Run], cap: Msu?, month: Span) -> Queued {
-  // A unit of other work is the interval in which it came due, and a job's is the job's number.
-  var other_units = Deque<Int>(), job_units = List<Int>()
-  var used = List<Msu>(), largest_backlog = 0, longest_wait = 0
-  var finishes: List<Size?> = runs.map(_ => none)
+data QueuedPartition {
+  background: List<Msu?>,
+  cap: Msu?,
+  other_units: Deque<Int> = Deque(),  // the interval in which each came due
+  job_units: List<Int> = [],          // the number of each one's job
+  used: List<Msu> = [],
+  largest_backlog: Int = 0,
+  longest_wait: Int = 0,
+}
+
+data QueuedJob { units_left: Int, start: Int? = none, finish: Size? = none }
+
+// The model goes through the intervals in turn, and follows each unit of work through its
+// partition's two queues.
+fn queue_every_unit(
+  edit partitions: Map<Text, QueuedPartition>,
+  runs: [Run],
+  month: Span,
+) -> List<QueuedJob> {
+  var jobs = runs.map(run => QueuedJob { units_left: run.msu * run.intervals })
   turns = List
     .filled_by(runs.size, number => number)
     .sorted_by(number => runs[number].name[..])
     .sorted_by(number => runs[number].recorded_start)
-  for now, own in background {
-    for _ in 0..(own else 0) { other_units.push_back(now) }
+  for now in 0..24 {
     for number in turns {
       run = runs[number]
-      if run.planned_start <= now < run.planned_start + run.intervals {
-        for _ in 0..run.msu { job_units.push(number) }
+      is_ready = now >= run.planned_start and run.after.all(each => jobs[each].finish is not none)
+      if is_ready and jobs[number].start is none { jobs[number].start = now }
+      if jobs[number].start is some(start) and now < start + run.intervals {
+        for _ in 0..run.msu { partitions[run.partition].job_units.push(number) }
       }
     }
 
-    used.push(0)
-    var ran_now = List<Int>()
-    while own is some(own_units) {
-      is_exempt = now < month.start or (now >= month.end and used[now] < own_units)
-      if not is_exempt and cap is some(most) and used[now] >= most { break }
-      if other_units.pop_front() is some(due) {
-        longest_wait = max(longest_wait, now - due)
-      } else {
-        first = job_units.find_where(
-          number => ran_now.count(each => each == number) < runs[number].max_msu
-        ) else break
-        ran_now.push(job_units.remove(first))
+    for name in PartitionName.all {
+      for number in partitions[name.name].run_interval(now, runs, month) {
+        jobs[number].units_left -= 1
+        if jobs[number].units_left == 0 { jobs[number].finish = now + 1 }
       }
-
-      used[now] += 1
-    }
-
-    largest_backlog = max(largest_backlog, other_units.size + job_units.size)
-    for number in ran_now {
-      last = runs[number].planned_start + runs[number].intervals - 1
-      if now >= last and not job_units.has(number) { finishes[number] = now + 1 }
     }
   }
 
-  Queued {
-    used,
-    finishes,
-    largest_backlog,
-    unfinished: other_units.size + job_units.size,
-    longest_wait: if other_units.is_empty() { longest_wait } else { none },
+  jobs
+}
+
+// Returns the jobs' units that ran.
+fn QueuedPartition.run_interval(edit self, now: Int, runs: [Run], month: Span) -> List<Int> {
+  for _ in 0..(@background[now] else 0) { @other_units.push_back(now) }
+
+  @used.push(0)
+  var ran = List<Int>()
+  while @background[now] is some(own_units) {
+    is_exempt = now < month.start or (now >= month.end and @used[now] < own_units)
+    if not is_exempt and @cap is some(most) and @used[now] >= most { break }
+    if @other_units.pop_front() is some(due) {
+      @longest_wait = max(@longest_wait, now - due)
+    } else {
+      first = @job_units.find_where(
+        number => ran.count(each => each == number) < runs[number].max_msu
+      ) else break
+      ran.push(@job_units.remove(first))
+    }
+
+    @used[now] += 1
+  }
+
+  @largest_backlog = max(@largest_backlog, @other_units.size + @job_units.size)
+  ran
+}
+
+fn SmallJob.run(self, number: Int) -> Run {
+  Run {
+    ..job(@recorded_start, @planned_start, @extra_intervals + 1, @msu + 1),
+    name: ["b", "d", "a", "c"][number],
+    partition: @partition.name,
+    max_msu: if @extra_speed is some(extra) { @msu + 1 + extra } else { max_msu },
+    after: List.filled_by(number, each => Size(each)).filter(each => @after[each]),
   }
 }
 
 test "a replay agrees with queuing every unit" (
-  other_work: [Few; 24],
-  small_jobs: [SmallJob; 3],
-  half_cap: Few?,
-  gaps: [Position?; 6],
+  small_partitions: [SmallPartition; 2],
+  small_jobs: [SmallJob; 4],
   before_month: Few,
   after_month: Few,
 ) {
-  runs = List.filled_by(small_jobs.size, number => {
-    small = small_jobs[number]
-    Run {
-      ..job(small.recorded_start, small.planned_start, small.extra_intervals + 1, small.msu + 1),
-      name: ["b", "c", "a"][number],
-      max_msu: if small.extra_speed is some(extra) { small.msu + 1 + extra } else { max_msu },
+  var partitions = Map<Text, QueuedPartition>(), readings = Map<Text, List<Msu?>>()
+  var caps = Map<Name, Msu>()
+  for number, small in small_partitions {
+    name = Name(PartitionName.all[number].name)
+    var background: List<Msu?> = small.other_work.map(msu => some(msu))
+    for gap in small.gaps {
+      if gap is some(at) { background[at] = none }
     }
-  })
 
-  var background: List<Msu?> = other_work.map(msu => some(msu))
-  for gap in gaps {
-    if gap is some(at) { background[at] = none }
+    if small.half_cap is some(half) { caps[name] = 2 * half }
+    readings[name] = background
+    partitions[name] = QueuedPartition { background, cap: caps.get(name) }
   }
 
   // Where a job ran, there's a reading after all.
-  var readings = copy background
+  runs = List.filled_by(small_jobs.size, number => small_jobs[number].run(number))
   for run in runs {
+    edit background = partitions[run.partition].background
     for at in run.recorded_start..run.recorded_start + run.intervals {
       background[at] = background[at] else 0
-      readings[at] = (readings[at] else 0) + run.msu
+      readings[run.partition][at] = (readings[run.partition][at] else 0) + run.msu
     }
   }
 
-  cap = half_cap.map(half => Msu(2 * half))
   month = Span { start: before_month, end: 24 - after_month }
-  model = queue_every_unit(background, runs, cap, month)
-  (replayed, finishes) = replay_prod(readings, runs, cap else max_msu, month)
-  expect replayed.used == model.used and replayed.unfinished == model.unfinished
-  expect replayed.largest_backlog == model.largest_backlog
-  expect replayed.longest_wait.map(wait => Int(wait)) == model.longest_wait
-  expect finishes == model.finishes
+  jobs = queue_every_unit(edit partitions, runs, month)
+  replays = replay(readings, runs, caps, month, 24)
+  for number, job in jobs {
+    expect replays.jobs[number].start == (job.start else 24)
+    expect replays.jobs[number].finish() == job.finish
+  }
+
+  for name, model in partitions {
+    replayed = replays.partitions[name]
+    numbers =
+      List.filled_by(runs.size, number => number).filter(each => runs[each].partition == name)
+    expect replayed.used == model.used and replayed.largest_backlog == model.largest_backlog
+    expect replayed.unfinished
+      == model.other_units.size + numbers.sum(each => jobs[each].units_left)
+    expect replayed.longest_wait.map(wait => Int(wait))
+      == if model.other_units.is_empty() { model.longest_wait } else { none }
+  }
 }

@@ -88,7 +88,7 @@ pub fn report(records: Records, next: Records, plan: Plan) -> Report {
   // No saving is made up: a product costs the same if the plan touches none of its partitions.
   claim if succeeds {
     every at, (_, product) in records.products {
-      if not plan.touches_any(records, product.partitions) {
+      if not plan.touches_any(tried.jobs, product.partitions) {
         result.trial.charges[at].amount == result.recorded.charges[at].amount
       }
     }
@@ -113,11 +113,11 @@ pub fn report(records: Records, next: Records, plan: Plan) -> Report {
   recorded = billing.bill(records.products, records.usage(), period)
   trial = billing.bill(records.products, outcome.usage(), period)
   prove every at, (_, product) in records.products {
-    if not plan.touches_any(records, product.partitions) {
+    if not plan.touches_any(outcome.jobs, product.partitions) {
       trial.charges[at].amount == recorded.charges[at].amount
     }
   } by {
-    if not plan.touches_any(records, product.partitions) {
+    if not plan.touches_any(outcome.jobs, product.partitions) {
       prove every name in product.partitions {
         records.usage().get(name) == outcome.usage().get(name)
       } by {

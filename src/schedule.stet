@@ -10,6 +10,7 @@ pub data Run {
   intervals: Size,
   msu: PositiveMsu,
   max_msu: PositiveMsu = usage.max_msu,
+  after: List<Size> = [],  // its predecessors' positions in the list of runs
 } where intervals >= 1, msu <= max_msu
 
 // What a partition's jobs used in each of `size` intervals.
