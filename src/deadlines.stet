@@ -43,7 +43,7 @@ fn check_job(outcome: Outcome, number: Int) -> LateJob? {
   }
 }
 
-fn finish_time(outcome: Outcome, number: Int) -> Time? {
+pub fn finish_time(outcome: Outcome, number: Int) -> Time? {
   require 0 <= number < outcome.jobs.size
   claim is_finish(result, outcome, number)
 
@@ -60,7 +60,7 @@ pub spec fn is_on_time(outcome: Outcome, number: Int) -> Bool {
 }
 
 // `finish` is the first time by which the job is done, or none if there's no such time.
-spec fn is_finish(finish: Time?, outcome: Outcome, number: Int) -> Bool {
+pub spec fn is_finish(finish: Time?, outcome: Outcome, number: Int) -> Bool {
   every time: Time {
     is_done_by(outcome, number, time) == (finish is some(end) and end.interval <= time.interval)
   }

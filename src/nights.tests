@@ -1,4 +1,5 @@
 // Trials of jobs that wait for each other. The night is 5 to 6 January.
+import json
 import server/scenarios { Reply, kill, start }
 import ./scenes { Bank, local, move, with_bank }
 
@@ -13,6 +14,31 @@ fn set_up_chain(bank: Bank) {
   _ = bank.submit_levels("prod", "2027-01-05T20:00", 4, [150])
   _ = bank.add_job("post", "2027-01-05T20:00", 120, 100, morning)
   _ = bank.add_job("ledger", "2027-01-05T22:00", 120, 100, morning, after: ["post"])
+}
+
+fn try_cap(bank: Bank, msu: Int) -> Reply {
+  bank.otto.put(trial, json.object().object("caps", json.object().put("prod", msu)).finish())
+}
+
+data Listed is json.Json {
+  job: Text,
+  start: Text?,
+  finish: Text?,
+  slack_minutes: Int?,
+  held_by: Text?,
+}
+
+// Each of the report's jobs, with its times as the day of the month and the clock.
+fn timetable(reply: Reply) -> List<Text> {
+  json.decode<List<Listed>>(reply.json_at("jobs")).map(listed => {
+    slack = if listed.slack_minutes is some(minutes) { ", slack {minutes}" } else { "" }
+    held = if listed.held_by is some(name) { ", held by {name}" } else { "" }
+    "{listed.job}: {short(listed.start)} to {short(listed.finish)}{slack}{held}"
+  })
+}
+
+fn short(time: Text?) -> Text {
+  if time is some(text) { text[8..16] } else { "never" }
 }
 
 fn expect_bad_predecessor(reply: Reply, job: Str, predecessor: Str) {
@@ -73,6 +99,8 @@ test "a job can't be moved to before its input is ready" {
 
     ready = bank.otto.put(trial, move("post", "2027-01-05T19:00"))
     expect ready.json_at("savings") == "2500.00" and ready.json_at("recommended") == "true"
+    expect timetable(ready)
+      == ["ledger: 05T22:00 to 06T00:00, slack 360", "post: 05T19:00 to 05T21:00, slack 540"]
   })
 }
 
@@ -82,12 +110,15 @@ test "a delayed job catches up no faster than its max_msu" {
     _ = bank.submit_levels("prod", "2027-01-05T22:00", 4, [200])
     (start, deadline) = ("2027-01-05T22:00", "2027-01-06T02:30")
     _ = bank.add_job("serial", start, 240, 10, deadline)
-    expect bank.otto.put(trial, `{"caps":{"prod":190}}`).json_at("recommended") == "true"
+    fast = try_cap(bank, 190)
+    expect fast.json_at("recommended") == "true"
+    expect timetable(fast) == ["serial: 05T22:00 to 06T02:20, slack 10"]
 
     _ = bank.add_job("serial", start, 240, 10, deadline, max_msu: 20)
     slow = bank.otto.get("{trial}/report")
     expect slow.json_at("objections") == `["late_jobs"]`
     expect slow.text_at("late_jobs.0.finish") == local("2027-01-06T04:00")
+    expect timetable(slow) == ["serial: 05T22:00 to 06T04:00, slack -90"]
   })
 }
 
@@ -100,5 +131,95 @@ test "moving a job later makes its successor late, and saves nothing" {
     expect reply.int_at("late_jobs.size") == 1 and reply.text_at("late_jobs.0.job") == "ledger"
     expect reply.text_at("late_jobs.0.start") == local("2027-01-05T22:00")
     expect reply.text_at("late_jobs.0.finish") == local("2027-01-06T07:00")
+    expect timetable(reply) == [
+      "ledger: 06T05:00 to 06T07:00, slack -60, held by post",
+      "post: 06T03:00 to 06T05:00, slack 60",
+    ]
+  })
+}
+
+test "a successor can be moved later, and is held if it's moved earlier" {
+  with_bank(bank => {
+    set_up_chain(bank)
+    later = bank.otto.put(trial, move("ledger", "2027-01-06T02:00"))
+    expect later.json_at("savings") == "5000.00" and later.json_at("recommended") == "true"
+    expect timetable(later)[0] == "ledger: 06T02:00 to 06T04:00, slack 120"
+
+    earlier = bank.otto.put(trial, move("ledger", "2027-01-05T18:00"))
+    expect earlier.json_at("savings") == "0.00"
+    expect timetable(earlier)[0] == "ledger: 05T22:00 to 06T00:00, slack 360, held by post"
+  })
+}
+
+test "a cap holds a successor in another partition, even for good" {
+  with_bank(bank => {
+    _ = bank.carla.delete("/partitions/dev")
+    _ = bank.carla.put("/partitions/dw", "")
+    bank.set_up_january([("prod", 50), ("dw", 50)])
+    _ = bank.submit_levels("prod", "2027-01-05T20:00", 2, [150])
+    _ = bank.submit_levels("dw", "2027-01-05T22:00", 2, [150])
+    _ = bank.add_job("post", "2027-01-05T20:00", 120, 100, morning)
+    _ = bank.add_job("ledger", "2027-01-05T22:00", 120, 100, morning, "dw", after: ["post"])
+
+    delayed = try_cap(bank, 100)
+    expect delayed.json_at("recorded.total") == "20000.00"
+    expect delayed.json_at("savings") == "2500.00" and delayed.json_at("recommended") == "true"
+    expect delayed.text_at("work.0.partition") == "dw"
+      and delayed.int_at("work.0.largest_backlog") == 0
+    expect timetable(delayed) == [
+      "ledger: 06T00:00 to 06T02:00, slack 240, held by post",
+      "post: 05T20:00 to 06T00:00, slack 360",
+    ]
+
+    stuck = try_cap(bank, 50)
+    expect stuck.json_at("jobs.0")
+      == `{"job":"ledger","partition":"dw","start":null,"finish":null,"slack_minutes":null,"held_by":"post"}`
+    expect timetable(stuck)[1] == "post: 05T20:00 to never"
+    expect stuck.int_at("late_jobs.size") == 2
+    for number in 0..2 { expect stuck.int_at("work.{number}.unfinished") == 12_000 }
+  })
+}
+
+test "jobs that are due together take turns, and room that one can't use goes to the next" {
+  with_bank(bank => {
+    bank.set_up_january([("prod", 50)])
+    start = "2027-01-05T22:00"
+    _ = bank.submit_levels("prod", start, 1, [110])
+    for name in ["b", "a"] { _ = bank.add_job(name, start, 60, 30, morning) }
+    expect timetable(try_cap(bank, 70))
+      == ["a: 05T22:00 to 06T00:55, slack 305", "b: 05T22:00 to 06T01:00, slack 300"]
+
+    _ = bank.submit_levels("prod", start, 1, [210])
+    _ = bank.add_job("a", start, 60, 30, morning, max_msu: 30)
+    expect timetable(try_cap(bank, 150))
+      == ["a: 05T22:00 to 06T00:00, slack 360", "b: 05T22:00 to 05T23:30, slack 390"]
+  })
+}
+
+test "a job that's held past the month's end adds to the next month's cost" {
+  with_bank(bank => {
+    bank.set_up_january([("prod", 50)])
+    deadline = "2027-02-01T08:00"
+    _ = bank.submit_levels("prod", "2027-01-31T16:00", 4, [150])
+    _ = bank.add_job("close", "2027-01-31T16:00", 120, 100, deadline)
+    _ = bank.add_job("notices", "2027-01-31T18:00", 120, 100, deadline, after: ["close"])
+
+    reply = bank.otto.put(trial, move("close", "2027-01-31T23:00"))
+    expect timetable(reply)[1] == "notices: 01T01:00 to 01T03:00, slack 300, held by close"
+    expect reply.int_at("work.1.ran_after_month") == 18_000
+    expect reply.json_at("recorded.total") == "15000.00"
+      and reply.json_at("trial.total") == "7500.00"
+    expect reply.json_at("next_month_cost") == "10000.00" and reply.json_at("savings") == "-2500.00"
+  })
+}
+
+test "a job from the month before is listed first, and keeps only its max_msu" {
+  with_bank(bank => {
+    bank.set_up_january([("prod", 50)])
+    _ = bank.submit_levels("prod", "2027-01-01T00:00", 1, [110])
+    _ = bank.add_job("post", "2026-12-31T23:00", 120, 10, morning, after: ["close"], max_msu: 10)
+    _ = bank.add_job("close", "2027-01-02T00:00", 60, 10, morning)
+    expect timetable(try_cap(bank, 100))
+      == ["post: 31T23:00 to 01T02:00, slack 7440", "close: 02T00:00 to 02T01:00, slack 6060"]
   })
 }

@@ -9,6 +9,7 @@ import ./outcome { Outcome, untouched_use_is_as_recorded }
 import ./plan { Plan }
 import ./pricing { Brl }
 import ./records { Records }
+import ./timetable { JobTimes }
 import ./work { Work, account_for, has_long_wait, keeps_wait_limits }
 
 pub data Report is Json {
@@ -17,6 +18,7 @@ pub data Report is Json {
   savings: Brl,  // negative if the trial costs more
   next_month_cost: Brl,
   late_jobs: List<LateJob>,
+  jobs: List<JobTimes>,
   recorded: Bill,
   trial: Bill,
   work: List<Work>,
@@ -54,6 +56,7 @@ pub fn report(records: Records, next: Records, plan: Plan) -> Report {
   }
 
   claim if succeeds { deadlines.lists_late_jobs(result.late_jobs, tried) }
+  claim if succeeds { timetable.lists_jobs(result.jobs, tried) }
 
   claim if succeeds {
     result.objections.has(:late_jobs) == not result.late_jobs.is_empty()
@@ -152,6 +155,7 @@ pub fn report(records: Records, next: Records, plan: Plan) -> Report {
     savings,
     next_month_cost,
     late_jobs,
+    jobs: timetable.list_jobs(outcome),
     recorded,
     trial,
     work: replays.map((partition, _) => account_for(outcome, partition)),

@@ -4,7 +4,7 @@ import ./calendar { Minutes, Time }
 import ./period { Period }
 import ./pricing { Tier }
 import ./records { Records }
-import ./state { Job, Product }
+import ./state { Job, Predecessors, Product }
 import ./usage { Msu, PositiveMsu }
 
 // Takes a time in Brasília, such as 2027-01-05T22:00.
@@ -50,8 +50,9 @@ pub fn add_job(
   minutes: Minutes,
   msu: PositiveMsu,
   deadline: Str,
+  after: Predecessors? = none,
 ) {
-  job = Job { partition: "prod", start: at(start), minutes, msu, deadline: at(deadline) }
+  job = Job { partition: "prod", start: at(start), minutes, msu, deadline: at(deadline), after }
   edit readings = records.readings.get("prod") else panic("prod exists")
   first = records.period.position_of(job.start)
   for edit reading in readings[first..first + job.intervals()] { reading = (reading else 0) + msu }
