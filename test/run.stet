@@ -7,21 +7,15 @@ import tasks
 import time
 import unix
 import web
+import ./client { Product, Readings, Tier, add_member, send, start }
 
 const partition_count = 100
 const product_count = 200
 const job_count = 10_000
 const max_msu = 100_000
-const password = "a long password"
 
 type Brl = Decimal(2)
 
-data Login is Json { name: Text, password: Text }
-data NewAccount is Json { name: Text, password: Text, role: Text }
-data Session is Json { token: Text }
-data Tier is Json { from_msu: Int, price_per_msu: Int }
-data Product is Json { partitions: List<Text>, tiers: List<Tier> }
-data Readings is Json { start: Moment, interval_minutes: Int, msu: List<Int> }
 data Job is Json { partition: Text, start: Moment, minutes: Int, msu: Int, deadline: Moment }
 
 data Plan is Json {
@@ -35,36 +29,6 @@ data Report is Json {
   objections: List<Text>,
   savings: Brl,
   late_jobs: List<json.RawJson>,
-}
-
-// Starts the server, and waits until it says that it's ready.
-fn start() -> exec.Child {
-  program = settings.program("PROGRAM") else panic("PROGRAM isn't set")
-  env: List<exec.Variable> = [
-    exec.Variable { name: "ADMIN_NAME", value: "admin" },
-    exec.Variable { name: "ADMIN_PASSWORD", value: password },
-  ]
-
-  options = exec.Start { output: :pipe, error: :inherit, env, overrides: exec.any_environment() }
-  :started(server) = exec.start(program, options) else panic("the server didn't start")
-  if Exec.stream(server, :output)?.next() is none { panic("the server didn't start") }
-  server
-}
-
-fn log_in(url: Url, name: Str) -> web.Client {
-  guest = web.Client { site: web.site(url) }
-  token = guest.post_json<Session>("/login", json.encode(Login { name, password })).token
-  web.Client { ..guest, auth: web.bearer_from_secret(copy token, url) }
-}
-
-fn add_member(url: Url, name: Str, role: Str) -> web.Client {
-  account = json.encode(NewAccount { name, password, role })
-  _ = log_in(url, "admin").post_json<json.Tree>("/accounts", account)
-  log_in(url, name)
-}
-
-fn send(api: web.Client, method: Literal, path: Url, body: Str) -> web.Response {
-  api.request(path, web.Request { method, body: :bytes("application/json", copy body.bytes) })
 }
 
 fn long_name(number: Int) -> Text { number.zero_pad(64) }
