@@ -91,7 +91,7 @@ pub fn Plan.try_on(self, records: Records) -> Replays {
     if not records.readings.has(partition) { fail Misfit.limit_for_unknown_partition(partition) }
   }
 
-  for name, start in @moves { check_move(records, name, start) }
+  for name, start in @moves { check_move(records, numbers, name, start) }
 
   period = records.period
   runs = List.filled_by(records.jobs.size, number => {
@@ -122,14 +122,11 @@ fn find_predecessors(
   })
 }
 
-fn check_move(records: Records, name: Str, new_start: Time) {
+fn check_move(records: Records, numbers: Map<Text, Size>, name: Text, new_start: Time) {
   claim succeeds == is_valid_move(records, name, new_start)
 
   period = records.period
-  (_, job) = records.jobs.first_where(
-    ((each, job)) => each == name and period.is_in_month(job.start)
-  ) else fail Misfit.unknown_job(name)
-
+  (_, job) = records.jobs[numbers.get(name) else fail Misfit.unknown_job(name)]
   if not period.is_in_month(new_start) { fail Misfit.moved_out_of_month(name) }
   if job.not_before is some(ready) and new_start < ready { fail Misfit.moved_too_early(name) }
 

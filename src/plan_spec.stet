@@ -28,12 +28,10 @@ spec fn covers_jobs(readings: [Msu?], records: Records, partition: Text) -> Bool
 
 // The job starts in the month both before and after the move, its input is ready by then, and all
 // of it lands on readings.
-spec fn is_valid_move(records: Records, name: Str, new_start: Time) -> Bool {
+spec fn is_valid_move(records: Records, name: Text, new_start: Time) -> Bool {
   period = records.period
-  (_, job) = records.jobs.first_where(
-    ((each, job)) => each == name and period.month.has(period.position(job.start))
-  ) else return false
-
+  number = records.job_number(name) else return false
+  (_, job) = records.jobs.get(number) else return false
   readings = records.readings.get(job.partition) else return false
   start = period.position(new_start)
   period.month.has(start)

@@ -87,7 +87,7 @@ pub fn replay(
   jobs = chains.run_jobs(runs, edit rooms, size)
 
   var partitions = Map<Text, Replay>()
-  for partition, other in others {
+  for (partition, other) in others.into_list() {
     partitions[partition] = add_jobs(partition, other, jobs, rooms[partition])
   }
 
