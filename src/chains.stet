@@ -17,8 +17,6 @@ pub fn run_jobs(runs: [Run], edit rooms: Rooms, size: Size) -> List<Progress> {
   var order: List<Size> = List.filled_by(runs.size, number => number)
   order.sort_by(number => (runs[number].recorded_start, runs[number].name[..]))
 
-  // How many of each job's predecessors are known to have finished, so that a long hold is cheap.
-  var cleared: List<Size> = List.filled(runs.size, 0)
   var todays = List<Size>()
   for now in 0..size {
     // Going through every job in every interval would take most of a report's time.
@@ -31,28 +29,29 @@ pub fn run_jobs(runs: [Run], edit rooms: Rooms, size: Size) -> List<Progress> {
     for number in todays {
       if jobs[number].next_due() != now { continue }
 
-      run = runs[number]
-      cleared[number] = count_finished(jobs, run.after, cleared[number], now)
-      if cleared[number] < run.after.size {
-        jobs[number].hold()
-      } else {
-        edit room = rooms.get(run.partition) else panic("a job's partition exists")
-        jobs[number].place_next(edit room)
+      // A job that's held is looked at again when it may be ready.
+      if jobs[number].placed == 0 {
+        ready = earliest_finish(jobs, runs[number].after)
+        if ready > now {
+          jobs[number].hold_until(min(ready, size))
+          continue
+        }
       }
+
+      edit room = rooms.get(runs[number].partition) else panic("a job's partition exists")
+      jobs[number].place_next(edit room)
     }
   }
 
   jobs
 }
 
-// Counts the jobs at the front of `numbers` that have finished by `now`. The first `known` have.
-fn count_finished(jobs: [Progress], numbers: [Size], known: Size, now: Size) -> Size {
-  var count = known
-  while count < numbers.size and jobs[numbers[count]].finish() is some(end) and end <= now {
-    count += 1
-  }
+// These jobs can't all have finished before this.
+fn earliest_finish(jobs: [Progress], numbers: [Size]) -> Size {
+  var latest: Size = 0
+  for number in numbers { latest = max(latest, jobs[number].earliest_finish()) }
 
-  count
+  latest
 }
 
 // The job has started just when its planned start has come and all its predecessors have finished.

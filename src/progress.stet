@@ -26,12 +26,11 @@ pub fn Progress.next_due(self) -> Size? {
   if @placed < @run.intervals { @start + @placed } else { none }
 }
 
-// Puts off the start by one interval.
-pub fn Progress.hold(edit self) {
-  require @placed == 0
+pub fn Progress.hold_until(edit self, start: Size) {
+  require @placed == 0, @start <= start
 
-  @start += 1
-  @reached = @start
+  @start = start
+  @reached = start
 }
 
 // Places the work that's due next, and takes what it uses out of `room`. Work that finds no room
@@ -62,6 +61,9 @@ pub fn Progress.unfinished(self) -> Size { @run.msu * @run.intervals - @done }
 pub fn Progress.finish(self) -> Size? {
   if @unfinished() == 0 { @reached + 1 } else { none }
 }
+
+// It can't finish before this, and once all its work has room, this is its finish.
+pub fn Progress.earliest_finish(self) -> Size { max(@start + @run.intervals, @reached + 1) }
 
 // The work that has run before the interval `end`.
 pub spec fn Progress.done_by(self, end: Int) -> Int {
