@@ -18,9 +18,14 @@ pub LateJob is Json { writes_null = true }
 pub fn find_late_jobs(outcome: Outcome) -> List<LateJob> {
   claim lists_late_jobs(result, outcome)
 
-  List
-    .filled_by(outcome.jobs.size, number => number)
-    .filter_map(number => check_job(outcome, number))
+  var late = List<LateJob>()
+  for number in 0..outcome.jobs.size {
+    invariant lists_late_among(late, outcome, number)
+
+    if check_job(outcome, number) is some(job) { late.push(job) }
+  }
+
+  late
 }
 
 // Takes the job's position in the records, and returns none if it's on time.
@@ -68,7 +73,11 @@ pub spec fn is_finish(finish: Time?, outcome: Outcome, number: Int) -> Bool {
 
 // The list has each job that isn't done by its deadline, and no other.
 pub spec fn lists_late_jobs(listed: [LateJob], outcome: Outcome) -> Bool {
-  late = range_list(0, outcome.records.jobs.size).filter(number => not is_on_time(outcome, number))
+  lists_late_among(listed, outcome, outcome.records.jobs.size)
+}
+
+spec fn lists_late_among(listed: [LateJob], outcome: Outcome, count: Int) -> Bool {
+  late = range_list(0, count).filter(number => not is_on_time(outcome, number))
   listed.size == late.size and every at, number in late { listed[at].describes(outcome, number) }
 }
 

@@ -57,3 +57,11 @@ pub proof fn untouched_use_is_as_recorded(outcome: Outcome, partition: Text) {
   require not outcome.plan.touches(outcome.jobs, partition)
   claim outcome.records.usage().get(partition) == outcome.usage().get(partition)
 }
+
+pub proof fn nothing_runs_in_gaps(outcome: Outcome) {
+  claim every partition: Text {
+    every at: Int {
+      not (outcome.runs_more_at(partition, at) and outcome.records.is_unread_at(partition, at))
+    }
+  }
+}

@@ -1,5 +1,5 @@
 // What a trial changes, and how that applies to a month's records.
-part plan_spec
+part plan_spec, plan_proof
 
 import json { Json }
 import ./calendar { Time, minutes_per_interval }
@@ -99,11 +99,45 @@ pub fn Plan.try_on(self, records: Records) -> Replays {
     @run_of(name, job, predecessors[number], period)
   })
 
-  replay.replay(
+  prove @gives_runs(runs, records)
+  prove every partition, readings in records.readings {
+    every at in 0..readings.size {
+      schedule.recorded_use_at(runs, partition, at) == recorded_job_use(records, partition, at)
+    }
+  } by {
+    runs_are_as_recorded(self, runs, records, partition, at, runs.size)
+  }
+
+  replays = replay.replay(
     records.readings, runs, @caps, period.month, period.size,
   ) catch JobsExceedReading(e) {
     fail Misfit.jobs_exceed_reading(e.partition, period.time_at(e.position))
   }
+
+  prove @is_followed_by(replays.jobs, records)
+  prove every number, (_, job) in records.jobs {
+    runs_as_allowed(job, replays.jobs[number], replays.jobs, records)
+  } by {
+    job_runs_as_allowed(self, replays.jobs, records, number)
+  }
+
+  prove every partition, readings in records.readings {
+    replays.partitions.get(partition) is some(replayed)
+      and @is_replayed_by(replayed, replays.jobs, records, partition, readings)
+      and @leaves_the_rest_alone(replayed, replays.jobs, records, partition, readings)
+  } by {
+    rest_is_left_alone(
+      self,
+      replays.partitions[partition],
+      replays.jobs,
+      records,
+      partition,
+      readings,
+      readings.size,
+    )
+  }
+
+  replays
 }
 
 // Returns their positions in the records. Chains stop at the month's end, so a job from the month
@@ -114,6 +148,10 @@ fn find_predecessors(
   name: Str,
   job: Job,
 ) -> List<Size> {
+  proved require every each: Text { numbers.get(each) == records.job_number(each) }
+  claim succeeds == has_valid_predecessors(records, job)
+  claim if succeeds { are_predecessors(result, records, job) }
+
   if not records.period.is_in_month(job.start) { return [] }
   (job.after else []).map(predecessor => {
     number = numbers.get(predecessor) else fail Misfit.unknown_predecessor(name, predecessor)
@@ -123,6 +161,7 @@ fn find_predecessors(
 }
 
 fn check_move(records: Records, numbers: Map<Text, Size>, name: Text, new_start: Time) {
+  proved require numbers.get(name) == records.job_number(name)
   claim succeeds == is_valid_move(records, name, new_start)
 
   period = records.period

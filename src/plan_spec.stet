@@ -59,6 +59,7 @@ pub spec fn Plan.is_obeyed_by(
 pub spec fn Plan.is_followed_by(self, jobs: [Progress], records: Records) -> Bool {
   jobs.size == records.jobs.size and every number, (name, job) in records.jobs {
     @gives_run(jobs[number].run, name, job, records.period)
+      and records.readings.has(job.partition)
       and are_predecessors(jobs[number].run.after, records, job)
       and chains.starts_when_ready(jobs[number], jobs, records.period.size)
   }

@@ -82,10 +82,13 @@ spec fn are_stored(readings: [Msu?], state: State, partition: Str, period: Perio
 // same name, and is left out.
 pub fn Records.job_numbers(self) -> Map<Text, Size> {
   claim every name: Text { result.get(name) == @job_number(name) }
+  claim @has_distinct_names()
 
   var numbers = Map<Text, Size>()
   for number, (name, job) in @jobs {
-    if @period.is_in_month(job.start) { _ = numbers.get_or_insert(name, number) }
+    if @period.is_in_month(job.start) and numbers.put(name, number) is not none {
+      panic("a month's jobs are stored by name")
+    }
   }
 
   numbers
@@ -93,6 +96,12 @@ pub fn Records.job_numbers(self) -> Map<Text, Size> {
 
 pub spec fn Records.job_number(self, name: Text) -> Size? {
   @jobs.find_where(((each, job)) => each == name and @period.month.has(@period.position(job.start)))
+}
+
+pub spec fn Records.has_distinct_names(self) -> Bool {
+  every number, (name, job) in @jobs {
+    if @period.month.has(@period.position(job.start)) { @job_number(name) == number }
+  }
 }
 
 // The names of the jobs that this one has to wait for in the month's trials.

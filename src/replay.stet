@@ -1,4 +1,6 @@
 // Runs each partition's work again, with its jobs moved and under a cap.
+part replay_proof
+
 import ./backlog { Carried, carry_forward }
 import ./chains { Rooms }
 import ./names { Name }
@@ -45,6 +47,7 @@ pub fn replay(
   size: Size,
 ) -> Replays {
   require month.end <= size, every _, series in readings { series.size == size }
+  require every run in runs { readings.has(run.partition) }
   claim fails == any partition, series in readings {
     any at in 0..size {
       schedule.recorded_use_at(runs, partition, at) > (series[at] else 0)
@@ -79,16 +82,52 @@ pub fn replay(
 
   var others = Map<Text, OtherWork>(), rooms = Rooms()
   for partition, series in readings {
+    invariant every name, _ in others { readings.has(name) }
+    invariant every name, _ in rooms { others.has(name) }
+    invariant every name, each in readings {
+      _rest.has(name)
+        or (others.get(name) is some(other)
+          and rooms.get(name) == other.room_left
+          and other.is_for(name, each, runs, caps.get(name) else max_msu, month))
+    }
+
     other = run_other_work(partition, series, runs, caps.get(partition) else max_msu, month)
     rooms[partition] = other.room_left
     others[partition] = other
   }
 
   jobs = chains.run_jobs(runs, edit rooms, size)
+  spec all_others = others
 
   var partitions = Map<Text, Replay>()
-  for (partition, other) in others.into_list() {
-    partitions[partition] = add_jobs(partition, other, jobs, rooms[partition])
+  for number, (partition, other) in others.into_list() {
+    invariant every name, _ in partitions { all_others.has(name) }
+    invariant every entry in all_others.entry_list()[..number] {
+      partitions.get(entry.key) is some(replayed)
+        and replayed.is_for(
+          entry.key,
+          readings[entry.key],
+          runs,
+          jobs,
+          caps.get(entry.key) else max_msu,
+          month,
+        )
+    }
+
+    prove all_others.get(partition) == other
+    replayed = add_jobs(partition, other, jobs, rooms[partition])
+    proof both_follow_rules(
+      replayed,
+      other,
+      partition,
+      readings[partition],
+      runs,
+      jobs,
+      rooms[partition],
+      caps.get(partition) else max_msu,
+      month,
+    )
+    partitions[partition] = replayed
   }
 
   Replays { partitions, jobs }
@@ -104,6 +143,12 @@ fn run_other_work(
   cap: Msu,
   month: Span,
 ) -> OtherWork {
+  claim fails == any at in 0..readings.size {
+    schedule.recorded_use_at(runs, partition, at) > (readings[at] else 0)
+  }
+
+  claim if succeeds { result.is_for(partition, readings, runs, cap, month) }
+
   size = readings.size
   due = without_jobs(partition, readings, schedule.recorded_use(runs, partition, size))
   limits = List.filled_by(size, at => limit(readings[at], due[at], cap, month, at))
@@ -113,9 +158,15 @@ fn run_other_work(
 
 // `unused` is what the jobs left of the room that they were given.
 fn add_jobs(partition: Text, other: OtherWork, jobs: [Progress], unused: [Size]) -> Replay {
+  proved require chains.share_out(jobs, partition, other.room_left, unused)
+  claim result.adds_up(partition, other, jobs)
+
   size = unused.size
   taken: List<Size> = List.filled_by(size, at => other.room_left[at] - unused[at])
   carried = carry_forward(chains.work_due(jobs, partition, size), taken)
+  proof all_that_was_taken_ran(carried, jobs, partition, size)
+  proof chains.undone_was_waiting_or_not_due(jobs, partition, size)
+
   backlogs = List.filled_by(size, at => other.carried.waiting[at] + carried.waiting[at])
   Replay {
     used: add_up(other.carried.ran, carried.ran),
@@ -140,6 +191,7 @@ pub spec fn Replay.is_for(
   @used.size == readings.size
     and month.end <= readings.size
     and @used.sum() + @unfinished == readings.sum(reading => reading else 0)
+    and @unfinished == @other.waiting_after(readings.size - 1) + chains.undone(jobs, partition)
     and @unfinished >= 0
     and (every at in month.start..month.end { @used[at] <= cap })
     and every at in 0..readings.size {
@@ -156,7 +208,6 @@ pub spec fn Replay.is_for(
 }
 
 // NOTES.md's rules for one interval, given what the partition's jobs were recorded as using in it.
-// Keep `room` apart from `limit`, which it checks.
 pub spec fn Replay.follows_rules_at(
   self,
   at: Int,
@@ -168,16 +219,7 @@ pub spec fn Replay.follows_rules_at(
   month: Span,
 ) -> Bool {
   other_due = (reading else 0) - recorded_jobs
-  room = if reading is none {
-    0
-  } else if month.start <= at < month.end {
-    cap
-  } else if at >= month.end {
-    max(cap, other_due)
-  } else {
-    max_msu
-  }
-
+  room = room_at(reading, other_due, cap, month, at)
   0 <= at < @used.size
     and other_due >= 0
     and @other.came_due(at) == other_due
@@ -191,6 +233,19 @@ pub spec fn Replay.follows_rules_at(
         @used[at] == room or job.ran_in(at) == job.run.max_msu
       }
     }
+}
+
+// Keep this apart from `limit`, which it checks.
+spec fn room_at(reading: Msu?, other_due: Int, cap: Int, month: Span, at: Int) -> Int {
+  if reading is none {
+    0
+  } else if month.start <= at < month.end {
+    cap
+  } else if at >= month.end {
+    max(cap, other_due)
+  } else {
+    max_msu
+  }
 }
 
 pub spec fn Replay.is_as_recorded_at(self, at: Int, reading: Msu?) -> Bool {

@@ -5,7 +5,7 @@ import ./billing { Bill, Gaps }
 import ./deadlines { LateJob }
 import ./missing_readings
 import ./next_month
-import ./outcome { Outcome, untouched_use_is_as_recorded }
+import ./outcome { Outcome, nothing_runs_in_gaps, untouched_use_is_as_recorded }
 import ./plan { Plan }
 import ./pricing { Brl }
 import ./records { Records }
@@ -141,6 +141,8 @@ pub fn report(records: Records, next: Records, plan: Plan) -> Report {
   next_month_cost = next_month.added_cost(outcome, next)
   savings = recorded.total - trial.total - next_month_cost
   late_jobs = deadlines.find_late_jobs(outcome)
+
+  proof nothing_runs_in_gaps(outcome)
 
   var objections = List<Objection>()
   if not late_jobs.is_empty() { objections.push(:late_jobs) }

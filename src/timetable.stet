@@ -43,6 +43,9 @@ fn times_of(outcome: Outcome, number: Int) -> JobTimes {
 
 // Never finishing counts as last, and ties go to the first name.
 fn last_to_finish(jobs: [Progress], numbers: [Size]) -> Text {
+  require every number in numbers { number < jobs.size }
+  claim names_last(result, jobs, numbers)
+
   last = numbers.min_by(number => {
     finish = jobs[number].finish()
     (finish is not none, -(finish else 0), jobs[number].run.name[..])
@@ -56,7 +59,6 @@ pub spec fn lists_jobs(listed: [JobTimes], outcome: Outcome) -> Bool {
     and every number, times in listed { times.describes(outcome, number) }
 }
 
-// This leaves out which predecessor `held_by` names.
 spec fn JobTimes.describes(self, outcome: Outcome, number: Int) -> Bool {
   period = outcome.records.period
   (name, job) = outcome.records.jobs.get(number) else return false
@@ -74,4 +76,19 @@ spec fn JobTimes.describes(self, outcome: Outcome, number: Int) -> Bool {
       none => @slack_minutes is none
     }
     and (@held_by is not none) == (progress.start > outcome.plan.start_of(name, job, period))
+    and if @held_by is some(holder) { names_last(holder, outcome.jobs, progress.run.after) }
+}
+
+spec fn names_last(name: Text, jobs: [Progress], numbers: [Size]) -> Bool {
+  any last in numbers {
+    last < jobs.size and jobs[last].run.name == name and every other in numbers {
+      other < jobs.size and counts_as_last(jobs[last], jobs[other])
+    }
+  }
+}
+
+spec fn counts_as_last(job: Progress, other: Progress) -> Bool {
+  if job.finish() == other.finish() { return job.run.name <= other.run.name }
+  finish = job.finish() else return true
+  other.finish() is some(earlier) and earlier < finish
 }
