@@ -80,6 +80,14 @@ pub fn Plan.try_on(self, records: Records) -> Replays {
     }
   }
 
+  // Chains never make up a saving or a delay: with no caps or moves, it all runs as recorded.
+  claim if succeeds and @caps.size == 0 and @moves.size == 0 {
+    every partition, readings in records.readings {
+      result.partitions.get(partition) is some(replayed)
+        and every at, reading in readings { replayed.is_as_recorded_at(at, reading) }
+    }
+  }
+
   numbers = records.job_numbers()
   predecessors = records.jobs.map(((name, job)) => find_predecessors(records, numbers, name, job))
 
@@ -135,6 +143,10 @@ pub fn Plan.try_on(self, records: Records) -> Replays {
       readings,
       readings.size,
     )
+  }
+
+  proof if @caps.size == 0 and @moves.size == 0 {
+    empty_plan_changes_nothing(self, replays, records, period.size)
   }
 
   replays

@@ -133,9 +133,8 @@ proof fn rest_is_left_alone(
   }
 }
 
-// With no caps and no moves, no job is held and every partition runs as recorded, so chains never
-// make up a saving or a late job.
-pub proof fn empty_plan_changes_nothing(plan: Plan, replays: Replays, records: Records, end: Int) {
+// With no caps and no moves, no job is held before `end`, and no work waits.
+proof fn empty_plan_changes_nothing(plan: Plan, replays: Replays, records: Records, end: Int) {
   require plan.caps.size == 0,
     plan.moves.size == 0,
     plan.fits(records),

@@ -182,6 +182,7 @@ fn SmallJob.run(self, number: Int) -> Run {
 test "a replay agrees with queuing every unit" (
   small_partitions: [SmallPartition; 2],
   small_jobs: [SmallJob; 4],
+  are_plain: Bool,
   before_month: Few,
   after_month: Few,
 ) {
@@ -199,8 +200,13 @@ test "a replay agrees with queuing every unit" (
     partitions[name] = QueuedPartition { background, cap: caps.get(name) }
   }
 
+  // Four jobs with no predecessors and no max_msu would seldom be drawn otherwise.
+  runs = List.filled_by(small_jobs.size, number => {
+    run = small_jobs[number].run(number)
+    if are_plain { Run { ..run, after: [], max_msu } } else { run }
+  })
+
   // Where a job ran, there's a reading after all.
-  runs = List.filled_by(small_jobs.size, number => small_jobs[number].run(number))
   for run in runs {
     edit background = partitions[run.partition].background
     for at in run.recorded_start..run.recorded_start + run.intervals {
