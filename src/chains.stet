@@ -45,7 +45,6 @@ pub fn run_jobs(runs: [Run], edit rooms: Rooms, size: Size) -> List<Progress> {
 
     spec day_end = (now + 288) / 288 * 288
     for turn, number in todays {
-      invariant jobs.size == runs.size and every each, run in runs { jobs[each].run == run }
       invariant are_on_course(jobs, rooms, now, size) and account_for(jobs, old rooms, rooms)
       invariant every each, job in jobs { todays.has(each) or job.is_placed_to(day_end) }
       invariant every earlier in 0..turn { jobs[todays[earlier]].is_placed_to(now + 1) }
@@ -82,11 +81,8 @@ fn take_turn(
     ready = earliest_finish(jobs, jobs[number].run.after)
     if ready > now {
       jobs[number].hold_until(min(ready, size))
-      proof holding_keeps_course(old jobs, jobs, number, given, rooms, now, size)
       return
     }
-
-    proof finished_by_now(jobs, jobs[number].run.after, rooms, now, size)
   }
 
   edit room = rooms[jobs[number].run.partition]

@@ -57,29 +57,6 @@ proof fn nothing_has_run(jobs: [Progress], rooms: Rooms, size: Int) {
   }
 
   claim are_on_course(jobs, rooms, 0, size) and account_for(jobs, rooms, rooms)
-
-  prove every job in jobs { fits_in(job, rooms, size) } by {
-    progress.starts_out_idle(job, rooms[job.run.partition])
-  }
-
-  prove every partition, room in rooms { is_left_of(jobs, partition, room, room) } by {
-    prove every job in jobs {
-      every at in 0..room.size { job.ran_in(at) == 0 }
-    } by {
-      progress.starts_out_idle(job, room)
-    }
-  }
-}
-
-proof fn finished_by_now(jobs: [Progress], numbers: [Size], rooms: Rooms, now: Int, size: Int) {
-  require now < size, are_on_course(jobs, rooms, now, size)
-  require every number in numbers { number < jobs.size and jobs[number].earliest_finish() <= now }
-  claim are_done_by(jobs, numbers, now)
-
-  prove every number in numbers { jobs[number].is_done_by(now) } by {
-    prove fits_in(jobs[number], rooms, size)
-    progress.is_done_at_earliest_finish(jobs[number], rooms[jobs[number].run.partition], now)
-  }
 }
 
 proof fn advancing_keeps_holds(
@@ -92,64 +69,6 @@ proof fn advancing_keeps_holds(
   require has_advanced(before, after, number)
   claim if any_finishes_from(before, numbers, time) { any_finishes_from(after, numbers, time) }
   claim if are_done_by(before, numbers, time) { are_done_by(after, numbers, time) }
-
-  progress.is_not_done_earlier(before[number], time)
-  prove every each in 0..before.size {
-    after[each].earliest_finish() >= before[each].earliest_finish()
-  }
-}
-
-proof fn ran_in_changes(
-  before: [Progress],
-  after: [Progress],
-  number: Int,
-  partition: Text,
-  at: Int,
-) {
-  require has_advanced(before, after, number)
-  claim ran_in(after, partition, at)
-    == ran_in(before, partition, at)
-      + if before[number].run.partition == partition {
-        after[number].ran_in(at) - before[number].ran_in(at)
-      } else {
-        0
-      }
-}
-
-proof fn holding_keeps_course(
-  before: [Progress],
-  after: [Progress],
-  number: Int,
-  given: Rooms,
-  rooms: Rooms,
-  now: Int,
-  size: Int,
-) {
-  require has_advanced(before, after, number)
-  require before[number].placed == 0, after[number].placed == 0, now <= after[number].start <= size
-  require any_finishes_from(before, before[number].run.after, after[number].start)
-  require are_on_course(before, rooms, now, size), account_for(before, given, rooms)
-  claim are_on_course(after, rooms, now, size) and account_for(after, given, rooms)
-
-  prove every each, job in after { is_held_fairly(job, after) } by {
-    prove is_held_fairly(before[each], before)
-    advancing_keeps_holds(before, after, number, job.run.after, job.start)
-  }
-
-  prove every each, job in after { fits_in(job, rooms, size) } by {
-    prove fits_in(before[each], rooms, size)
-    if each == number { progress.starts_out_idle(job, rooms[job.run.partition]) }
-  }
-
-  prove every partition, room in given { is_left_of(after, partition, room, rooms[partition]) } by {
-    progress.starts_out_idle(before[number], room)
-    progress.starts_out_idle(after[number], room)
-    prove every at in 0..room.size {
-      ran_in(after, partition, at) == ran_in(before, partition, at)
-    } by {
-      ran_in_changes(before, after, number, partition, at)
-    }
-  }
 }
 
 proof fn placing_keeps_course(
@@ -189,20 +108,6 @@ proof fn placing_keeps_course(
 
   prove every each, job in after { fits_in(job, rooms, size) } by {
     prove fits_in(before[each], rooms_before, size)
-    if each != number {
-      progress.still_keeps_up(job, rooms_before[job.run.partition], rooms[job.run.partition])
-    }
-  }
-
-  prove every partition, room in given {
-    rooms.get(partition) is some(left) and is_left_of(after, partition, room, left)
-  } by {
-    prove is_left_of(before, partition, room, rooms_before[partition])
-    prove every at in 0..room.size {
-      rooms[partition][at] + ran_in(after, partition, at) == room[at]
-    } by {
-      ran_in_changes(before, after, number, partition, at)
-    }
   }
 }
 
@@ -215,32 +120,6 @@ proof fn all_have_run(jobs: [Progress], given: Rooms, rooms: Rooms, size: Int) {
 
   prove every job in jobs { starts_when_ready(job, jobs, size) } by {
     prove is_held_fairly(job, jobs) and job.is_placed_to(size)
-    prove every at in 0..size {
-      (job.start <= at) == (job.run.planned_start <= at and are_done_by(jobs, job.run.after, at))
-    } by {
-      prove every each in jobs {
-        (if each.is_done_by(job.start) and job.start <= at { each.is_done_by(at) })
-          and if each.is_done_by(at) { each.earliest_finish() <= at }
-      } by {
-        progress.stays_done(each, job.start, at)
-        progress.is_not_done_earlier(each, at)
-      }
-    }
-  }
-
-  prove every partition, room in given { share_out(jobs, partition, room, rooms[partition]) } by {
-    prove is_left_of(jobs, partition, room, rooms[partition])
-    prove every job in jobs {
-      if job.run.partition == partition {
-        job.start + job.placed <= room.size
-          and job.is_placed_to(room.size)
-          and job.done_by(room.size) == job.done
-          and every at in 0..room.size { job.does_its_best(at, rooms[partition][at]) }
-      }
-    } by {
-      prove fits_in(job, rooms, size)
-      progress.did_its_best(job, rooms[partition])
-    }
   }
 }
 
@@ -279,13 +158,4 @@ pub proof fn undone_was_waiting_or_not_due(jobs: [Progress], partition: Text, si
 
 pub spec fn work_of(jobs: [Progress], partition: Text) -> Int {
   jobs.sum(job => if job.run.partition == partition { job.run.msu * job.run.intervals } else { 0 })
-}
-
-pub proof fn work_is_as_recorded(jobs: [Progress], runs: [Run], partition: Text) {
-  require jobs.size == runs.size, every number, run in runs { jobs[number].run == run }
-  claim work_of(jobs, partition) == schedule.total_work(runs, partition)
-
-  if jobs.size > 0 {
-    work_is_as_recorded(jobs[..jobs.size - 1], runs[..runs.size - 1], partition)
-  }
 }

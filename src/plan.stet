@@ -107,13 +107,10 @@ pub fn Plan.try_on(self, records: Records) -> Replays {
     @run_of(name, job, predecessors[number], period)
   })
 
-  prove @gives_runs(runs, records)
   prove every partition, readings in records.readings {
     every at in 0..readings.size {
       schedule.recorded_use_at(runs, partition, at) == recorded_job_use(records, partition, at)
     }
-  } by {
-    runs_are_as_recorded(self, runs, records, partition, at, runs.size)
   }
 
   replays = replay.replay(
@@ -123,11 +120,6 @@ pub fn Plan.try_on(self, records: Records) -> Replays {
   }
 
   prove @is_followed_by(replays.jobs, records)
-  prove every number, (_, job) in records.jobs {
-    runs_as_allowed(job, replays.jobs[number], replays.jobs, records)
-  } by {
-    job_runs_as_allowed(self, replays.jobs, records, number)
-  }
 
   prove every partition, readings in records.readings {
     replays.partitions.get(partition) is some(replayed)

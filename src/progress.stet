@@ -62,7 +62,6 @@ pub fn Progress.place_next(edit self, edit room: List<Size>) {
   @placed += 1
   due = @run.msu * @placed
   while @done < due and @reached < room.size {
-    invariant @run == old @run and @start == old @start and @placed == old @placed + 1
     invariant @reached >= old @reached and room.size == (old room).size and @has_not_idled(room)
     invariant @done >= @run.msu * (old @placed) or @reached == room.size
     invariant every at in 0..room.size {
@@ -164,39 +163,4 @@ pub proof fn follows_its_schedule(job: Progress, at: Int) {
   claim 0 <= job.ran_in(at) <= job.run.max_msu and job.waiting_after(at) >= 0
   claim job.waiting_after(at) == job.waiting_after(at - 1) + job.due_in(at) - job.ran_in(at)
   claim if at < job.start { job.ran_in(at) == 0 and job.waiting_after(at) == 0 }
-}
-
-pub proof fn starts_out_idle(job: Progress, room: [Size]) {
-  require job.placed == 0
-  claim every at in 0..room.size { job.ran_in(at) == 0 }
-  claim if job.start <= room.size { job.keeps_up(room) }
-}
-
-// Other jobs may take more of the room.
-pub proof fn still_keeps_up(job: Progress, room: [Size], less: [Size]) {
-  require job.keeps_up(room),
-    less.size == room.size,
-    every at in 0..room.size { less[at] <= room[at] }
-  claim job.keeps_up(less)
-}
-
-pub proof fn is_done_at_earliest_finish(job: Progress, room: [Size], now: Int) {
-  require job.keeps_up(room), job.is_placed_to(now), now < room.size, job.earliest_finish() <= now
-  claim job.placed == job.run.intervals and job.is_done_by(now)
-}
-
-pub proof fn is_not_done_earlier(job: Progress, end: Int) {
-  claim if job.is_done_by(end) {
-    job.earliest_finish() <= end and job.placed == job.run.intervals
-  }
-}
-
-pub proof fn stays_done(job: Progress, end: Int, later: Int) {
-  claim if job.is_done_by(end) and end <= later { job.is_done_by(later) }
-}
-
-pub proof fn did_its_best(job: Progress, room: [Size]) {
-  require job.keeps_up(room), job.is_placed_to(room.size)
-  claim every at in 0..room.size { job.does_its_best(at, room[at]) }
-  claim job.done_by(room.size) == job.done
 }

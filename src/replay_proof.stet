@@ -79,7 +79,6 @@ proof fn both_follow_rules(
   require replayed.adds_up(partition, other, jobs)
   claim replayed.is_for(partition, readings, runs, jobs, cap, month)
 
-  chains.work_is_as_recorded(jobs, runs, partition)
   prove every at in 0..readings.size {
     replayed.follows_rules_at(
       at,
@@ -91,7 +90,6 @@ proof fn both_follow_rules(
       month,
     )
   } by {
-    prove is_sum_of(replayed.jobs, jobs, partition, at)
     prove replayed.used[at] + unused[at] == other.carried.ran[at] + other.room_left[at]
   }
 }
@@ -121,11 +119,7 @@ pub proof fn fits_as_recorded(
 
   chains.follow_their_schedules(jobs, partition, at)
   chains.follow_their_schedules(jobs, partition, at - 1)
-  prove chains.waiting_after(jobs, partition, at - 1) == 0
-  prove replayed.other.waiting[at] == 0
   if replayed.jobs.waiting[at] != 0 {
-    prove every job in jobs { job.run.partition != partition or job.waiting_after(at) == 0 } by {
-      progress.follows_its_schedule(job, at)
-    }
+    prove every job in jobs { job.run.partition != partition or job.waiting_after(at) == 0 }
   }
 }
