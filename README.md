@@ -11,7 +11,8 @@ jobs would then finish late. [NOTES.md](NOTES.md) has the choices that affect it
 
 It listens on `HOST` and `PORT` (127.0.0.1:8080), and keeps its data in the folder `DATA` (data).
 `ADMIN_NAME` and `ADMIN_PASSWORD` are only needed the first time. The data is held in memory, and a
-full quota of readings takes about 400 MB. A report on 100 partitions needs about 80 MB more.
+full quota of readings takes about 400 MB. A report on 100 partitions needs about 100 MB more,
+or up to 200 MB if every job has 20 predecessors with long names.
 
 To replace an administrator:
 1. Restart with a new `ADMIN_NAME` and `ADMIN_PASSWORD`. No account may have that name, and the
@@ -58,6 +59,18 @@ The estimate is R$12,500, for a peak of 150 MSU. A cap of 100 saves R$2,500 and 
 of 90 saves R$3,500 and isn't, since the ledger would finish at 08:00. Starting it two hours
 earlier mends that.
 
+Jobs can run in chains. Here the statements can't start until the ledger has finished.
+
+```sh
+call $otto PUT /months/2027-01/jobs/statements-05 '{"partition":"prod","msu":10,"minutes":60,
+  "start":"2027-01-06T02:00:00-03:00","deadline":"2027-01-06T06:00:00-03:00",
+  "after":["ledger-05"],"max_msu":20}'
+call $otto GET /months/2027-01/trials/cap-100/report
+```
+
+The cap of 100 is no longer recommended. The ledger finishes at 05:50, so `jobs` shows the statements
+held by `ledger-05`, and running from 05:50 to 06:50 with a slack of −50 minutes.
+
 ## Routes
 
 Anyone who is signed in may read everything but the accounts. Each role changes only its own things.
@@ -71,7 +84,7 @@ Anyone who is signed in may read everything but the accounts. Each role changes 
 | `PUT`, `DELETE /products/:name` | contracts | `partitions`, `tiers` |
 | `POST /partitions/:name/readings` | operator | `start`, `interval_minutes`, `msu` |
 | `DELETE /partitions/:name/readings/:date` | operator | |
-| `PUT`, `DELETE /months/:month/jobs/:name` | operator | `partition`, `start`, `minutes`, `msu`, `deadline` |
+| `PUT`, `DELETE /months/:month/jobs/:name` | operator | `partition`, `start`, `minutes`, `msu`, `deadline`, and optionally `after`, `not_before`, `max_msu` |
 | `PUT`, `DELETE /months/:month/trials/:name` | operator | `caps`, `moves`, `max_wait_minutes`. A `PUT` responds with the report |
 | `GET /partitions`, `/products`, `/partitions/:name/readings/:date` | any | |
 | `GET /months/:month/estimate`, `/jobs`, `/trials`, `/trials/:name`, `/trials/:name/report` | any | |
@@ -83,6 +96,17 @@ lower-case letters, digits, `-` and `_`. An error has an `error` code, a `messag
 `interval_minutes` is at most 60, and five-minute readings are best. An hourly average can still
 flatten a peak. It can also be less than a short job's rate, and then the month's reports are refused.
 
+| A job's optional field | Meaning |
+|-|-|
+| `after` | Up to 20 predecessors, which are stored under the same month, in any partition. In a trial the job is held until they've all finished. While one doesn't exist, or as recorded ends after the job starts, the month's trials and reports get 409 `bad_predecessor` |
+| `not_before` | When its input is ready, which is no later than its `start`. A move to before then gets 409 `moved_too_early` |
+| `max_msu` | The fastest that it can run, from its `msu` to 100,000. Without it, a delayed job catches up as fast as there's room |
+
+**Chains stop at the month's end.** A job can't wait for one from the month before, and a job that
+runs in from that month starts as recorded, with only its `max_msu` applied. So a trial doesn't see
+what a delay does to the next month's jobs. Give the month's last jobs deadlines that leave time for
+their successors.
+
 `max_wait_minutes` limits how long each partition's work other than jobs may wait, as in
 `{"caps":{"prod":100},"max_wait_minutes":{"prod":45}}`. A limit is a multiple of 5, from 0 to 44,640,
 and a partition without one gets 15. A longer wait draws the objection `long_wait`.
@@ -93,8 +117,9 @@ and a partition without one gets 15. A longer wait draws the objection `long_wai
 | `savings` | The recorded total, less the trial's, less `next_month_cost`. It's negative if the trial costs more |
 | `next_month_cost` | What the trial's use adds to the next month's estimate, or 0 if it adds nothing. It's from all of that month's readings so far, so it can change as more arrive, and so can the verdict |
 | `recorded`, `trial` | This month's bills: each product's peak, when that was, and its charge |
-| `late_jobs` | Each job that misses its deadline. `finish` is null if it never finishes |
-| `work` | For each partition, in MSU-minutes: `recorded` = `ran_in_month` + `ran_after_month` + `unfinished`, and the `largest_backlog`. `ran_after_month` is negative if less ran after the month than was recorded there. `longest_wait_minutes` is the longest that any work other than jobs waited, or null if some never runs |
+| `late_jobs` | Each job that misses its deadline, with its planned `start`. `finish` is null if it never finishes |
+| `jobs` | Every job, in the same order: those from the month before, and then the month's, by name. `start` and `finish` are null if they never happen. `slack_minutes` is the deadline less the finish, or null. `held_by` is the predecessor that finished last if the job started later than planned or never, and otherwise null |
+| `work` | For each partition, in MSU-minutes: `recorded` = `ran_in_month` + `ran_after_month` + `unfinished`, and the `largest_backlog`. A held job's work isn't backlog before it's due, and is `unfinished` if it never runs. `ran_after_month` is negative if less ran after the month than was recorded there. `longest_wait_minutes` is the longest that any work other than jobs waited, or null if some never runs |
 | `gaps` | Partitions with missing readings. A gap draws the objection `missing_readings` only if the trial adds use at that time, in a partition that shares a product. Other gaps can still hide a peak |
 
 ## What's proved, and what's tested
@@ -114,32 +139,42 @@ Proved of a bill (src/billing.stet):
 - Its charge is the sum of each of those MSUs' tier prices, and a lower peak never costs more. The
   total is the sum of the charges.
 
-Proved of a trial's replay of each partition (src/plan.stet):
-- It holds that partition's jobs at their moved times, and the rest of its readings as other work.
-  Neither kind runs before it's due.
-- The work that runs and the work that's unfinished add up to exactly what was recorded.
+Proved of a trial's replay (src/plan.stet):
+- A job starts at its planned start or when its last predecessor finishes, whichever is later. Its
+  work comes due from then, at its recorded rate, for its recorded length.
+- None of a job's work runs before all its predecessors have finished, or before its `not_before`,
+  or faster than its `max_msu`.
+- A partition runs its jobs' work, and the rest of its readings as other work. Neither kind runs
+  before it's due.
+- The work that runs and the work that's unfinished add up to exactly what was recorded, even if a
+  job is held or never starts.
 - A capped partition stays within its cap throughout the month, and nothing runs where there's no
-  reading. Work only waits while there's no room, and other work never waits for a job.
-- The day before the month runs as recorded. So does all of a partition with no cap and no moved job.
+  reading. Work only waits while there's no room, or while its job is running at its `max_msu`. Other
+  work never waits for a job.
+- The day before the month runs as recorded. So does all of a partition with no cap and no moved or
+  held job, and so does every partition if the plan has no caps or moves.
 
 Proved of a trial's report (src/report.stet):
 - It's recommended if, and only if, it saves money, leaves no work unfinished, adds no use while a
   partition that shares a product has no reading, runs all work other than jobs within its
-  partition's limit, and has each of the month's jobs done by its deadline. A job is done once its
-  planned end has come, and its partition has run all the job work that was due before then.
+  partition's limit, and has each of the month's jobs done by its deadline. A job is done once all
+  its own work has run.
 - `late_jobs` lists just the jobs that aren't done in time, each with the first time that it's done.
   `objections` has just the reasons that apply.
+- `jobs` has every job's start, finish and slack from the replay. `held_by` is given just if the job
+  didn't start as planned, and is the predecessor that finished last, or the first name in a tie.
 - `savings` is the bill for the recorded use, less the bill for the replayed use, less
-  `next_month_cost`. A product costs the same in both bills if the plan touches none of its
-  partitions.
+  `next_month_cost`. A product costs the same in both bills if none of its partitions has a cap, or a
+  moved or held job.
 - `next_month_cost` is the rise, if any, in the next month's bill when the replayed use takes the
   place of its readings. So the two months' bills together fall by at least `savings`.
 - `work` has each partition's figures from its readings and its replay, and they add up.
   `longest_wait_minutes` is the least time within which all its work other than jobs ran, oldest
   first, and is null just if some never did.
 - `gaps` names just the partitions that lack a reading in one of the month's windows.
-- A plan is refused just if it names an unknown partition or job, or moves a job out of the month or
-  onto a missing reading, or if the recorded jobs use more than a reading.
+- A plan is refused just if it names an unknown partition or job, or moves a job out of the month,
+  to before its `not_before` or onto a missing reading, or if the recorded jobs use more than a
+  reading, or if a predecessor doesn't exist or as recorded ends after its successor starts.
 
 Proved of the stored data, for every route (src/state.stet):
 - Only contract staff change partitions and products, and only operators change readings, jobs and
@@ -157,6 +192,9 @@ Only tested:
   and sends the bill or the report that was worked out. Also that valid changes are accepted, and
   which error a refusal gives.
 - That `savings` agrees with both months' estimates once the trial's use is stored as readings.
+- Which job's work goes first when there isn't room for all of it: the oldest, and then by recorded
+  start and name. That decides when each job finishes, and so when its successors start.
+- That jobs with none of the optional fields give the same bills and `work` as before those existed.
 - The order of `objections`, and that a limit on waiting changes only the verdict.
 - That each report that's sent is from the current records, even when a request is repeated.
 - The minutes and times in `gaps`.
@@ -164,9 +202,11 @@ Only tested:
   surviving crashes and disk faults.
 - Who can remove an administrator, that one always remains, and that a removed one stays out. All
   that's proved is that the rank worked out for a new one is above every member's.
-- The largest month that the quotas allow, on the built program.
+- The largest month that the quotas allow, a chain of 8,000 jobs, and 9,980 jobs with 20 predecessors
+  each, on the built program.
 
-A replay is also tested against a model that queues every unit, with missing readings and time on
-both sides of the month.
+A replay is also tested against a model that queues every unit, with chains across two partitions,
+missing readings and time on both sides of the month.
 
-Checked on every change to the stored data, and not proved: the quotas.
+Checked on every change to the stored data, and not proved: the quotas. Checked for every report:
+that the month's jobs have different names.
