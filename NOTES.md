@@ -1,5 +1,11 @@
 # Notes
 
+## Open question
+- What should a shift do to a job that it would start before its `not_before`? The ticket for shifts
+  exempts only jobs that would leave the month or land on a missing reading, and says that "the others
+  are shifted", which would break rule 13. For now such a job keeps its recorded start too, and is
+  listed in `not_shifted`. It could instead start at its `not_before`, or have the trial refused.
+
 ## Rules that must always hold
 1. A product is charged for the highest four-hour average of what its partitions used together, at
    the same moments. Peaks at different times are never added up.
@@ -12,7 +18,7 @@
    trials. Strangers see nothing.
 7. What the service has acknowledged is still there after a crash.
 8. A trial leaves the day before the month as recorded, and any partition that it doesn't touch. It
-   touches one if it caps it, or moves or holds one of its jobs.
+   touches one if it caps it, or moves, shifts or holds one of its jobs.
 9. A trial is recommended exactly when none of the five objections applies: `late_jobs`,
    `unfinished_work`, `no_savings`, `missing_readings` and `long_wait`. They're listed in that order.
 10. Every partition that a product, a reading or a job names exists.
@@ -22,6 +28,8 @@
     `not_before`, or faster than its `max_msu`.
 14. Where no job has `after`, `not_before` or `max_msu`, every bill and `work` figure is what it was
     before jobs had those fields.
+15. Shifting a job gives the same figures as moving it to the same time.
+16. A trial without shifts has the figures and the verdict that it had before there were shifts.
 
 ## Other rules
 - A month is a calendar month in Brasília time (UTC−03:00), and every reply gives its times in that.
@@ -54,6 +62,15 @@
   `jobs.JOB.after.PREDECESSOR`. Stored plans can still be read and deleted.
 - A move changes only a job's planned start. That has to be in the same month (400), and not before
   its `not_before` (409 `moved_too_early`), and the whole job has to land on readings, in that order.
+- A shift's prefix matches the jobs stored under the month whose names begin with it, afresh for each
+  report. It never matches one that runs in from the month before. A job takes its move if it has one,
+  and otherwise the shift of its longest prefix, even if that's 0.
+- A shift is applied just where a move to the same time would be accepted. Otherwise the job keeps its
+  recorded start, with no try at a shorter prefix, and is in `not_shifted`. A job that's shifted and
+  then held by a predecessor isn't in that list.
+- A prefix that matches no job gets 409 `unknown_job`, after any fault in the moves. So does a stored
+  trial's report once the last such job is deleted. A prefix still matches a job that takes a move or
+  a longer prefix.
 - In a trial, a job starts at its planned start or when its last predecessor finishes, whichever is
   later, whether or not there's room. Its work comes due from then, at its recorded rate, and isn't
   backlog before. It may be held past the month's end, or into missing readings. If it's still held
