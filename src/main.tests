@@ -36,6 +36,7 @@ fn set_up_team(name: Str) -> Customer {
     .object()
     .object("caps", json.object().put(name, 100).put("{name}-spare", 1))
     .object("moves", moves)
+    .object("shifts", json.object().put(name, 60).put("{name}-", -60))
     .object("max_wait_minutes", json.object().put(name, 30).put("{name}-spare", 0))
   expect otto.put("/months/2027-01/trials/{name}", plan.finish()).status() == 200
 

@@ -20,9 +20,17 @@ pub type WaitLimit = Int
 
 const default_wait_limit = 15
 
+// How much later a job starts than it was recorded, in minutes. It's negative for earlier.
+pub type Shift = Int
+  where -1440 <= it <= 1440 and it % minutes_per_interval == 0,
+    "must be a multiple of 5, from -1440 to 1440"
+
+pub type Shifts = Map<Name, Shift> where it.size <= 100, "must have at most 100 prefixes"
+
 pub data Plan is Json {
   caps: Map<Name, Msu> = Map(),                    // by partition
   moves: Map<Name, Time> = Map(),                  // each job's new start
+  shifts: Shifts = Map(),                          // by a prefix of jobs' names
   max_wait_minutes: Map<Name, WaitLimit> = Map(),  // by partition
 }
 
@@ -41,6 +49,7 @@ pub type Misfit =
   | moved_out_of_month(Text)
   | moved_too_early(Text)
   | moved_into_gap(Text)
+  | unmatched_prefix(Text)
   | jobs_exceed_reading(Text, Time)
 
 // Replays every partition, since a late job counts wherever it runs.
@@ -100,6 +109,12 @@ pub fn Plan.try_on(self, records: Records) -> Replays {
   }
 
   for name, start in @moves { check_move(records, numbers, name, start) }
+
+  for prefix, _ in @shifts {
+    if not numbers.any((name, _) => name.starts_with(prefix)) {
+      fail Misfit.unmatched_prefix(prefix)
+    }
+  }
 
   period = records.period
   runs = List.filled_by(records.jobs.size, number => {

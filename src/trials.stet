@@ -84,6 +84,10 @@ fn refusal(misfit: Misfit) -> error.Error {
       error.conflict("the partition has no readings for some of that time", code: "moved_into_gap"),
       "moves.{name}",
     )
+    :unmatched_prefix(prefix) => (
+      error.conflict("no job that starts in the month has this prefix", code: "unknown_job"),
+      "shifts.{prefix}",
+    )
     :jobs_exceed_reading(name, when) => (
       error.conflict(
         "the reading for {when.for_error()} is missing, or less than its jobs used",

@@ -32,7 +32,7 @@ test "a trial is reported, survives a crash and leaves the estimate alone" {
   })
 }
 
-test "each month keeps its own trials, with all of their caps, moves and limits" {
+test "each month keeps its own trials, with all of their caps, moves, shifts and limits" {
   with_bank(bank => {
     _ = bank.add_product("cics", ["prod"])
     var sent = List<(Text, Text, Text)>()
@@ -43,6 +43,7 @@ test "each month keeps its own trials, with all of their caps, moves and limits"
         .object()
         .object("caps", json.object().put("prod", 90 + number))
         .object("moves", json.object().put("ledger", local("{month}-05T20:00")))
+        .object("shifts", json.object().put("led", -5 * number))
         .object("max_wait_minutes", json.object().put("prod", 5 * number))
         .finish()
       reply = bank.otto.put("/months/{month}/trials/early", plan)
