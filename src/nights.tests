@@ -1,7 +1,7 @@
 // Trials of jobs that wait for each other. The night is 5 to 6 January.
 import json
 import server/scenarios { Reply, kill, start }
-import ./scenes { Bank, local, move, with_bank }
+import ./scenes { Bank, local, move, timetable, with_bank }
 
 with scenarios
 
@@ -18,27 +18,6 @@ fn set_up_chain(bank: Bank) {
 
 fn try_cap(bank: Bank, msu: Int) -> Reply {
   bank.otto.put(trial, json.object().object("caps", json.object().put("prod", msu)).finish())
-}
-
-data Listed is json.Json {
-  job: Text,
-  start: Text?,
-  finish: Text?,
-  slack_minutes: Int?,
-  held_by: Text?,
-}
-
-// Each of the report's jobs, with its times as the day of the month and the clock.
-fn timetable(reply: Reply) -> List<Text> {
-  json.decode<List<Listed>>(reply.json_at("jobs")).map(listed => {
-    slack = if listed.slack_minutes is some(minutes) { ", slack {minutes}" } else { "" }
-    held = if listed.held_by is some(name) { ", held by {name}" } else { "" }
-    "{listed.job}: {short(listed.start)} to {short(listed.finish)}{slack}{held}"
-  })
-}
-
-fn short(time: Text?) -> Text {
-  if time is some(text) { text[8..16] } else { "never" }
 }
 
 fn expect_bad_predecessor(reply: Reply, job: Str, predecessor: Str) {

@@ -119,7 +119,7 @@ pub fn Plan.try_on(self, records: Records) -> Replays {
   period = records.period
   runs = List.filled_by(records.jobs.size, number => {
     (name, job) = records.jobs[number]
-    @run_of(name, job, predecessors[number], period)
+    @run_of(name, job, predecessors[number], records)
   })
 
   prove every partition, readings in records.readings {
@@ -183,27 +183,54 @@ fn check_move(records: Records, numbers: Map<Text, Size>, name: Text, new_start:
   proved require numbers.get(name) == records.job_number(name)
   claim succeeds == is_valid_move(records, name, new_start)
 
-  period = records.period
   (_, job) = records.jobs[numbers.get(name) else fail Misfit.unknown_job(name)]
-  if not period.is_in_month(new_start) { fail Misfit.moved_out_of_month(name) }
-  if job.not_before is some(ready) and new_start < ready { fail Misfit.moved_too_early(name) }
+  if misfit_of_start(records, name, job, new_start) is some(misfit) { fail misfit }
+}
+
+// Why the job can't be planned to start then, or none if it can.
+fn misfit_of_start(records: Records, name: Text, job: Job, new_start: Time) -> Misfit? {
+  period = records.period
+  if not period.is_in_month(new_start) { return :moved_out_of_month(name) }
+  if job.not_before is some(ready) and new_start < ready { return :moved_too_early(name) }
 
   // A time with no readings would look idle, and the saving would be false.
   readings = records.readings.get(job.partition) else panic("a job's partition exists")
   start = period.position_of(new_start)
-  if readings[start..start + job.intervals()].has(none) { fail Misfit.moved_into_gap(name) }
+  if readings[start..start + job.intervals()].has(none) { return :moved_into_gap(name) }
+  none
+}
+
+// When the job's shift would start it, or none if it has no shift.
+fn Plan.shifted_start(self, name: Text, job: Job, period: Period) -> Time? {
+  if not period.is_in_month(job.start) or @moves.has(name) { return none }
+
+  var longest = 0, shift: Shift? = none
+  for prefix, minutes in @shifts {
+    if prefix.size > longest and name.starts_with(prefix) {
+      longest = prefix.size
+      shift = minutes
+    }
+  }
+
+  shift.map(minutes => job.start.plus(minutes / minutes_per_interval))
 }
 
 // A job that began in the month before stays where it is, even if one of this month's has its name.
-fn Plan.run_of(self, name: Text, job: Job, after: [Size], period: Period) -> Run {
-  claim @gives_run(result, name, job, period) and result.after == after
+fn Plan.planned_start(self, name: Text, job: Job, records: Records) -> Time {
+  if records.period.is_in_month(job.start) and @moves.get(name) is some(moved) { return moved }
+  shifted = @shifted_start(name, job, records.period) else return job.start
+  if misfit_of_start(records, name, job, shifted) is none { shifted } else { job.start }
+}
 
-  new_start = if period.is_in_month(job.start) { @moves.get(name) } else { none }
+fn Plan.run_of(self, name: Text, job: Job, after: [Size], records: Records) -> Run {
+  claim @gives_run(result, name, job, records.period) and result.after == after
+
+  period = records.period
   Run {
     name,
     partition: job.partition,
     recorded_start: period.position_of(job.start),
-    planned_start: period.position_of(new_start else job.start),
+    planned_start: period.position_of(@planned_start(name, job, records)),
     intervals: job.intervals(),
     msu: job.msu,
     max_msu: job.max_msu else max_msu,

@@ -35,6 +35,6 @@ test "a job from the month before can't be moved, even by a namesake's move" {
   plan = move("ledger", "2027-01-10T00:00")
   expect plan.try_on(records) fails :unknown_job("ledger")
 
-  run = plan.run_of("ledger", records.jobs[0].1, [], records.period)
+  run = plan.run_of("ledger", records.jobs[0].1, [], records)
   expect run.planned_start == run.recorded_start
 }

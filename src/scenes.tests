@@ -100,3 +100,24 @@ pub fn Bank.add_job(
   if max_msu is some(most) { body = body.put("max_msu", most) }
   @otto.put("/months/{start[..7]}/jobs/{name}", body.finish())
 }
+
+data Listed is json.Json {
+  job: Text,
+  start: Text?,
+  finish: Text?,
+  slack_minutes: Int?,
+  held_by: Text?,
+}
+
+// Each of the report's jobs, with its times as the day of the month and the clock.
+pub fn timetable(reply: Reply) -> List<Text> {
+  json.decode<List<Listed>>(reply.json_at("jobs")).map(listed => {
+    slack = if listed.slack_minutes is some(minutes) { ", slack {minutes}" } else { "" }
+    held = if listed.held_by is some(name) { ", held by {name}" } else { "" }
+    "{listed.job}: {short(listed.start)} to {short(listed.finish)}{slack}{held}"
+  })
+}
+
+fn short(time: Text?) -> Text {
+  if time is some(text) { text[8..16] } else { "never" }
+}

@@ -1,7 +1,7 @@
 // Trials that shift every run of a daily job.
 import json
-import server/scenarios { Reply }
-import ./scenes { Bank, with_bank }
+import server/scenarios { Reply, kill, start }
+import ./scenes { Bank, timetable, with_bank }
 
 with scenarios
 
@@ -81,5 +81,119 @@ test "a prefix has to match one of the month's own jobs, in every report" {
     _ = bank.otto.delete("/months/2027-01/jobs/close-01")
     expect_unmatched(bank.otto.get("{trial}/report"), "close-")
     expect bank.otto.get(trial).status() == 200
+  })
+}
+
+test "a shift takes every run out of the peak" {
+  with_bank(bank => {
+    set_up_extracts(bank)
+    for (minutes, from, to, slack, objections) in [
+      (360, "17:00", "19:00", 60, `[]`),
+      (-300, "06:00", "08:00", 720, `[]`),
+      (480, "19:00", "21:00", -60, `["late_jobs"]`),
+    ] {
+      reply = try_shifts(bank, [("extract-", minutes)])
+      expect reply.json_at("recorded.total") == "18000.00" and reply.json_at("savings") == "3000.00"
+      expect reply.json_at("objections") == objections
+      expect reply.json_at("recommended") == "{slack >= 0}"
+      expect timetable(reply)
+        == ["05", "06", "07"].map(day => "extract-{day}: {day}T{from} to {day}T{to}, slack {slack}")
+    }
+  })
+}
+
+test "a job takes its move, or else its longest prefix's shift, in whatever order they're sent" {
+  with_bank(bank => {
+    set_up_extracts(bank)
+    for shifts in [
+      `{"extract-":360,"extract-06":0}`,
+      `{"extract-06":0,"extract-":360}`,
+      `{"e":5,"extract-06":0,"extract-":360,"extract-07":5,"ex":5}`,
+    ] {
+      moves = `{"extract-07":"2027-01-07T15:00:00-03:00"}`
+      reply = bank.otto.put(trial, "\{\"shifts\":{shifts},\"moves\":{moves}}")
+      expect reply.json_at("savings") == "0.00"
+      expect timetable(reply) == [
+        "extract-05: 05T17:00 to 05T19:00, slack 60",
+        "extract-06: 06T11:00 to 06T13:00, slack 420",
+        "extract-07: 07T15:00 to 07T17:00, slack 180",
+      ]
+    }
+  })
+}
+
+test "a run that would leave the month or land on a missing reading stays, and the rest are shifted" {
+  with_bank(bank => {
+    set_up_extracts(bank)
+
+    // 20 January has every reading but the one for 18:55.
+    _ = bank.otto.delete("/partitions/prod/readings/2027-01-20")
+    _ = bank.submit("prod", "2027-01-20T00:00", 5, List.filled(19 * 12 - 1, 50))
+    _ = bank.submit_levels("prod", "2027-01-20T19:00", 5, [50])
+    add_extract(bank, "20", 50)
+    for (name, from, deadline) in [
+      ("extract-31", "2027-01-31T18:00", "2027-02-01T08:00"),
+      ("extract-dec", "2026-12-31T23:00", "2027-01-01T08:00"),
+    ] {
+      _ = bank.submit_levels("prod", from, 2, [110])
+      _ = bank.add_job(name, from, 120, 60, deadline)
+    }
+
+    reply = try_shifts(bank, [("extract-", 360)])
+    expect reply.json_at("savings") == "3000.00" and reply.json_at("recommended") == "true"
+    expect timetable(reply) == [
+      "extract-dec: 31T23:00 to 01T01:00, slack 420",
+      "extract-05: 05T17:00 to 05T19:00, slack 60",
+      "extract-06: 06T17:00 to 06T19:00, slack 60",
+      "extract-07: 07T17:00 to 07T19:00, slack 60",
+      "extract-20: 20T11:00 to 20T13:00, slack 420",
+      "extract-31: 31T18:00 to 31T20:00, slack 720",
+    ]
+  })
+}
+
+test "a run isn't shifted to before its input is ready" {
+  with_bank(bank => {
+    set_up_extracts(bank)
+    add_extract(bank, "05", 150, not_before: "2027-01-05T06:00")
+    add_extract(bank, "06", 150, not_before: "2027-01-06T06:05")
+
+    // The shorter prefix would suit extract-06, and isn't tried.
+    reply = try_shifts(bank, [("extract-", -300), ("ex", 360)])
+    expect reply.json_at("objections") == `["no_savings"]`
+    expect timetable(reply) == [
+      "extract-05: 05T06:00 to 05T08:00, slack 720",
+      "extract-06: 06T11:00 to 06T13:00, slack 420",
+      "extract-07: 07T06:00 to 07T08:00, slack 720",
+    ]
+  })
+}
+
+test "a shifted job holds its successor" {
+  with_bank(bank => {
+    set_up_extracts(bank)
+    _ = bank.submit_levels("prod", "2027-01-05T15:00", 2, [60])
+    _ = bank.add_job("load-05", "2027-01-05T15:00", 120, 10, "2027-01-05T20:00", after: [
+      "extract-05",
+    ])
+
+    reply = try_shifts(bank, [("extract-", 360)])
+    expect timetable(reply)[3] == "load-05: 05T19:00 to 05T21:00, slack -60, held by extract-05"
+    expect reply.json_at("objections") == `["late_jobs"]`
+  })
+}
+
+test "a stored shift outlasts a restart, and takes in runs that were stored after it" {
+  with_bank(bank => {
+    set_up_extracts(bank)
+    expect try_shifts(bank, [("extract-", 360)]).status() == 200
+    add_extract(bank, "08", 50)
+
+    kill()
+    start([])
+    plan = bank.otto.get(trial)
+    expect plan.json_at("shifts") == `{"extract-":360}` and plan.json_at("moves") == `{}`
+    expect timetable(bank.otto.get("{trial}/report"))[3]
+      == "extract-08: 08T17:00 to 08T19:00, slack 60"
   })
 }
