@@ -222,6 +222,16 @@ fn Plan.planned_start(self, name: Text, job: Job, records: Records) -> Time {
   if misfit_of_start(records, name, job, shifted) is none { shifted } else { job.start }
 }
 
+// The sorted names of the jobs whose shift can't be applied.
+pub fn Plan.not_shifted(self, records: Records) -> List<Text> {
+  names = records.jobs.filter_map(((name, job)) => {
+    shifted = try @shifted_start(name, job, records.period)
+    if misfit_of_start(records, name, job, shifted) is none { none } else { copy name }
+  })
+
+  names.sorted()
+}
+
 fn Plan.run_of(self, name: Text, job: Job, after: [Size], records: Records) -> Run {
   claim @gives_run(result, name, job, records.period) and result.after == after
 

@@ -38,3 +38,16 @@ test "a job from the month before can't be moved, even by a namesake's move" {
   run = plan.run_of("ledger", records.jobs[0].1, [], records)
   expect run.planned_start == run.recorded_start
 }
+
+fn shift(prefix: Name, minutes: Shift) -> Plan {
+  Plan { shifts: Map.of_pairs([(prefix, minutes)]) }
+}
+
+test "a shift reaches the month's first and last five minutes, and no further" {
+  var records = quiet_january()
+  add_job(edit records, "run-31", "2027-01-31T12:00", 1440, 10, "2027-02-03T00:00")
+  add_job(edit records, "run-01", "2027-01-01T12:00", 1440, 10, "2027-02-03T00:00")
+  expect shift("run-", each(-720, 715)).not_shifted(records).is_empty()
+  expect shift("run-", -725).not_shifted(records) == ["run-01"]
+  expect shift("run-", 720).not_shifted(records) == ["run-31"]
+}

@@ -18,6 +18,7 @@ pub data Report is Json {
   savings: Brl,  // negative if the trial costs more
   next_month_cost: Brl,
   late_jobs: List<LateJob>,
+  not_shifted: List<Text>,
   jobs: List<JobTimes>,
   recorded: Bill,
   trial: Bill,
@@ -157,6 +158,7 @@ pub fn report(records: Records, next: Records, plan: Plan) -> Report {
     savings,
     next_month_cost,
     late_jobs,
+    not_shifted: plan.not_shifted(records),
     jobs: timetable.list_jobs(outcome),
     recorded,
     trial,

@@ -96,6 +96,7 @@ test "a shift takes every run out of the peak" {
       expect reply.json_at("recorded.total") == "18000.00" and reply.json_at("savings") == "3000.00"
       expect reply.json_at("objections") == objections
       expect reply.json_at("recommended") == "{slack >= 0}"
+      expect reply.json_at("not_shifted") == `[]`
       expect timetable(reply)
         == ["05", "06", "07"].map(day => "extract-{day}: {day}T{from} to {day}T{to}, slack {slack}")
     }
@@ -112,7 +113,7 @@ test "a job takes its move, or else its longest prefix's shift, in whatever orde
     ] {
       moves = `{"extract-07":"2027-01-07T15:00:00-03:00"}`
       reply = bank.otto.put(trial, "\{\"shifts\":{shifts},\"moves\":{moves}}")
-      expect reply.json_at("savings") == "0.00"
+      expect reply.json_at("savings") == "0.00" and reply.json_at("not_shifted") == `[]`
       expect timetable(reply) == [
         "extract-05: 05T17:00 to 05T19:00, slack 60",
         "extract-06: 06T11:00 to 06T13:00, slack 420",
@@ -141,6 +142,7 @@ test "a run that would leave the month or land on a missing reading stays, and t
 
     reply = try_shifts(bank, [("extract-", 360)])
     expect reply.json_at("savings") == "3000.00" and reply.json_at("recommended") == "true"
+    expect reply.json_at("not_shifted") == `["extract-20","extract-31"]`
     expect timetable(reply) == [
       "extract-dec: 31T23:00 to 01T01:00, slack 420",
       "extract-05: 05T17:00 to 05T19:00, slack 60",
@@ -161,6 +163,7 @@ test "a run isn't shifted to before its input is ready" {
     // The shorter prefix would suit extract-06, and isn't tried.
     reply = try_shifts(bank, [("extract-", -300), ("ex", 360)])
     expect reply.json_at("objections") == `["no_savings"]`
+    expect reply.json_at("not_shifted") == `["extract-06"]`
     expect timetable(reply) == [
       "extract-05: 05T06:00 to 05T08:00, slack 720",
       "extract-06: 06T11:00 to 06T13:00, slack 420",
@@ -180,6 +183,11 @@ test "a shifted job holds its successor" {
     reply = try_shifts(bank, [("extract-", 360)])
     expect timetable(reply)[3] == "load-05: 05T19:00 to 05T21:00, slack -60, held by extract-05"
     expect reply.json_at("objections") == `["late_jobs"]`
+
+    // Being held isn't a failure to be shifted.
+    held = try_shifts(bank, [("load-", -180)])
+    expect timetable(held)[3] == "load-05: 05T13:00 to 05T15:00, slack 300, held by extract-05"
+    expect held.json_at("not_shifted") == `[]`
   })
 }
 
