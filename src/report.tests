@@ -1,8 +1,10 @@
 import ./names { Name }
+import ./plan { Shift }
 import ./pricing { Tier }
 import ./samples { add_job, at, end_readings, quiet_january }
 import ./state { Product }
 import ./usage { Msu }
+import ./calendar { Time }
 
 fn cap_prod(msu: Msu) -> Plan { Plan { caps: Map.of_pairs([("prod", msu)]) } }
 fn move(name: Name, start: Str) -> Plan { Plan { moves: Map.of_pairs([(name, at(start))]) } }
@@ -175,4 +177,70 @@ test "the reported work adds up" (
   for work in report_on(records, plan).work {
     expect work.recorded == work.ran_in_month + work.ran_after_month + work.unfinished
   }
+}
+
+// Each day's runs are named for it, as in run-15-0. Two of the days are at the month's ends.
+table RunDay | day: Str {
+  first      | "01"
+  middle     | "15"
+  last       | "31"
+}
+
+type Hour = Int where 0 <= it <= 23
+type ShiftHours = Int where -24 <= it <= 24
+type PrefixSize = Int where 3 <= it <= 8
+
+// `shift` is for a prefix of this run's name, so it may match others too.
+data DailyRun {
+  day: RunDay,
+  hour: Hour,
+  hours_ready: Hour?,
+  is_moved: Bool,
+  shift: (PrefixSize, ShiftHours),
+}
+
+test "shifting jobs gives the same report as moving each one that can be moved there" (
+  runs: [DailyRun; 4],
+  cap: SmallCap?,
+) {
+  var records = quiet_january()
+  var shifts = Map<Name, Shift>()
+  var moves = Map<Name, Time>()
+  add_job(edit records, "run-01-0", "2026-12-31T23:00", 120, 30, "2027-01-01T06:00")
+  for number, run in runs {
+    (name, start) =
+      ("run-{run.day.day}-{number}", "2027-01-{run.day.day}T{run.hour.zero_pad(2)}:00")
+    add_job(edit records, name, start, 120, 60, "2027-01-{run.day.day}T23:55")
+    records.jobs[number + 1].1.not_before =
+      run.hours_ready.map(hours => at(start).plus(-12 * hours))
+    shifts[name[..run.shift.0]] = 60 * run.shift.1
+    if run.is_moved { moves[name] = at(start).plus(1) }
+  }
+
+  for gap in ["2027-01-14T20:00", "2027-01-16T03:55"] {
+    records.readings["prod"][records.period.position_of(at(gap))] = none
+  }
+
+  var by_shifts = Plan { moves, shifts }
+  if cap is some(msu) { by_shifts.caps["prod"] = msu }
+
+  var by_moves = Plan { ..by_shifts, shifts: Map() }, refused = List<Text>()
+  for (name, job) in records.jobs[1..] {
+    if moves.has(name) { continue }
+
+    var prefix = name[..]
+    while not shifts.has(prefix) { prefix = prefix[..prefix.size - 1] }
+
+    var tried = copy by_moves
+    tried.moves[name] = job.start.plus(shifts[prefix] / 5)
+    _ = tried.try_on(records) catch _ {
+      refused.push(name)
+      continue
+    }
+
+    by_moves = tried
+  }
+
+  expect report_on(records, by_shifts)
+    == Report { ..report_on(records, by_moves), not_shifted: refused.sorted() }
 }

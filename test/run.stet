@@ -21,6 +21,7 @@ data Job is Json { partition: Text, start: Moment, minutes: Int, msu: Int, deadl
 data Plan is Json {
   caps: Map<Text, Int>,
   moves: Map<Text, Moment>,
+  shifts: Map<Text, Int> = Map(),
   max_wait_minutes: Map<Text, Int>,
 }
 
@@ -29,6 +30,7 @@ data Report is Json {
   objections: List<Text>,
   savings: Brl,
   late_jobs: List<json.RawJson>,
+  not_shifted: List<Text>,
 }
 
 fn long_name(number: Int) -> Text { number.zero_pad(64) }
@@ -73,6 +75,16 @@ fn add_operations(otto: web.Client, january: Moment) {
   })
 }
 
+// In place of the plan's moves, each of 100 prefixes shifts 100 jobs.
+fn try_shifts(otto: web.Client, plan: Plan, minutes: Int) -> web.Response {
+  prefixes = List.filled_by(100, number => number.zero_pad(62))
+  shifted = Plan { ..plan, moves: Map(), shifts: Map.of(prefixes, prefix => (prefix, minutes)) }
+  began = Clock.monotonic()
+  response = send(otto, "PUT", "/months/2027-01/trials/shifted", json.encode(shifted))
+  Log.line("the largest shift by {minutes} took {Clock.monotonic() - began}")
+  response
+}
+
 fn main() {
   url = settings.url("URL") else panic("URL isn't set")
   january = time.parse("2027-01-01T00:00:00-03:00") else panic("that's a time")
@@ -89,8 +101,15 @@ fn main() {
   }
 
   began = Clock.monotonic()
-  _ = send(otto, "PUT", "/months/2027-01/trials/halved", json.encode(plan))
+  moved = send(otto, "PUT", "/months/2027-01/trials/halved", json.encode(plan))
   Log.line("the largest trial took {Clock.monotonic() - began}")
+
+  if try_shifts(otto, plan, 60).body != moved.body { panic("shifting isn't the same as moving") }
+
+  too_early = json.decode<Report>(try_shifts(otto, plan, -5).body)
+  if too_early.not_shifted != List.filled_by(job_count, long_name) {
+    panic("no job should be shifted out of the month")
+  }
 
   // It's all really on the disk.
   _ = exec.stop(server, :kill, 0s)
