@@ -86,7 +86,7 @@ spec fn LateJob.describes(self, outcome: Outcome, number: Int) -> Bool {
   (name, job) = outcome.records.jobs.get(number) else return false
   @job == name
     and @partition == job.partition
-    and period.position(@start) == outcome.plan.start_of(name, job, period)
+    and period.position(@start) == outcome.plan.start_of(name, job, outcome.records)
     and @deadline == job.deadline
     and is_finish(@finish, outcome, number)
     and @was_already_late == (job.start.interval + job.minutes / 5 > job.deadline.interval)

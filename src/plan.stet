@@ -89,8 +89,9 @@ pub fn Plan.try_on(self, records: Records) -> Replays {
     }
   }
 
-  // Chains never make up a saving or a delay: with no caps or moves, it all runs as recorded.
-  claim if succeeds and @caps.size == 0 and @moves.size == 0 {
+  // Chains never make up a saving or a delay: with no caps, moves or shifts, it all runs as
+  // recorded.
+  claim if succeeds and @caps.size == 0 and @moves.size == 0 and @shifts.size == 0 {
     every partition, readings in records.readings {
       result.partitions.get(partition) is some(replayed)
         and every at, reading in readings { replayed.is_as_recorded_at(at, reading) }
@@ -152,7 +153,7 @@ pub fn Plan.try_on(self, records: Records) -> Replays {
     )
   }
 
-  proof if @caps.size == 0 and @moves.size == 0 {
+  proof if @caps.size == 0 and @moves.size == 0 and @shifts.size == 0 {
     empty_plan_changes_nothing(self, replays, records, period.size)
   }
 
@@ -189,6 +190,8 @@ fn check_move(records: Records, numbers: Map<Text, Size>, name: Text, new_start:
 
 // Why the job can't be planned to start then, or none if it can.
 fn misfit_of_start(records: Records, name: Text, job: Job, new_start: Time) -> Misfit? {
+  claim (result is none) == can_start_at(records, job, records.period.position(new_start))
+
   period = records.period
   if not period.is_in_month(new_start) { return :moved_out_of_month(name) }
   if job.not_before is some(ready) and new_start < ready { return :moved_too_early(name) }
@@ -202,10 +205,21 @@ fn misfit_of_start(records: Records, name: Text, job: Job, new_start: Time) -> M
 
 // When the job's shift would start it, or none if it has no shift.
 fn Plan.shifted_start(self, name: Text, job: Job, period: Period) -> Time? {
+  claim (result is none) == (@shift_target(name, job, period) is none)
+  claim if result is some(start) { @shift_target(name, job, period) == period.position(start) }
+
   if not period.is_in_month(job.start) or @moves.has(name) { return none }
 
   var longest = 0, shift: Shift? = none
   for prefix, minutes in @shifts {
+    invariant every other, _ in @shifts {
+      if not _rest.has(other) and name.starts_with(other) { other.size <= longest }
+    }
+
+    invariant (shift is none and longest == 0) or any best, its_shift in @shifts {
+      name.starts_with(best) and best.size == longest and shift == its_shift
+    }
+
     if prefix.size > longest and name.starts_with(prefix) {
       longest = prefix.size
       shift = minutes
@@ -217,6 +231,8 @@ fn Plan.shifted_start(self, name: Text, job: Job, period: Period) -> Time? {
 
 // A job that began in the month before stays where it is, even if one of this month's has its name.
 fn Plan.planned_start(self, name: Text, job: Job, records: Records) -> Time {
+  claim records.period.position(result) == @start_of(name, job, records)
+
   if records.period.is_in_month(job.start) and @moves.get(name) is some(moved) { return moved }
   shifted = @shifted_start(name, job, records.period) else return job.start
   if misfit_of_start(records, name, job, shifted) is none { shifted } else { job.start }
@@ -224,6 +240,8 @@ fn Plan.planned_start(self, name: Text, job: Job, records: Records) -> Time {
 
 // The sorted names of the jobs whose shift can't be applied.
 pub fn Plan.not_shifted(self, records: Records) -> List<Text> {
+  claim @lists_not_shifted(result, records)
+
   names = records.jobs.filter_map(((name, job)) => {
     shifted = try @shifted_start(name, job, records.period)
     if misfit_of_start(records, name, job, shifted) is none { none } else { copy name }
@@ -233,7 +251,7 @@ pub fn Plan.not_shifted(self, records: Records) -> List<Text> {
 }
 
 fn Plan.run_of(self, name: Text, job: Job, after: [Size], records: Records) -> Run {
-  claim @gives_run(result, name, job, records.period) and result.after == after
+  claim @gives_run(result, name, job, records) and result.after == after
 
   period = records.period
   Run {
@@ -245,5 +263,34 @@ fn Plan.run_of(self, name: Text, job: Job, after: [Size], records: Records) -> R
     msu: job.msu,
     max_msu: job.max_msu else max_msu,
     after,
+  }
+}
+
+// A replay is given only the records, the caps and the runs. Moving a shifted job to the same time
+// is a plan that fits too, and it changes no job's run.
+pub proof fn shifting_is_moving(
+  shifted: Plan,
+  moved: Plan,
+  records: Records,
+  number: Size,
+  start: Time,
+) {
+  require shifted.fits(records), records.has_distinct_names(), number < records.jobs.size
+
+  spec name = records.jobs[number].0
+  spec job = records.jobs[number].1
+
+  require shifted.shift_target(name, job, records.period) == records.period.position(start)
+  require can_start_at(records, job, records.period.position(start))
+  require identical(moved, Plan { ..shifted, moves: moved.moves })
+  require every each: Text {
+    moved.moves.get(each) == if each == name { some(start) } else { shifted.moves.get(each) }
+  }
+
+  claim moved.fits(records)
+  claim every (each, other) in records.jobs {
+    every run: Run {
+      shifted.gives_run(run, each, other, records) == moved.gives_run(run, each, other, records)
+    }
   }
 }

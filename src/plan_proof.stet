@@ -27,7 +27,8 @@ proof fn due_as_recorded(
   }
 }
 
-// A job from the month before is never moved or held, and the others stay out of that month.
+// A job from the month before is never moved, shifted or held, and the others stay out of that
+// month.
 proof fn starts_as_recorded_or_in_month(
   plan: Plan,
   jobs: [Progress],
@@ -79,10 +80,11 @@ proof fn rest_is_left_alone(
   }
 }
 
-// With no caps and no moves, no job is held before `end`, and no work waits.
+// With no caps, moves or shifts, no job is held before `end`, and no work waits.
 proof fn empty_plan_changes_nothing(plan: Plan, replays: Replays, records: Records, end: Int) {
   require plan.caps.size == 0,
     plan.moves.size == 0,
+    plan.shifts.size == 0,
     plan.fits(records),
     0 <= end <= records.period.size
   require plan.is_followed_by(replays.jobs, records)

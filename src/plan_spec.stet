@@ -6,6 +6,7 @@ pub spec fn Plan.fits(self, records: Records) -> Bool {
     and (every partition, _ in @caps { records.readings.has(partition) })
     and (every partition, _ in @max_wait_minutes { records.readings.has(partition) })
     and (every name, start in @moves { is_valid_move(records, name, start) })
+    and (every prefix, _ in @shifts { matches_a_job(records, prefix) })
     and (every partition, readings in records.readings {
       covers_jobs(readings, records, partition)
     })
@@ -26,16 +27,25 @@ spec fn covers_jobs(readings: [Msu?], records: Records, partition: Text) -> Bool
   }
 }
 
-// The job starts in the month both before and after the move, its input is ready by then, and all
-// of it lands on readings.
+spec fn matches_a_job(records: Records, prefix: Text) -> Bool {
+  any (name, job) in records.jobs {
+    records.period.month.has(records.period.position(job.start)) and name.starts_with(prefix)
+  }
+}
+
+// It's one of the month's own jobs, and can start then.
 spec fn is_valid_move(records: Records, name: Text, new_start: Time) -> Bool {
-  period = records.period
   number = records.job_number(name) else return false
   (_, job) = records.jobs.get(number) else return false
+  can_start_at(records, job, records.period.position(new_start))
+}
+
+// That's in the month, the job's input is ready by then, and all of it lands on readings.
+spec fn can_start_at(records: Records, job: Job, start: Int) -> Bool {
+  period = records.period
   readings = records.readings.get(job.partition) else return false
-  start = period.position(new_start)
   period.month.has(start)
-    and (if job.not_before is some(ready) { ready.interval <= new_start.interval })
+    and (if job.not_before is some(ready) { ready.interval <= period.interval_at(start) })
     and every at in start..start + job.minutes / 5 { readings.get(at) is some(some(_)) }
 }
 
@@ -58,7 +68,7 @@ pub spec fn Plan.is_obeyed_by(
 // it.
 pub spec fn Plan.is_followed_by(self, jobs: [Progress], records: Records) -> Bool {
   jobs.size == records.jobs.size and every number, (name, job) in records.jobs {
-    @gives_run(jobs[number].run, name, job, records.period)
+    @gives_run(jobs[number].run, name, job, records)
       and records.readings.has(job.partition)
       and are_predecessors(jobs[number].run.after, records, job)
       and chains.starts_when_ready(jobs[number], jobs, records.period.size)
@@ -86,11 +96,11 @@ spec fn runs_as_allowed(job: Job, progress: Progress, jobs: [Progress], records:
   }
 }
 
-pub spec fn Plan.gives_run(self, run: Run, name: Text, job: Job, period: Period) -> Bool {
+pub spec fn Plan.gives_run(self, run: Run, name: Text, job: Job, records: Records) -> Bool {
   run.name == name
     and run.partition == job.partition
-    and run.recorded_start == period.position(job.start)
-    and run.planned_start == @start_of(name, job, period)
+    and run.recorded_start == records.period.position(job.start)
+    and run.planned_start == @start_of(name, job, records)
     and run.intervals == job.minutes / 5
     and run.msu == job.msu
     and run.max_msu == (job.max_msu else 100_000)
@@ -127,13 +137,42 @@ spec fn use_by(job: Job, start: Int, partition: Text, at: Int) -> Int {
   if job.partition == partition and start <= at < start + job.minutes / 5 { job.msu } else { 0 }
 }
 
-// Where in the period a job is planned to start. Keep this apart from `run_of`, which it checks.
-pub spec fn Plan.start_of(self, name: Text, job: Job, period: Period) -> Int {
+// Where in the period a job is planned to start. Keep this apart from `planned_start`, which it
+// checks.
+pub spec fn Plan.start_of(self, name: Text, job: Job, records: Records) -> Int {
+  period = records.period
   recorded = period.position(job.start)
   if period.month.has(recorded) and @moves.get(name) is some(moved) {
     period.position(moved)
+  } else if @shift_target(name, job, period) is some(start) and can_start_at(records, job, start) {
+    start
   } else {
     recorded
+  }
+}
+
+// Where its longest prefix would start one of the month's own jobs that has no move.
+spec fn Plan.shift_target(self, name: Text, job: Job, period: Period) -> Int? {
+  recorded = period.position(job.start)
+  if not period.month.has(recorded) or @moves.has(name) { return none }
+  shift = try @shifts.entry_list().first_where(entry => @is_longest_prefix(entry.key, name))
+  recorded + shift.value / 5
+}
+
+spec fn Plan.is_longest_prefix(self, prefix: Text, name: Text) -> Bool {
+  name.starts_with(prefix) and every other, _ in @shifts {
+    if name.starts_with(other) { other.size <= prefix.size }
+  }
+}
+
+// The list is sorted, and has just the jobs that can't start where their shift would put them.
+pub spec fn Plan.lists_not_shifted(self, listed: [Text], records: Records) -> Bool {
+  (every at in 1..listed.size { listed[at - 1] <= listed[at] }) and every each: Text {
+    listed.has(each) == any (name, job) in records.jobs {
+      name == each
+        and @shift_target(name, job, records.period) is some(start)
+        and not can_start_at(records, job, start)
+    }
   }
 }
 
@@ -152,7 +191,7 @@ pub spec fn Plan.leaves_the_rest_alone(
   }
 }
 
-// Whether the plan caps the partition, or one of its jobs is moved or held.
+// Whether the plan caps the partition, or one of its jobs is moved, shifted or held.
 pub spec fn Plan.touches(self, jobs: [Progress], partition: Text) -> Bool {
   @caps.has(partition) or any job in jobs {
     job.run.partition == partition

@@ -57,6 +57,7 @@ pub fn report(records: Records, next: Records, plan: Plan) -> Report {
   }
 
   claim if succeeds { deadlines.lists_late_jobs(result.late_jobs, tried) }
+  claim if succeeds { plan.lists_not_shifted(result.not_shifted, records) }
   claim if succeeds { timetable.lists_jobs(result.jobs, tried) }
 
   claim if succeeds {

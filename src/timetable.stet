@@ -75,7 +75,8 @@ spec fn JobTimes.describes(self, outcome: Outcome, number: Int) -> Bool {
         @slack_minutes is some(slack) and slack == 5 * (job.deadline.interval - end.interval)
       none => @slack_minutes is none
     }
-    and (@held_by is not none) == (progress.start > outcome.plan.start_of(name, job, period))
+    and (@held_by is not none)
+      == (progress.start > outcome.plan.start_of(name, job, outcome.records))
     and if @held_by is some(holder) { names_last(holder, outcome.jobs, progress.run.after) }
 }
 
