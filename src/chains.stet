@@ -32,6 +32,8 @@ pub fn run_jobs(runs: [Run], edit rooms: Rooms, size: Size) -> List<Progress> {
     invariant jobs.size == runs.size and every number, run in runs { jobs[number].run == run }
     invariant are_on_course(jobs, rooms, now, size) and account_for(jobs, old rooms, rooms)
     invariant every number in todays { number < jobs.size }
+
+    // A job that isn't one of today's has nothing to run before the day's end.
     invariant every number, job in jobs {
       todays.has(number) or job.is_placed_to((now + 287) / 288 * 288)
     }
@@ -53,8 +55,6 @@ pub fn run_jobs(runs: [Run], edit rooms: Rooms, size: Size) -> List<Progress> {
         take_turn(edit jobs, number, edit rooms, now, size, proof_only(old rooms))
       }
     }
-
-    prove every job in jobs { job.is_placed_to(now + 1) }
   }
 
   proof all_have_run(jobs, old rooms, rooms, size)

@@ -89,8 +89,6 @@ proof fn both_follow_rules(
       cap,
       month,
     )
-  } by {
-    prove replayed.used[at] + unused[at] == other.carried.ran[at] + other.room_left[at]
   }
 }
 
