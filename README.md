@@ -59,6 +59,16 @@ The estimate is R$12,500, for a peak of 150 MSU. A cap of 100 saves R$2,500 and 
 of 90 saves R$3,500 and isn't, since the ledger would finish at 08:00. Starting it two hours
 earlier mends that.
 
+A daily job is stored as one job for each run: `ledger-05`, `ledger-06` and so on. A shift moves them
+all at once, by a prefix of their names.
+
+```sh
+call $otto PUT /months/2027-01/trials/cap-90-all-early '{"caps":{"prod":90},"shifts":{"ledger-":-120}}'
+```
+
+Every run of the ledger starts two hours earlier, including any that's stored later. With just the
+one, the report is the same as `cap-90-early`'s.
+
 Jobs can run in chains. Here the statements can't start until the ledger has finished.
 
 ```sh
@@ -85,7 +95,7 @@ Anyone who is signed in may read everything but the accounts. Each role changes 
 | `POST /partitions/:name/readings` | operator | `start`, `interval_minutes`, `msu` |
 | `DELETE /partitions/:name/readings/:date` | operator | |
 | `PUT`, `DELETE /months/:month/jobs/:name` | operator | `partition`, `start`, `minutes`, `msu`, `deadline`, and optionally `after`, `not_before`, `max_msu` |
-| `PUT`, `DELETE /months/:month/trials/:name` | operator | `caps`, `moves`, `max_wait_minutes`. A `PUT` responds with the report |
+| `PUT`, `DELETE /months/:month/trials/:name` | operator | `caps`, `moves`, `shifts`, `max_wait_minutes`. A `PUT` responds with the report |
 | `GET /partitions`, `/products`, `/partitions/:name/readings/:date` | any | |
 | `GET /months/:month/estimate`, `/jobs`, `/trials`, `/trials/:name`, `/trials/:name/report` | any | |
 | `GET /healthz` | public | |
@@ -107,6 +117,11 @@ runs in from that month starts as recorded, with only its `max_msu` applied. So 
 what a delay does to the next month's jobs. Give the month's last jobs deadlines that leave time for
 their successors.
 
+`shifts` has up to 100 prefixes, each written like a name, with minutes that are a multiple of 5 from
+−1,440 to 1,440. Those are added to the recorded start of every job stored under the month whose name
+begins with the prefix. Only a job's longest prefix counts, and a job in `moves` takes no shift. A
+prefix that matches no job gets 409 `unknown_job`.
+
 `max_wait_minutes` limits how long each partition's work other than jobs may wait, as in
 `{"caps":{"prod":100},"max_wait_minutes":{"prod":45}}`. A limit is a multiple of 5, from 0 to 44,640,
 and a partition without one gets 15. A longer wait draws the objection `long_wait`.
@@ -118,6 +133,7 @@ and a partition without one gets 15. A longer wait draws the objection `long_wai
 | `next_month_cost` | What the trial's use adds to the next month's estimate, or 0 if it adds nothing. It's from all of that month's readings so far, so it can change as more arrive, and so can the verdict |
 | `recorded`, `trial` | This month's bills: each product's peak, when that was, and its charge |
 | `late_jobs` | Each job that misses its deadline, with its planned `start`. `finish` is null if it never finishes |
+| `not_shifted` | The sorted names of the jobs that their shift would start outside the month or before their `not_before`, or put onto a missing reading. Their planned start is the recorded one. They draw no objection |
 | `jobs` | Every job, in the same order: those from the month before, and then the month's, by name. `start` and `finish` are null if they never happen. `slack_minutes` is the deadline less the finish, or null. `held_by` is the predecessor that finished last if the job started later than planned or never, and otherwise null |
 | `work` | For each partition, in MSU-minutes: `recorded` = `ran_in_month` + `ran_after_month` + `unfinished`, and the `largest_backlog`. A held job's work isn't backlog before it's due, and is `unfinished` if it never runs. `ran_after_month` is negative if less ran after the month than was recorded there. `longest_wait_minutes` is the longest that any work other than jobs waited, or null if some never runs |
 | `gaps` | Partitions with missing readings. A gap draws the objection `missing_readings` only if the trial adds use at that time, in a partition that shares a product. Other gaps can still hide a peak |
@@ -140,6 +156,11 @@ Proved of a bill (src/billing.stet):
   total is the sum of the charges.
 
 Proved of a trial's replay (src/plan.stet):
+- A job's planned start is its move, or else its recorded start plus its longest prefix's shift. It's
+  the recorded start if the job has neither, is from the month before, or couldn't be moved to where
+  its shift would put it.
+- Adding a move that takes a shifted job to the same time doesn't get a plan refused, and changes
+  nothing that the replay is given about any job.
 - A job starts at its planned start or when its last predecessor finishes, whichever is later. Its
   work comes due from then, at its recorded rate, for its recorded length.
 - None of a job's work runs before all its predecessors have finished, or before its `not_before`,
@@ -151,8 +172,8 @@ Proved of a trial's replay (src/plan.stet):
 - A capped partition stays within its cap throughout the month, and nothing runs where there's no
   reading. Work only waits while there's no room, or while its job is running at its `max_msu`. Other
   work never waits for a job.
-- The day before the month runs as recorded. So does all of a partition with no cap and no moved or
-  held job, and so does every partition if the plan has no caps or moves.
+- The day before the month runs as recorded. So does all of a partition with no cap and no moved,
+  shifted or held job, and so does every partition if the plan has no caps, moves or shifts.
 
 Proved of a trial's report (src/report.stet):
 - It's recommended if, and only if, it saves money, leaves no work unfinished, adds no use while a
@@ -163,9 +184,10 @@ Proved of a trial's report (src/report.stet):
   `objections` has just the reasons that apply.
 - `jobs` has every job's start, finish and slack from the replay. `held_by` is given just if the job
   didn't start as planned, and is the predecessor that finished last, or the first name in a tie.
+- `not_shifted` is sorted, and names just the jobs that can't start where their shift would put them.
 - `savings` is the bill for the recorded use, less the bill for the replayed use, less
   `next_month_cost`. A product costs the same in both bills if none of its partitions has a cap, or a
-  moved or held job.
+  moved, shifted or held job.
 - `next_month_cost` is the rise, if any, in the next month's bill when the replayed use takes the
   place of its readings. So the two months' bills together fall by at least `savings`.
 - `work` has each partition's figures from its readings and its replay, and they add up.
@@ -174,7 +196,8 @@ Proved of a trial's report (src/report.stet):
 - `gaps` names just the partitions that lack a reading in one of the month's windows.
 - A plan is refused just if it names an unknown partition or job, or moves a job out of the month,
   to before its `not_before` or onto a missing reading, or if the recorded jobs use more than a
-  reading, or if a predecessor doesn't exist or as recorded ends after its successor starts.
+  reading, or if a predecessor doesn't exist or as recorded ends after its successor starts, or if
+  a prefix matches none of the month's own jobs.
 
 Proved of the stored data, for every route (src/state.stet):
 - Only contract staff change partitions and products, and only operators change readings, jobs and
@@ -195,6 +218,8 @@ Only tested:
 - Which job's work goes first when there isn't room for all of it: the oldest, and then by recorded
   start and name. That decides when each job finishes, and so when its successors start.
 - That jobs with none of the optional fields give the same bills and `work` as before those existed.
+- That shifts give the same report as moves to the same times, in every figure, and that trials
+  without shifts give the figures and verdicts that they did before.
 - The order of `objections`, and that a limit on waiting changes only the verdict.
 - That each report that's sent is from the current records, even when a request is repeated.
 - The minutes and times in `gaps`.
