@@ -143,6 +143,16 @@ and a partition without one gets 15. A longer wait draws the objection `long_wai
 The proofs cover every input on which the code returns. That it doesn't panic instead, which would
 be a 500, is only tested.
 
+A *replay* runs the month again under a trial's plan, five minutes at a time, and goes on for two days
+after it. *Other work* is the part of a partition's readings that isn't its jobs. Three limits apply
+to all the rules below:
+- Bills and savings are from the readings stored so far. A missing reading counts as no use, so the
+  real bills can differ.
+- A trial sees only the month's jobs, and those that run in from the month before. The next month's
+  jobs count as other work, so their deadlines aren't checked.
+- Which job goes first when there isn't room for all is only tested. That decides when each one
+  finishes, and so can decide which are late.
+
 Proved of loading a month (src/records.stet):
 - It has every stored product, and each partition's stored reading for every five minutes from the
   day before the month to two days after it.
@@ -157,16 +167,16 @@ Proved of a bill (src/billing.stet):
 
 Proved of a trial's replay (src/plan.stet):
 - A job's planned start is its move, or else its recorded start plus its longest prefix's shift. It's
-  the recorded start if the job has neither, is from the month before, or couldn't be moved to where
-  its shift would put it.
-- Adding a move that takes a shifted job to the same time doesn't get a plan refused, and changes
-  nothing that the replay is given about any job.
+  the recorded start if the job has neither, or is from the month before.
+- A job's shift is skipped just if it would start the job outside the month or before its
+  `not_before`, or put it onto a missing reading.
+- A job that's shifted could be moved to the same time instead, and every job would have the same
+  planned start and the same work. That the two reports then agree is only tested.
 - A job starts at its planned start or when its last predecessor finishes, whichever is later. Its
   work comes due from then, at its recorded rate, for its recorded length.
 - None of a job's work runs before all its predecessors have finished, or before its `not_before`,
   or faster than its `max_msu`.
-- A partition runs its jobs' work, and the rest of its readings as other work. Neither kind runs
-  before it's due.
+- Other work is due when it was recorded. No work of either kind runs before it's due.
 - The work that runs and the work that's unfinished add up to exactly what was recorded, even if a
   job is held or never starts.
 - A capped partition stays within its cap throughout the month, and nothing runs where there's no
@@ -177,27 +187,30 @@ Proved of a trial's replay (src/plan.stet):
 
 Proved of a trial's report (src/report.stet):
 - It's recommended if, and only if, it saves money, leaves no work unfinished, adds no use while a
-  partition that shares a product has no reading, runs all work other than jobs within its
-  partition's limit, and has each of the month's jobs done by its deadline. A job is done once all
-  its own work has run.
-- `late_jobs` lists just the jobs that aren't done in time, each with the first time that it's done.
+  partition that shares a product has no reading, keeps no other work waiting longer than its
+  partition's limit, and has every job done by its deadline. A job is done once all its own work has
+  run.
+- `late_jobs` lists just the jobs that aren't done in time, each with its finish.
   `objections` has just the reasons that apply.
 - `jobs` has every job's start, finish and slack from the replay. `held_by` is given just if the job
   didn't start as planned, and is the predecessor that finished last, or the first name in a tie.
-- `not_shifted` is sorted, and names just the jobs that can't start where their shift would put them.
+- `not_shifted` is sorted, and names just the jobs whose shift was skipped. A shifted job that a
+  predecessor then holds isn't listed.
 - `savings` is the bill for the recorded use, less the bill for the replayed use, less
   `next_month_cost`. A product costs the same in both bills if none of its partitions has a cap, or a
   moved, shifted or held job.
-- `next_month_cost` is the rise, if any, in the next month's bill when the replayed use takes the
-  place of its readings. So the two months' bills together fall by at least `savings`.
+- `next_month_cost` is the rise, if any, in the next month's estimate when the replayed use takes the
+  place of its readings. So the two months' estimates together fall by at least `savings`.
 - `work` has each partition's figures from its readings and its replay, and they add up.
-  `longest_wait_minutes` is the least time within which all its work other than jobs ran, oldest
-  first, and is null just if some never did.
-- `gaps` names just the partitions that lack a reading in one of the month's windows.
-- A plan is refused just if it names an unknown partition or job, or moves a job out of the month,
-  to before its `not_before` or onto a missing reading, or if the recorded jobs use more than a
-  reading, or if a predecessor doesn't exist or as recorded ends after its successor starts, or if
-  a prefix matches none of the month's own jobs.
+  `longest_wait_minutes` is the longest that any of its other work waited, if the oldest runs first,
+  even after the month's end. It's null just if some never ran.
+- `gaps` names just the partitions that lack a reading in the month, or in the 3 h 55 min before it.
+  It says nothing of the next month's readings, on which `next_month_cost` depends.
+- A well-formed plan gets no report just if:
+  - it names an unknown partition or job, or has a prefix that matches none of the month's own jobs;
+  - it moves a job out of the month, to before its `not_before` or onto a missing reading;
+  - the recorded jobs use more than a reading, or ran where there's none; or
+  - a predecessor doesn't exist, or as recorded ends after its successor starts.
 
 Proved of the stored data, for every route (src/state.stet):
 - Only contract staff change partitions and products, and only operators change readings, jobs and
@@ -216,7 +229,7 @@ Only tested:
   which error a refusal gives.
 - That `savings` agrees with both months' estimates once the trial's use is stored as readings.
 - Which job's work goes first when there isn't room for all of it: the oldest, and then by recorded
-  start and name. That decides when each job finishes, and so when its successors start.
+  start and name.
 - That jobs with none of the optional fields give the same bills and `work` as before those existed.
 - That shifts give the same report as moves to the same times, in every figure, and that trials
   without shifts give the figures and verdicts that they did before.
