@@ -54,3 +54,49 @@ Older choices, which still have these effects:
   runs from 23:00 on 31 January to 01:00 never finishes.
 - Hourly readings of a peak from 10:30 to 14:30 gave R$13,800 in place of R$15,000.
 - Changing a product's price changes every month's estimate, past ones included.
+
+## 2027-01-06, at 6fa4483 (where the review above didn't look)
+
+**No bug was found.**
+
+### What was tried, on the built server
+- Data from three older builds (7ca9351, 83a362e and 1b25561), upgraded after a kill, both directly
+  and one release at a time. Jobs, plans, bills, `work` and sign-ins were unchanged, and a new
+  administrator could remove the old one. An older build won't start on data with shifts, and leaves
+  it intact.
+- Logging out, odd passwords, changing a password just before a kill, and reusing a removed member's
+  name. Restarts didn't reset an administrator's password, or bring a removed one back as `Admin`.
+- Empty, form and compressed bodies, misspelled and repeated fields, leap seconds and odd paths. A
+  refused plan left the stored one as it was.
+- 300 races between deleting a partition and giving it a product, a job or a reading. Just one side
+  won each time. Of 1,000 reports made while 62 days were being replaced, none mixed old and new.
+- A data file that couldn't grow past 2 MiB. After a kill, the 28 accepted writes were there, and the
+  52 that got 507 weren't.
+- The full quota of readings, which took about 330 MB and restarted in 1.2 s. A write that crossed the
+  quota stored nothing. A bill of 200 products at 10,000,000 MSU and R$999,999.99 was exact.
+- Three full months in a row, with 64-character names, 20 predecessors for most jobs and 10,000 moves.
+  A report took about a second, even on one core. 32 at once all agreed, in 12 s and 4 GB. With
+  `STET_MEMORY=1G`, four at once worked, but of eight, the server library's CPU limit stopped four
+  with 500. The server stayed up, and with `2G` all 32 worked.
+
+### For the owner to decide
+These follow README.md or NOTES.md too. `prod` has one product at R$100 an MSU, and reads 50 plus its
+jobs' use from 31 December to 2 March. `close` uses 100 from 16:00 to 20:00 on 31 January, with a
+`max_msu` of 100 and a deadline of 08:00 the next morning.
+
+8. **Should a report say when its saving needs the cap to stay on in the next month?** Moving `close`
+   to 23:55 loses R$300, and isn't recommended. With a cap of 100 as well, it's recommended as saving
+   R$4,800. That needs the cap until 07:55 on 1 February. If operators lift it at midnight, the two
+   estimates go from R$20,000 to R$20,100. When this rule was decided, the only effect given was that
+   it recommends fewer trials.
+9. **Should README.md warn that two months' trials can't be combined?** Let `audit` use 100 from 10:00
+   to 14:00 on 20 February, with a deadline of 10:00 the next day. Moving `close` to 23:55 is now
+   recommended for January, and a cap of 75 is recommended for February. With both, `close` is 460
+   minutes late. February's report only shows that once the move is stored as what really ran.
+10. **Should a new partition count as unread before it existed?** Shifting the extract of 5 January by
+    360, as in the review above, is recommended. Add `dw` to the product, with readings from 20 January,
+    and the same trial gets `missing_readings`. Storing zeros for the earlier days mends it, but
+    README.md doesn't say to.
+11. **Should a late retry say that its plan has been replaced?** Store that shift with an
+    `idempotency-key`, replace the trial with a cap of 0, and repeat the first request. It gets 200 and
+    is recommended, while the trial that's stored under that name is still the cap, which isn't.
