@@ -53,9 +53,11 @@
   far off its deadline is.
 - Any late job in the month counts against a trial, even one that was already late, or is in a
   partition that the trial doesn't touch.
-- A job's `after` has up to 20 different names of jobs that are stored under the same month, in any
-  partition. Its `not_before` is no later than its start, and its `max_msu` no less than its `msu`.
-  A field that wasn't given isn't listed.
+- A job's `after` has up to 20 different entries, for jobs in any partition. A plain name is one of
+  the same month, and `MONTH/NAME` one of the month before. Any other month gets 400, with the field
+  `after[N]`.
+- A job's `not_before` is no later than its start, and its `max_msu` no less than its `msu`. A field
+  that wasn't given isn't listed.
 - Jobs may be stored and deleted in any order. While one of a month's jobs names a predecessor that
   doesn't exist, or that as recorded ends after that job starts, storing a trial or asking for a
   report gets 409 `bad_predecessor`, ahead of any fault in how the plan fits. Its `field` is

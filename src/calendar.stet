@@ -20,6 +20,10 @@ pub fn month_after(month: Month) -> PricedMonth {
   month.plus_months(1) else panic("the calendar goes on past the last year")
 }
 
+pub fn month_before(month: PricedMonth) -> time.YearMonth {
+  midnight(month.first_day()).plus(-1).date().year_month()
+}
+
 // A length of time that's a whole number of intervals, up to a day.
 pub type Minutes = Int
   where 5 <= it <= 1440 and it % minutes_per_interval == 0,

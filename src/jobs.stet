@@ -44,6 +44,12 @@ fn check_job(take sent: SentJob, month: Month) -> Job {
     fail error.with_field(error.bad_request("must be in the month"), "start")
   }
 
+  for at, entry in (after else []) {
+    if entry.has('/') and not entry.starts_with("{calendar.month_before(month)}/") {
+      fail error.with_field(error.bad_request("can name only the month before"), "after[{at}]")
+    }
+  }
+
   if not_before is some(ready) and ready > start {
     fail error.with_field(error.bad_request("must be no later than the start"), "not_before")
   }

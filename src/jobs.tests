@@ -78,3 +78,25 @@ test "each optional field can be at its limits, and is named if it's past them" 
     expect bank.carla.get("/months/2027-01/jobs").int_at("jobs.ledger.after.size") == 20
   })
 }
+
+test "an entry of after can name the month before, and no other" {
+  with_bank(bank => {
+    for entry in ["2026-11/post", "2027-01/post", "2027-02/post", "2027-12/post", "2026-12/"] {
+      reply = add_ledger(bank, ["post", entry])
+      expect reply.status() == 400 and reply.text_at("field") == "after[1]"
+    }
+
+    for entries in [["2026-12/post", "2026-12/post"], job_names(20) + ["2026-12/post"]] {
+      reply = add_ledger(bank, entries)
+      expect reply.status() == 400 and reply.text_at("field") == "after"
+    }
+
+    expect bank.carla.get("/months/2027-01/jobs").json_at("jobs") == `{}`
+
+    expect add_ledger(bank, ["post", "2026-12/post"]).status() == 204
+    scenarios.kill()
+    scenarios.start([])
+    expect bank.carla.get("/months/2027-01/jobs").json_at("jobs.ledger.after")
+      == `["post","2026-12/post"]`
+  })
+}

@@ -1,7 +1,7 @@
 // Everything that's stored about one month, copied out of the store so that it can be worked on.
 import time
 import ./calendar { PricedMonth }
-import ./names { Name }
+import ./names { Predecessor }
 import ./period { Period }
 import ./state { Day, Job, Product, State }
 import ./usage { Msu, Usage }
@@ -34,7 +34,7 @@ fn jobs_in(state: State, month: PricedMonth) -> List<(Text, Job)> {
   claim are_jobs_of(result, state, month)
 
   start = calendar.midnight(month.first_day())
-  earlier = state.jobs_of(start.plus(-1).date().year_month())
+  earlier = state.jobs_of(calendar.month_before(month))
   earlier.filter(((_, job)) => job.end() > start) + state.jobs_of(month)
 }
 
@@ -105,7 +105,7 @@ pub spec fn Records.has_distinct_names(self) -> Bool {
 }
 
 // The names of the jobs that this one has to wait for in the month's trials.
-pub spec fn Records.predecessors_of(self, job: Job) -> [Name] {
+pub spec fn Records.predecessors_of(self, job: Job) -> [Predecessor] {
   if @period.month.has(@period.position(job.start)) and job.after is some(names) {
     names
   } else {

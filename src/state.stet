@@ -6,7 +6,7 @@ import server/saved_state { Tx }
 import server/store
 import ./access { Role }
 import ./calendar { Minutes, Time, intervals_per_day, minutes_per_interval }
-import ./names { Name }
+import ./names { Name, Predecessor }
 import ./plan { Plan }
 import ./pricing { Tiers }
 import ./usage { Msu, PositiveMsu }
@@ -26,7 +26,7 @@ pub data Day { msu: List<Msu?> } where msu.size == intervals_per_day
 
 pub fn Day.unread() -> Day { Day { msu: List.filled(intervals_per_day, none) } }
 
-pub type Predecessors = List<Name>
+pub type Predecessors = List<Predecessor>
   where it.size <= 20 and Set.of(it).size == it.size, "must name at most 20 jobs, and none twice"
 
 // One run of a batch job, which used `msu` of its partition's readings for all of its minutes.
@@ -36,7 +36,7 @@ pub data Job {
   minutes: Minutes,
   msu: PositiveMsu,
   deadline: Time,
-  after: Predecessors? = none,   // the jobs of its month that have to finish before it starts
+  after: Predecessors? = none,   // the jobs that have to finish before it starts
   not_before: Time? = none,      // when its input is ready
   max_msu: PositiveMsu? = none,  // the fastest that it can run
 }
