@@ -1,0 +1,72 @@
+// Trials whose effects reach from January into February.
+import json
+import server/scenarios { Reply, kill, start }
+import ./scenes { Bank, local, timetable, with_bank }
+
+with scenarios
+
+const january = "/months/2027-01/trials/idea"
+
+// prod is the only partition, and reads 50.
+fn with_prod(scene: fn(Bank)) {
+  with_bank(bank => {
+    _ = bank.carla.delete("/partitions/dev")
+    bank.set_up_january([("prod", 50)])
+    scene(bank)
+  })
+}
+
+// An extract uses 60 from 11:00 to 13:00, while the other work is 150 from 10:00 to 14:00. Its
+// deadline is 08:00 the next morning.
+fn add_extract(bank: Bank, day: Int) {
+  date = "2027-01-{day.zero_pad(2)}"
+  next_date = if day == 31 { "2027-02-01" } else { "2027-01-{(day + 1).zero_pad(2)}" }
+  _ = bank.submit_levels("prod", "{date}T10:00", 1, [150, 210, 210, 150])
+  _ = bank.add_job("extract-{day.zero_pad(2)}", "{date}T11:00", 120, 60, "{next_date}T08:00")
+}
+
+// February has its own peak, and a load in its first hour.
+fn set_up_last_extract(bank: Bank) {
+  add_extract(bank, 31)
+  _ = bank.submit_levels("prod", "2027-02-02T10:00", 4, [150])
+  _ = bank.submit_levels("prod", "2027-02-01T00:00", 1, [60])
+}
+
+fn add_load(bank: Bank, entry: Str) -> Reply {
+  bank.add_job("load-01", "2027-02-01T00:00", 60, 10, "2027-02-01T01:00", after: [entry])
+}
+
+fn shift_extracts(bank: Bank, minutes: Int) -> Reply {
+  bank.otto.put(
+    january,
+    json.object().object("shifts", json.object().put("extract-", minutes)).finish(),
+  )
+}
+
+test "a job is late if it finishes after the start of next month's job that needs it" {
+  with_prod(bank => {
+    set_up_last_extract(bank)
+    expect add_load(bank, "2027-01/extract-31").status() == 204
+
+    just_in_time = shift_extracts(bank, 660)
+    expect just_in_time.json_at("recommended") == "true"
+
+    late = shift_extracts(bank, 750)
+    expect late.json_at("savings") == "3000.00" and late.json_at("objections") == `["late_jobs"]`
+    expect late.text_at("late_jobs.0.job") == "extract-31"
+    expect late.text_at("late_jobs.0.deadline") == local("2027-02-01T00:00")
+    expect late.text_at("late_jobs.0.finish") == local("2027-02-01T01:30")
+    expect late.json_at("late_jobs.0.was_already_late") == "false"
+    expect timetable(late) == ["extract-31: 31T23:30 to 01T01:30, slack -90"]
+    expect timetable(just_in_time) == ["extract-31: 31T22:00 to 01T00:00, slack 0"]
+
+    kill()
+    start([])
+    expect bank.otto.get("{january}/report").body == late.body
+    expect shift_extracts(bank, 660).body == just_in_time.body
+    expect bank.otto.get("/months/2027-01/jobs").text_at("jobs.extract-31.deadline")
+      == local("2027-02-01T08:00")
+    expect bank.otto.get("/months/2027-02/jobs").json_at("jobs.load-01.after")
+      == `["2027-01/extract-31"]`
+  })
+}
