@@ -10,13 +10,20 @@ const days_before = 1
 // The month's last jobs, and any work that a cap has delayed, get this long to finish.
 const days_after = 2
 
-pub type Period { first: Time, pub readonly month: Span, pub readonly size: Size }
+pub type Period {
+  first: Time,
+  pub readonly month: Span,
+  pub readonly size: Size,
+  pub readonly month_before: time.YearMonth,
+}
   claim @first.interval >= 0 and @first.interval % 288 == 0 and @size % 288 == 0
   claim @month.start == 288 and @size == @month.end + 2 * 288
 
 pub fn Period.new(month: PricedMonth) -> Period {
   claim result.interval_at(result.month.start) == 288 * month.first_day().day_number()
   claim result.interval_at(result.month.end) == 288 * (month.last_day().day_number() + 1)
+  claim result.month_before
+    == time.date_of_epoch_day(time.epoch_day(month.first_day()) - 1).year_month()
 
   start = days_before * intervals_per_day
   end = start + month.last_day().day * intervals_per_day
@@ -24,6 +31,7 @@ pub fn Period.new(month: PricedMonth) -> Period {
     first: calendar.midnight(month.first_day()).plus(-start),
     month: Span { start, end },
     size: end + days_after * intervals_per_day,
+    month_before: calendar.month_before(month),
   }
 }
 

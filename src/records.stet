@@ -113,6 +113,11 @@ pub spec fn Records.predecessors_of(self, job: Job) -> [Predecessor] {
   }
 }
 
+// Whether `job` is one of the month's own, and has to wait for the month before's job of this name.
+pub spec fn Records.waits_for_earlier(self, job: Job, name: Text) -> Bool {
+  any entry in @predecessors_of(job) { entry == "{@period.month_before}/{name}" }
+}
+
 pub spec fn Records.is_unread_at(self, partition: Text, at: Int) -> Bool {
   @readings.get(partition) is some(readings) and readings.get(at) is some(none)
 }

@@ -45,6 +45,18 @@ pub fn report(records: Records, next: Records, plan: Plan) -> Report {
         and keeps_wait_limits(tried))
   }
 
+  // A recommended trial keeps none of the next month's jobs waiting.
+  claim if succeeds and result.recommended {
+    every number, (name, job) in records.jobs {
+      every (_, later) in next.jobs {
+        if records.period.month.has(records.period.position(job.start))
+            and next.waits_for_earlier(later, name) {
+          tried.jobs[number].is_done_by(records.period.position(later.start))
+        }
+      }
+    }
+  }
+
   // Wherever a recommended trial adds to a product's use, all of that product's use is known.
   claim if succeeds and result.recommended {
     every (_, product) in records.products {
