@@ -30,6 +30,9 @@
     before jobs had those fields.
 15. Shifting a job gives the same figures as moving it to the same time.
 16. A trial without shifts has the figures and the verdict that it had before there were shifts.
+17. A trial is never recommended if a job finishes after the recorded start of a next-month job that
+    names it.
+18. Where no `after` names a month, every figure and verdict is what it was before one could.
 
 ## Other rules
 - A month is a calendar month in Brasília time (UTC−03:00), and every reply gives its times in that.
@@ -49,6 +52,9 @@
   missing, or is less than the jobs used.
 - A job is one run, of up to a day, at a steady rate. It's stored under the month that it starts in,
   and also counts in the next month's trials if it runs into that month, where it can't be moved.
+- In its own month's trials, a job's deadline is the earliest of its own and the recorded starts of
+  the next month's jobs that name it. All of the report uses that, and the stored job is unchanged.
+  An entry that names no job has no effect on the earlier month.
 - A job that finishes exactly at its deadline is on time. One that never finishes is late, however
   far off its deadline is.
 - Any late job in the month counts against a trial, even one that was already late, or is in a

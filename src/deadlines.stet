@@ -2,6 +2,70 @@
 import json { Json }
 import ./calendar { Time }
 import ./outcome { Outcome }
+import ./records { Records }
+import ./state { Job }
+
+// Each job's deadline in the month's trials, in the order of the records' jobs. `next` has the
+// records of the month after, whose jobs aren't replayed and so can't be held.
+pub fn in_trials(records: Records, next: Records) -> List<Time> {
+  claim are_deadlines(result, records, next)
+
+  needed = first_needed(next)
+  records.jobs.map(((name, job)) => {
+    if not records.period.is_in_month(job.start) { return job.deadline }
+    start = needed.get("{next.period.month_before}/{name}") else return job.deadline
+    if start < job.deadline { start } else { job.deadline }
+  })
+}
+
+// For each entry in the `after` of the month's own jobs, the earliest start of one that has it.
+fn first_needed(records: Records) -> Map<Text, Time> {
+  claim every (_, job) in records.jobs {
+    every entry in records.predecessors_of(job) {
+      result.get(entry) is some(first) and first.interval <= job.start.interval
+    }
+  }
+
+  claim every entry, first in result {
+    any (_, job) in records.jobs {
+      job.start == first and any each in records.predecessors_of(job) { each == entry }
+    }
+  }
+
+  var needed = Map<Text, Time>()
+  for (_, job) in records.jobs {
+    if not records.period.is_in_month(job.start) { continue }
+
+    for entry in (job.after else []) {
+      edit first = needed.get_or_insert(entry, job.start)
+      if job.start < first { first = job.start }
+    }
+  }
+
+  needed
+}
+
+pub spec fn are_deadlines(deadlines: [Time], records: Records, next: Records) -> Bool {
+  deadlines.size == records.jobs.size and every number, (name, job) in records.jobs {
+    is_deadline(deadlines[number], name, job, records, next)
+  }
+}
+
+// It's the earliest of the job's own and the starts of the next month's jobs that name it. They
+// can't name one from the month before.
+spec fn is_deadline(deadline: Time, name: Text, job: Job, records: Records, next: Records) -> Bool {
+  if not records.period.month.has(records.period.position(job.start)) {
+    return deadline == job.deadline
+  }
+
+  deadline.interval <= job.deadline.interval
+    and (every (_, later) in next.jobs {
+      if next.waits_for_earlier(later, name) { deadline.interval <= later.start.interval }
+    })
+    and (deadline == job.deadline or any (_, later) in next.jobs {
+      next.waits_for_earlier(later, name) and deadline == later.start
+    })
+}
 
 // `finish` is none if the job never finishes.
 pub data LateJob {
@@ -15,36 +79,37 @@ pub data LateJob {
 
 pub LateJob is Json { writes_null = true }
 
-pub fn find_late_jobs(outcome: Outcome) -> List<LateJob> {
-  claim lists_late_jobs(result, outcome)
+pub fn find_late_jobs(outcome: Outcome, deadlines: [Time]) -> List<LateJob> {
+  require deadlines.size == outcome.jobs.size
+  claim lists_late_jobs(result, outcome, deadlines)
 
   var late = List<LateJob>()
-  for number in 0..outcome.jobs.size {
-    invariant lists_late_among(late, outcome, number)
+  for number, deadline in deadlines {
+    invariant lists_late_among(late, outcome, deadlines, number)
 
-    if check_job(outcome, number) is some(job) { late.push(job) }
+    if check_job(outcome, number, deadline) is some(job) { late.push(job) }
   }
 
   late
 }
 
 // Takes the job's position in the records, and returns none if it's on time.
-fn check_job(outcome: Outcome, number: Int) -> LateJob? {
+fn check_job(outcome: Outcome, number: Int, deadline: Time) -> LateJob? {
   require 0 <= number < outcome.jobs.size
-  claim (result is none) == is_on_time(outcome, number)
-  claim if result is some(late) { late.describes(outcome, number) }
+  claim (result is none) == is_done_by(outcome, number, deadline)
+  claim if result is some(late) { late.describes(outcome, number, deadline) }
 
   (name, job) = outcome.records.jobs[number]
   finish = finish_time(outcome, number)
-  if finish is some(time) and time <= job.deadline { return none }
+  if finish is some(time) and time <= deadline { return none }
 
   LateJob {
     job: name,
     partition: job.partition,
     start: outcome.records.period.time_at(outcome.jobs[number].run.planned_start),
-    deadline: job.deadline,
+    deadline,
     finish,
-    was_already_late: job.end() > job.deadline,
+    was_already_late: job.end() > deadline,
   }
 }
 
@@ -60,8 +125,8 @@ spec fn is_done_by(outcome: Outcome, number: Int, time: Time) -> Bool {
   outcome.jobs.get(number) is some(job) and job.is_done_by(outcome.records.period.position(time))
 }
 
-pub spec fn is_on_time(outcome: Outcome, number: Int) -> Bool {
-  outcome.records.jobs.get(number) is some((_, job)) and is_done_by(outcome, number, job.deadline)
+pub spec fn is_on_time(outcome: Outcome, deadlines: [Time], number: Int) -> Bool {
+  deadlines.get(number) is some(deadline) and is_done_by(outcome, number, deadline)
 }
 
 // `finish` is the first time by which the job is done, or none if there's no such time.
@@ -72,22 +137,29 @@ pub spec fn is_finish(finish: Time?, outcome: Outcome, number: Int) -> Bool {
 }
 
 // The list has each job that isn't done by its deadline, and no other.
-pub spec fn lists_late_jobs(listed: [LateJob], outcome: Outcome) -> Bool {
-  lists_late_among(listed, outcome, outcome.records.jobs.size)
+pub spec fn lists_late_jobs(listed: [LateJob], outcome: Outcome, deadlines: [Time]) -> Bool {
+  lists_late_among(listed, outcome, deadlines, outcome.records.jobs.size)
 }
 
-spec fn lists_late_among(listed: [LateJob], outcome: Outcome, count: Int) -> Bool {
-  late = range_list(0, count).filter(number => not is_on_time(outcome, number))
-  listed.size == late.size and every at, number in late { listed[at].describes(outcome, number) }
+spec fn lists_late_among(
+  listed: [LateJob],
+  outcome: Outcome,
+  deadlines: [Time],
+  count: Int,
+) -> Bool {
+  late = range_list(0, count).filter(number => not is_on_time(outcome, deadlines, number))
+  listed.size == late.size and every at, number in late {
+    deadlines.get(number) is some(deadline) and listed[at].describes(outcome, number, deadline)
+  }
 }
 
-spec fn LateJob.describes(self, outcome: Outcome, number: Int) -> Bool {
+spec fn LateJob.describes(self, outcome: Outcome, number: Int, deadline: Time) -> Bool {
   period = outcome.records.period
   (name, job) = outcome.records.jobs.get(number) else return false
   @job == name
     and @partition == job.partition
     and period.position(@start) == outcome.plan.start_of(name, job, outcome.records)
-    and @deadline == job.deadline
+    and @deadline == deadline
     and is_finish(@finish, outcome, number)
-    and @was_already_late == (job.start.interval + job.minutes / 5 > job.deadline.interval)
+    and @was_already_late == (job.start.interval + job.minutes / 5 > deadline.interval)
 }

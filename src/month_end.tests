@@ -6,6 +6,7 @@ import ./scenes { Bank, local, timetable, with_bank }
 with scenarios
 
 const january = "/months/2027-01/trials/idea"
+const february = "/months/2027-02/trials/idea"
 
 // prod is the only partition, and reads 50.
 fn with_prod(scene: fn(Bank)) {
@@ -68,5 +69,28 @@ test "a job is late if it finishes after the start of next month's job that need
       == local("2027-02-01T08:00")
     expect bank.otto.get("/months/2027-02/jobs").json_at("jobs.load-01.after")
       == `["2027-01/extract-31"]`
+  })
+}
+
+test "an entry that names no job of the month before has no effect on that month" {
+  with_prod(bank => {
+    set_up_last_extract(bank)
+    alone = shift_extracts(bank, 750)
+    expect alone.json_at("recommended") == "true"
+
+    for entry in ["2026-12/extract-31", "2027-02/extract-31", "2027-01/"] {
+      expect add_load(bank, entry).status() == 400
+    }
+
+    expect bank.otto.get("/months/2027-02/jobs").json_at("jobs") == `{}`
+
+    for entry in ["2027-01/nothing", "extract-31"] {
+      expect add_load(bank, entry).status() == 204
+      expect shift_extracts(bank, 750).body == alone.body
+
+      refused = bank.otto.put(february, `{}`)
+      expect refused.status() == 409 and refused.text_at("error") == "bad_predecessor"
+      expect refused.text_at("field") == "jobs.load-01.after.{entry}"
+    }
   })
 }

@@ -32,6 +32,7 @@ pub type Objection = late_jobs | unfinished_work | no_savings | missing_readings
 pub fn report(records: Records, next: Records, plan: Plan) -> Report {
   require next.period.follows(records.period)
   spec tried = Outcome(records, plan)
+  spec trial_deadlines = deadlines.in_trials(records, next)
   claim succeeds == plan.fits(records)
 
   // It's recommended just if it saves money, misses no deadline, leaves no work unfinished, relies
@@ -39,7 +40,9 @@ pub fn report(records: Records, next: Records, plan: Plan) -> Report {
   claim if succeeds {
     result.recommended
       == (result.savings > 0
-        and (every number in 0..records.jobs.size { deadlines.is_on_time(tried, number) })
+        and (every number in 0..records.jobs.size {
+          deadlines.is_on_time(tried, trial_deadlines, number)
+        })
         and (every _, replayed in tried.replays { replayed.unfinished == 0 })
         and not missing_readings.relies_on_gap(tried)
         and keeps_wait_limits(tried))
@@ -68,9 +71,12 @@ pub fn report(records: Records, next: Records, plan: Plan) -> Report {
     }
   }
 
-  claim if succeeds { deadlines.lists_late_jobs(result.late_jobs, tried) }
+  claim if succeeds {
+    deadlines.lists_late_jobs(result.late_jobs, tried, trial_deadlines)
+  }
+
   claim if succeeds { plan.lists_not_shifted(result.not_shifted, records) }
-  claim if succeeds { timetable.lists_jobs(result.jobs, tried) }
+  claim if succeeds { timetable.lists_jobs(result.jobs, tried, trial_deadlines) }
 
   claim if succeeds {
     result.objections.has(:late_jobs) == not result.late_jobs.is_empty()
@@ -154,7 +160,8 @@ pub fn report(records: Records, next: Records, plan: Plan) -> Report {
 
   next_month_cost = next_month.added_cost(outcome, next)
   savings = recorded.total - trial.total - next_month_cost
-  late_jobs = deadlines.find_late_jobs(outcome)
+  job_deadlines = deadlines.in_trials(records, next)
+  late_jobs = deadlines.find_late_jobs(outcome, job_deadlines)
 
   proof nothing_runs_in_gaps(outcome)
 
@@ -172,7 +179,7 @@ pub fn report(records: Records, next: Records, plan: Plan) -> Report {
     next_month_cost,
     late_jobs,
     not_shifted: plan.not_shifted(records),
-    jobs: timetable.list_jobs(outcome),
+    jobs: timetable.list_jobs(outcome, job_deadlines),
     recorded,
     trial,
     work: replays.map((partition, _) => account_for(outcome, partition)),

@@ -1,4 +1,4 @@
-import ./names { Name }
+import ./names { Name, Predecessor }
 import ./plan { Shift }
 import ./pricing { Tier }
 import ./samples { add_job, at, end_readings, quiet_january }
@@ -94,6 +94,44 @@ test "one product's fall in the next month offsets another's rise" {
 
   // zos's peak rises from 250 to 300, and cics's falls from 150 to 100.
   expect report_on(records, cap_prod(100)).next_month_cost == 0
+}
+
+// The jobs in `needing` are February's, each with its start and its one entry of `after`.
+fn report_with_successors(january: Records, needing: [(Text, Predecessor)]) -> Report {
+  var february = samples.february_after(january)
+  february.jobs = january.jobs.filter(((_, job)) => job.end() > at("2027-02-01T00:00"))
+  for number, (start, entry) in needing {
+    add_job(edit february, "load-{number}", start, 5, 1, "2027-03-01T00:00", [entry])
+  }
+
+  report(january, february, Plan {})
+}
+
+test "a job's deadline is the earliest of its own and its successors' starts in the next month" {
+  records = january_with_ledger("2027-01-31T22:00", "2027-02-01T06:00")
+  for (starts, slack) in [
+    (["01T06:05", "28T23:55"], 240),
+    (["01T05:00", "01T02:00"], 0),
+    (["01T03:00", "01T05:00"], 60),
+  ] {
+    reported = report_with_successors(
+      records,
+      starts.map(start => ("2027-02-{start}", Predecessor("2027-01/ledger"))),
+    )
+    expect reported.jobs[0].slack_minutes == slack and reported.late_jobs.is_empty()
+  }
+
+  late = report_with_successors(records, [("2027-02-01T01:55", "2027-01/ledger")]).late_jobs[0]
+  expect late.deadline == at("2027-02-01T01:55") and late.was_already_late
+}
+
+test "a job from the month before keeps its deadline, even if the next month names its namesake" {
+  var records = january_with_ledger("2026-12-31T22:00", "2027-03-01T00:00")
+  add_job(edit records, "cards", "2027-01-31T23:00", 120, 1, "2027-03-01T00:00", ["ledger"])
+  add_job(edit records, "ledger", "2027-01-20T00:00", 60, 1, "2027-03-01T00:00")
+  before = report_with_successors(records, []).jobs
+  after = report_with_successors(records, [("2027-02-01T00:00", "2027-01/ledger")]).jobs
+  expect after[..2] == before[..2] and after[2].slack_minutes == 12 * 1440 - 60
 }
 
 test "a job from the night before the month can be made late" {

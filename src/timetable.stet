@@ -16,15 +16,16 @@ pub data JobTimes {
 
 pub JobTimes is Json { writes_null = true }
 
-pub fn list_jobs(outcome: Outcome) -> List<JobTimes> {
-  claim lists_jobs(result, outcome)
+pub fn list_jobs(outcome: Outcome, job_deadlines: [Time]) -> List<JobTimes> {
+  require job_deadlines.size == outcome.jobs.size
+  claim lists_jobs(result, outcome, job_deadlines)
 
-  List.filled_by(outcome.jobs.size, number => times_of(outcome, number))
+  List.filled_by(outcome.jobs.size, number => times_of(outcome, number, job_deadlines[number]))
 }
 
-fn times_of(outcome: Outcome, number: Int) -> JobTimes {
+fn times_of(outcome: Outcome, number: Int, deadline: Time) -> JobTimes {
   require 0 <= number < outcome.jobs.size
-  claim result.describes(outcome, number)
+  claim result.describes(outcome, number, deadline)
 
   period = outcome.records.period
   (name, job) = outcome.records.jobs[number]
@@ -36,7 +37,7 @@ fn times_of(outcome: Outcome, number: Int) -> JobTimes {
     partition: job.partition,
     start: if progress.start < period.size { period.time_at(progress.start) } else { none },
     finish,
-    slack_minutes: finish.map(end => (job.deadline.interval - end.interval) * minutes_per_interval),
+    slack_minutes: finish.map(end => (deadline.interval - end.interval) * minutes_per_interval),
     held_by: if is_held { last_to_finish(outcome.jobs, progress.run.after) } else { none },
   }
 }
@@ -54,12 +55,13 @@ fn last_to_finish(jobs: [Progress], numbers: [Size]) -> Text {
   jobs[last].run.name
 }
 
-pub spec fn lists_jobs(listed: [JobTimes], outcome: Outcome) -> Bool {
+pub spec fn lists_jobs(listed: [JobTimes], outcome: Outcome, job_deadlines: [Time]) -> Bool {
   listed.size == outcome.records.jobs.size
-    and every number, times in listed { times.describes(outcome, number) }
+    and job_deadlines.size == listed.size
+    and every number, times in listed { times.describes(outcome, number, job_deadlines[number]) }
 }
 
-spec fn JobTimes.describes(self, outcome: Outcome, number: Int) -> Bool {
+spec fn JobTimes.describes(self, outcome: Outcome, number: Int, deadline: Time) -> Bool {
   period = outcome.records.period
   (name, job) = outcome.records.jobs.get(number) else return false
   progress = outcome.jobs.get(number) else return false
@@ -71,8 +73,7 @@ spec fn JobTimes.describes(self, outcome: Outcome, number: Int) -> Bool {
     }
     and deadlines.is_finish(@finish, outcome, number)
     and match @finish {
-      some(end) =>
-        @slack_minutes is some(slack) and slack == 5 * (job.deadline.interval - end.interval)
+      some(end) => @slack_minutes is some(slack) and slack == 5 * (deadline.interval - end.interval)
       none => @slack_minutes is none
     }
     and (@held_by is not none)
