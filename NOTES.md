@@ -24,8 +24,8 @@
 10. Every partition that a product, a reading or a job names exists.
 11. Only an administrator can remove an administrator, and one always remains.
 12. Savings never include money that the trial adds to next month's estimate.
-13. In a trial, none of a job's work runs before all its predecessors have finished, or before its
-    `not_before`, or faster than its `max_msu`.
+13. In a trial, none of a job's work runs before all its predecessors have finished, in whichever month
+    they're stored, or before its `not_before`, or faster than its `max_msu`.
 14. Where no job has `after`, `not_before` or `max_msu`, every bill and `work` figure is what it was
     before jobs had those fields.
 15. Shifting a job gives the same figures as moving it to the same time.
@@ -67,7 +67,7 @@
 - Jobs may be stored and deleted in any order. While one of a month's jobs names a predecessor that
   doesn't exist, or that as recorded ends after that job starts, storing a trial or asking for a
   report gets 409 `bad_predecessor`, ahead of any fault in how the plan fits. Its `field` is
-  `jobs.JOB.after.PREDECESSOR`. Stored plans can still be read and deleted.
+  `jobs.JOB.after.ENTRY`. Stored plans can still be read and deleted.
 - A move changes only a job's planned start. That has to be in the same month (400), and not before
   its `not_before` (409 `moved_too_early`), and the whole job has to land on readings, in that order.
 - A shift's prefix matches the jobs stored under the month whose names begin with it, afresh for each
@@ -85,9 +85,10 @@
   when the replay ends, it never starts.
 - A job finishes at the end of the five minutes in which its own last work runs.
 - `held_by` is the predecessor that finished last, and never finishing counts as last. Of those that
-  tie, it's the name that sorts first, whatever their order in `after`.
+  tie, it's the entry that sorts first, whatever their order in `after`. It's shown as written.
 - A job that runs in from the month before starts as recorded, and only its `max_msu` applies. It
-  can't be a predecessor of the month's jobs.
+  keeps its own deadline, and holds the jobs that name it until the replay finishes it. A predecessor
+  that had ended when the month began holds nothing, and isn't in `jobs`.
 - A cap is hard: the partition never uses more than it in any five minutes.
 - Under a cap, work that isn't a job runs first, and then the jobs' work, oldest first. Work that's
   due in the same five minutes goes in order of its jobs' recorded starts, and then of their names.

@@ -1,7 +1,7 @@
 // Trials whose effects reach from January into February.
 import json
 import server/scenarios { Reply, kill, start }
-import ./scenes { Bank, local, timetable, with_bank }
+import ./scenes { Bank, local, move, timetable, with_bank }
 
 with scenarios
 
@@ -42,6 +42,11 @@ fn shift_extracts(bank: Bank, minutes: Int) -> Reply {
     january,
     json.object().object("shifts", json.object().put("extract-", minutes)).finish(),
   )
+}
+
+fn expect_bad_predecessor(reply: Reply, entry: Str) {
+  expect reply.status() == 409 and reply.text_at("error") == "bad_predecessor"
+  expect reply.text_at("field") == "jobs.load-01.after.{entry}"
 }
 
 test "a job is late if it finishes after the start of next month's job that needs it" {
@@ -88,9 +93,75 @@ test "an entry that names no job of the month before has no effect on that month
       expect add_load(bank, entry).status() == 204
       expect shift_extracts(bank, 750).body == alone.body
 
-      refused = bank.otto.put(february, `{}`)
-      expect refused.status() == 409 and refused.text_at("error") == "bad_predecessor"
-      expect refused.text_at("field") == "jobs.load-01.after.{entry}"
+      expect_bad_predecessor(bank.otto.put(february, `{}`), entry)
+    }
+  })
+}
+
+test "a predecessor that ended in the month before holds nothing, and isn't listed" {
+  with_prod(bank => {
+    set_up_last_extract(bank)
+    _ = add_load(bank, "2027-01/extract-31")
+    _ = shift_extracts(bank, 750)
+    reply = bank.otto.put(february, `{}`)
+    expect timetable(reply) == ["load-01: 01T00:00 to 01T01:00, slack 0"]
+
+    kill()
+    start([])
+    expect bank.otto.get("{february}/report").body == reply.body
+
+    // It may have ended weeks ago, or just at midnight.
+    for start in ["2027-01-01T00:00", "2027-01-31T22:00"] {
+      _ = bank.add_job("extract-31", start, 120, 1, "2027-02-01T08:00")
+      expect bank.otto.get("{february}/report").body == reply.body
+    }
+
+    _ = bank.add_job("extract-31", "2027-01-31T22:05", 120, 1, "2027-02-01T08:00")
+    expect_bad_predecessor(bank.otto.get("{february}/report"), "2027-01/extract-31")
+
+    _ = bank.otto.delete("/months/2027-01/jobs/extract-31")
+    expect_bad_predecessor(bank.otto.get("{february}/report"), "2027-01/extract-31")
+  })
+}
+
+// close uses 100 from 23:00 on 31 January to 01:00, and then the load uses 10 for an hour.
+fn set_up_close(bank: Bank) {
+  _ = bank.submit_levels("prod", "2027-01-31T23:00", 1, [150, 150, 60])
+  _ = bank.add_job("close", "2027-01-31T23:00", 120, 100, "2027-02-01T08:00")
+  _ = bank.add_job("load-01", "2027-02-01T01:00", 60, 10, "2027-02-01T03:00", after: [
+    "2027-01/close",
+  ])
+}
+
+test "a predecessor that runs into the month holds its successor, and keeps its own deadline" {
+  with_prod(bank => {
+    set_up_close(bank)
+    in_time = bank.otto.put(february, `{"caps":{"prod":100}}`)
+    expect in_time.json_at("late_jobs") == `[]`
+    expect timetable(in_time) == [
+      "close: 31T23:00 to 01T02:00, slack 360",
+      "load-01: 01T02:00 to 01T03:00, slack 0, held by 2027-01/close",
+    ]
+
+    late = bank.otto.put(february, `{"caps":{"prod":90}}`)
+    expect late.json_at("objections") == `["late_jobs"]`
+    expect timetable(late)[1] == "load-01: 01T02:30 to 01T03:30, slack -30, held by 2027-01/close"
+
+    moved = bank.otto.put(february, move("load-01", "2027-02-01T00:00"))
+    expect timetable(moved)[1] == "load-01: 01T01:00 to 01T02:00, slack 60, held by 2027-01/close"
+  })
+}
+
+test "a plan can't move or shift a predecessor from the month before" {
+  with_prod(bank => {
+    set_up_close(bank)
+    expect bank.otto.put(february, move("2027-01/close", "2027-02-01T00:00")).status() == 400
+    for plan in [
+      move("close", "2027-02-01T00:00"),
+      `{"shifts":{"close":5}}`,
+      `{"shifts":{"2027-01":5}}`,
+    ] {
+      expect bank.otto.put(february, plan).text_at("error") == "unknown_job"
     }
   })
 }

@@ -53,7 +53,7 @@ test "a month has no reports while a predecessor is missing or ends too late" {
   })
 }
 
-test "a job from the month before isn't a predecessor, and its own aren't looked for" {
+test "a plain name isn't a job from the month before, whose own predecessors aren't looked for" {
   with_bank(bank => {
     bank.set_up_january([("prod", 50)])
     _ = bank.add_job("close", "2026-12-31T23:00", 120, 10, morning, after: ["deleted"])

@@ -112,7 +112,9 @@ pub fn Plan.try_on(self, records: Records) -> Replays {
   for name, start in @moves { check_move(records, numbers, name, start) }
 
   for prefix, _ in @shifts {
-    if not numbers.any((name, _) => name.starts_with(prefix)) {
+    if not records.jobs.any(
+      ((name, job)) => name.starts_with(prefix) and records.period.is_in_month(job.start)
+    ) {
       fail Misfit.unmatched_prefix(prefix)
     }
   }
@@ -160,8 +162,8 @@ pub fn Plan.try_on(self, records: Records) -> Replays {
   replays
 }
 
-// Returns their positions in the records. Chains stop at the month's end, so a job from the month
-// before has none.
+// Returns their positions in the records, and leaves out those that had finished when the month
+// began. A job from the month before has already started, so it has none.
 fn find_predecessors(
   records: Records,
   numbers: Map<Text, Size>,
@@ -173,8 +175,12 @@ fn find_predecessors(
   claim if succeeds { are_predecessors(result, records, job) }
 
   if not records.period.is_in_month(job.start) { return [] }
-  (job.after else []).map(predecessor => {
-    number = numbers.get(predecessor) else fail Misfit.unknown_predecessor(name, predecessor)
+  (job.after else []).filter_map(predecessor => {
+    number = numbers.get(predecessor) else {
+      if records.finished.has(predecessor) { return none }
+      fail Misfit.unknown_predecessor(name, predecessor)
+    }
+
     if records.jobs[number].1.end() > job.start { fail Misfit.late_predecessor(name, predecessor) }
     number
   })
@@ -255,7 +261,7 @@ fn Plan.run_of(self, name: Text, job: Job, after: [Size], records: Records) -> R
 
   period = records.period
   Run {
-    name,
+    name: records.entry_for(name, job),
     partition: job.partition,
     recorded_start: period.position_of(job.start),
     planned_start: period.position_of(@planned_start(name, job, records)),

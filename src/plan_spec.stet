@@ -12,12 +12,14 @@ pub spec fn Plan.fits(self, records: Records) -> Bool {
     })
 }
 
-// Each is one of the month's jobs, and as recorded it had ended when this one started.
+// Each exists, and as recorded it had ended when this one started.
 spec fn has_valid_predecessors(records: Records, job: Job) -> Bool {
-  every name in records.predecessors_of(job) {
-    records.job_number(name) is some(number)
-      and records.jobs.get(number) is some((_, earlier))
-      and earlier.start.interval + earlier.minutes / 5 <= job.start.interval
+  every entry in records.predecessors_of(job) {
+    match records.job_number(entry) {
+      some(number) => records.jobs.get(number) is some((_, earlier))
+        and earlier.start.interval + earlier.minutes / 5 <= job.start.interval
+      none => records.finished.has(entry)
+    }
   }
 }
 
@@ -76,8 +78,13 @@ pub spec fn Plan.is_followed_by(self, jobs: [Progress], records: Records) -> Boo
 }
 
 pub spec fn are_predecessors(numbers: [Size], records: Records, job: Job) -> Bool {
-  names = records.predecessors_of(job)
-  numbers.size == names.size and every at, name in names { records.job_number(name) == numbers[at] }
+  entries = records.predecessors_of(job)
+  (every number in numbers {
+    any entry in entries { records.job_number(entry) == number }
+  })
+    and every entry in entries {
+      if records.job_number(entry) is some(number) { numbers.has(number) }
+    }
 }
 
 // None of the job's work runs before its predecessors have finished, or before its input is ready,
@@ -85,10 +92,11 @@ pub spec fn are_predecessors(numbers: [Size], records: Records, job: Job) -> Boo
 spec fn runs_as_allowed(job: Job, progress: Progress, jobs: [Progress], records: Records) -> Bool {
   every at in 0..records.period.size {
     if progress.ran_in(at) != 0 {
-      (every name in records.predecessors_of(job) {
-        records.job_number(name) is some(number)
-          and number < jobs.size
-          and jobs[number].is_done_by(at)
+      (every entry in records.predecessors_of(job) {
+        match records.job_number(entry) {
+          some(number) => number < jobs.size and jobs[number].is_done_by(at)
+          none => records.finished.has(entry) and records.period.month.start <= at
+        }
       })
         and (if job.not_before is some(ready) { ready.interval <= records.period.interval_at(at) })
         and (if job.max_msu is some(most) { progress.ran_in(at) <= most })
@@ -97,7 +105,7 @@ spec fn runs_as_allowed(job: Job, progress: Progress, jobs: [Progress], records:
 }
 
 pub spec fn Plan.gives_run(self, run: Run, name: Text, job: Job, records: Records) -> Bool {
-  run.name == name
+  records.is_entry_for(run.name, name, job)
     and run.partition == job.partition
     and run.recorded_start == records.period.position(job.start)
     and run.planned_start == @start_of(name, job, records)

@@ -11,6 +11,9 @@ pub data Records {
   products: List<(Text, Product)>,
   readings: Map<Text, List<Msu?>>,  // for every partition, over the whole period
   jobs: List<(Text, Job)>,  // those that ran in the month, even if they began the night before
+
+  // The entries that name the rest of the month before's jobs, which had ended when this one began.
+  finished: Set<Text>,
 }
 
 pub fn Records.new(state: State, month: PricedMonth) -> Records {
@@ -18,24 +21,29 @@ pub fn Records.new(state: State, month: PricedMonth) -> Records {
   claim every name: Text { result.readings.has(name) == state.partitions.has(name) }
   claim every name, readings in result.readings { are_stored(readings, state, name, result.period) }
   claim are_jobs_of(result.jobs, state, month)
+  claim are_finished_before(result.finished, state, month)
   claim result.products == state.products.entries()
 
   period = Period(month)
   readings = Map.of(state.partitions.all().keys(), name => (name, readings_in(state, name, period)))
-  Records {
-    period,
-    products: state.products.all().to_list(),
-    readings,
-    jobs: jobs_in(state, month),
-  }
+  (jobs, finished) = jobs_in(state, month)
+  Records { period, products: state.products.all().to_list(), readings, jobs, finished }
 }
 
-fn jobs_in(state: State, month: PricedMonth) -> List<(Text, Job)> {
-  claim are_jobs_of(result, state, month)
+fn jobs_in(state: State, month: PricedMonth) -> (List<(Text, Job)>, Set<Text>) {
+  claim are_jobs_of(result.0, state, month)
+  claim are_finished_before(result.1, state, month)
 
   start = calendar.midnight(month.first_day())
-  earlier = state.jobs_of(calendar.month_before(month))
-  earlier.filter(((_, job)) => job.end() > start) + state.jobs_of(month)
+  month_before = calendar.month_before(month)
+  earlier = state.jobs_of(month_before)
+  finished = earlier.filter_map(((name, job)) => if job.end() > start {
+    none
+  } else {
+    "{month_before}/{name}"
+  })
+
+  (earlier.filter(((_, job)) => job.end() > start) + state.jobs_of(month), Set.of(finished))
 }
 
 // They're the jobs that are stored under the month, and those under the month before that ran past
@@ -49,6 +57,20 @@ spec fn are_jobs_of(jobs: [(Text, Job)], state: State, month: PricedMonth) -> Bo
         == (state.has_job(month, name, job)
           or (state.has_job(month_before, name, job)
             and job.start.interval + job.minutes / 5 > 288 * first_day))
+    }
+  }
+}
+
+spec fn are_finished_before(entries: Set<Text>, state: State, month: PricedMonth) -> Bool {
+  first_day = time.epoch_day(month.first_day())
+  month_before = time.date_of_epoch_day(first_day - 1).year_month()
+  every entry: Text {
+    entries.has(entry) == any name: Text {
+      any job: Job {
+        state.has_job(month_before, name, job)
+          and job.start.interval + job.minutes / 5 <= 288 * first_day
+          and entry == "{month_before}/{name}"
+      }
     }
   }
 }
@@ -78,15 +100,30 @@ spec fn are_stored(readings: [Msu?], state: State, partition: Str, period: Perio
   }
 }
 
-// Where each of the month's own jobs is in `jobs`, by name. One from the month before may have the
-// same name, and is left out.
+// How the `after` of one of the month's jobs names this one. A job from the month before may have
+// the same name as one of the month's own, but not the same entry.
+pub fn Records.entry_for(self, name: Text, job: Job) -> Text {
+  claim @is_entry_for(result, name, job)
+
+  if @period.is_in_month(job.start) { name } else { "{@period.month_before}/{name}" }
+}
+
+pub spec fn Records.is_entry_for(self, entry: Text, name: Text, job: Job) -> Bool {
+  if @period.month.has(@period.position(job.start)) {
+    entry == name
+  } else {
+    entry == "{@period.month_before}/{name}"
+  }
+}
+
+// Where each job is in `jobs`, by its entry. So a plain name finds only the month's own jobs.
 pub fn Records.job_numbers(self) -> Map<Text, Size> {
-  claim every name: Text { result.get(name) == @job_number(name) }
+  claim every entry: Text { result.get(entry) == @job_number(entry) }
   claim @has_distinct_names()
 
   var numbers = Map<Text, Size>()
   for number, (name, job) in @jobs {
-    if @period.is_in_month(job.start) and numbers.put(name, number) is not none {
+    if numbers.put(@entry_for(name, job), number) is not none {
       panic("a month's jobs are stored by name")
     }
   }
@@ -94,17 +131,19 @@ pub fn Records.job_numbers(self) -> Map<Text, Size> {
   numbers
 }
 
-pub spec fn Records.job_number(self, name: Text) -> Size? {
-  @jobs.find_where(((each, job)) => each == name and @period.month.has(@period.position(job.start)))
+pub spec fn Records.job_number(self, entry: Text) -> Size? {
+  @jobs.find_where(((name, job)) => @is_entry_for(entry, name, job))
 }
 
 pub spec fn Records.has_distinct_names(self) -> Bool {
   every number, (name, job) in @jobs {
-    if @period.month.has(@period.position(job.start)) { @job_number(name) == number }
+    every entry: Text {
+      if @is_entry_for(entry, name, job) { @job_number(entry) == number }
+    }
   }
 }
 
-// The names of the jobs that this one has to wait for in the month's trials.
+// The entries for the jobs that this one has to wait for in the month's trials.
 pub spec fn Records.predecessors_of(self, job: Job) -> [Predecessor] {
   if @period.month.has(@period.position(job.start)) and job.after is some(names) {
     names

@@ -25,6 +25,7 @@ pub fn quiet_january() -> Records {
     products: [("zos", product)],
     readings: Map.of_pairs([("dev", steady), ("prod", steady)]),
     jobs: [],
+    finished: Set(),
   }
 }
 
@@ -39,7 +40,7 @@ pub fn february_after(january: Records) -> Records {
     readings[partition] = series
   }
 
-  Records { period, products: january.products, readings, jobs: [] }
+  Records { period, products: january.products, readings, jobs: [], finished: Set() }
 }
 
 // Adds a job to prod, and its use to the readings.

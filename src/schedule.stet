@@ -3,7 +3,7 @@ import ./usage { PositiveMsu }
 
 // A job's place in a `Period`. A move changes only its start, so it's the same work at either time.
 pub data Run {
-  name: Text,
+  name: Text,  // as an entry of `after` has it
   partition: Text,
   recorded_start: Size,
   planned_start: Size,

@@ -1,4 +1,4 @@
-import ./names { Name }
+import ./names { Name, Predecessor }
 import ./plan { Plan }
 import ./records { Records }
 import ./samples { add_job, at, quiet_january }
@@ -33,6 +33,19 @@ test "held_by is the predecessor that finished last, and ties go to the first na
   expect ledger_in(records, [("c", late), ("b", late)]).held_by == "b"
   expect ledger_in(records, [("ledger", early)]).held_by == "a"
   expect ledger_in(records, [], cap: 50).held_by == "a"
+}
+
+test "held_by gives a predecessor's entry as it was written, and ties go by that" {
+  for (namesake, holder) in [("b", "2026-12/b"), ("1", "1")] {
+    var records = quiet_january()
+    add_job(edit records, "ledger", "2027-01-01T01:00", 60, 1, deadline, [
+      Predecessor(namesake),
+      "2026-12/b",
+    ])
+    add_job(edit records, "b", "2026-12-31T23:00", 120, 1, deadline)
+    add_job(edit records, namesake, "2027-01-01T00:00", 60, 1, deadline)
+    expect ledger_in(records, [("ledger", "2027-01-01T00:00")]).held_by == holder
+  }
 }
 
 test "a job never starts if its predecessor finishes as the replay ends, and never counts as later" {
