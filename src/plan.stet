@@ -119,6 +119,10 @@ pub fn Plan.try_on(self, records: Records) -> Replays {
     }
   }
 
+  // Without these, proving that the plan fits takes a long search.
+  prove every (_, job) in records.jobs { has_valid_predecessors(records, job) }
+  prove every prefix, _ in @shifts { matches_a_job(records, prefix) }
+
   period = records.period
   runs = List.filled_by(records.jobs.size, number => {
     (name, job) = records.jobs[number]
