@@ -174,3 +174,93 @@ test "each month has just the readings and jobs that were sent for it" (
     }
   })
 }
+
+table EarlierStart | step: Int {
+  weeks_before     | -27 * 288
+  hour_before      | -12
+  just_before      | -1
+}
+
+table LaterStart | step: Int {
+  midnight       | 0
+  just_after     | 1
+  hour_after     | 12
+  next_day       | 300
+}
+
+// Each month has a job of each name. `needs` says which of the earlier month's the later one names.
+data Namesakes {
+  start: EarlierStart,
+  moved_to: EarlierStart,
+  length: Length,
+  later_start: LaterStart,
+  later_moved_to: LaterStart,
+  needs: [Bool; 2],
+}
+
+test "both months' trials keep to the chains between them" (turn: Turn, pairs: [Namesakes; 2]) {
+  set_time_limit(120s)
+  with_bank(bank => {
+    model = Model { turn }
+    _ = bank.submit_levels("prod", model.clock(-27 * 288), 30 * 24, [10])
+
+    deadline = 24
+    var earlier_moves = Map<Text, Text>(), later_moves = Map<Text, Text>()
+    for number, pair in pairs {
+      name = JobName.all[number].name
+      var after = List<Text>()
+      for other, is_needed in pair.needs {
+        if is_needed { after.push("{turn.earlier}/{JobName.all[other]}") }
+      }
+
+      _ = bank.add_job(
+        name,
+        model.clock(pair.start.step),
+        5 * pair.length.steps,
+        1,
+        model.clock(deadline),
+      )
+      _ = bank.add_job(
+        name,
+        model.clock(pair.later_start.step),
+        5,
+        1,
+        model.clock(600),
+        after: after,
+      )
+      earlier_moves[name] = scenes.local(model.clock(pair.moved_to.step))
+      later_moves[name] = scenes.local(model.clock(pair.later_moved_to.step))
+    }
+
+    earlier = bank.otto.put(
+      "/months/{turn.earlier}/trials/idea",
+      json.object().put("moves", earlier_moves).finish(),
+    )
+    for number, pair in pairs {
+      starts = pairs.filter(each => each.needs[number]).map(each => each.later_start.step)
+      slack = min(deadline, starts.min() else deadline) - pair.moved_to.step - pair.length.steps
+      expect earlier.int_at("jobs.{number}.slack_minutes") == 5 * slack
+    }
+
+    // The earlier month's trial has no bearing on this one.
+    later = bank.otto.put(
+      "/months/{turn.later}/trials/idea",
+      json.object().put("moves", later_moves).finish(),
+    )
+    ends = pairs.map(pair => pair.start.step + pair.length.steps)
+    ready = pairs.map(
+      pair => max(if pair.needs[0] { ends[0] } else { 0 }, if pair.needs[1] { ends[1] } else { 0 })
+    )
+    if any number, pair in pairs { ready[number] > pair.later_start.step } {
+      expect later.text_at("error") == "bad_predecessor"
+      return
+    }
+
+    running_in = ends.count(end => end > 0)
+    expect later.int_at("jobs.size") == running_in + 2
+    for number, pair in pairs {
+      expect later.text_at("jobs.{running_in + number}.start")
+        == scenes.local(model.clock(max(pair.later_moved_to.step, ready[number])))
+    }
+  })
+}
