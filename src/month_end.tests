@@ -165,3 +165,35 @@ test "a plan can't move or shift a predecessor from the month before" {
     }
   })
 }
+
+test "a report says how long its saving needs the cap to stay on" {
+  with_prod(bank => {
+    _ = bank.submit_levels("prod", "2027-01-31T16:00", 4, [150])
+    _ = bank.add_job("close", "2027-01-31T16:00", 240, 100, "2027-02-01T08:00", max_msu: 100)
+
+    capped =
+      bank.otto.put(january, `{"caps":{"prod":100},"moves":{"close":"2027-01-31T23:55:00-03:00"}}`)
+    expect capped.json_at("savings") == "4800.00" and capped.json_at("recommended") == "true"
+    expect capped.text_at("work.0.cap_until") == "2027-02-01T07:55:00-03:00"
+
+    uncapped = bank.otto.put(january, move("close", "2027-01-31T23:55"))
+    expect uncapped.json_at("savings") == "-300.00"
+    expect uncapped.json_at("work.0.cap_until") == "null"
+  })
+}
+
+test "a cap is needed until the month's end at least, and until the replay's end at most" {
+  with_prod(bank => {
+    _ = bank.submit_levels("prod", "2027-01-05T10:00", 4, [120])
+    for (cap, until) in [(120, "02-01T00:00"), (113, "02-01T00:00"), (0, "02-03T00:00")] {
+      reply = bank.otto.put(january, "\{\"caps\":\{\"prod\":{cap}}}")
+      expect reply.text_at("work.0.cap_until") == local("2027-{until}")
+    }
+
+    _ = bank.submit_levels("prod", "2027-01-05T10:00", 4, [50])
+    _ = bank.submit_levels("prod", "2027-01-31T20:00", 28, [120])
+    reply = bank.otto.put(january, `{"caps":{"prod":113}}`)
+    expect reply.json_at("savings") == "700.00" and reply.json_at("recommended") == "true"
+    expect reply.text_at("work.0.cap_until") == local("2027-02-02T00:30")
+  })
+}
