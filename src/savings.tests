@@ -1,7 +1,9 @@
 // Whether the bank would really get the savings that a report shows.
 import json
 import server/scenarios { Reply }
+import ./calendar { Time }
 import ./pricing { Brl }
+import ./samples
 import ./scenes { Bank, local, move, with_bank }
 
 with scenarios
@@ -86,13 +88,19 @@ fn clock(step: EveningStep) -> Text {
   "2027-01-31T{(step / 12).zero_pad(2)}:{(step % 12 * 5).zero_pad(2)}"
 }
 
-// What prod uses from 31 January to 2 February, if the job starts at `start`.
-fn MonthEnd.use_with(self, start: EveningStep, cap: Cap?) -> List<Int> {
+// What prod uses from 31 January to 2 February, if the job starts at `start`, and any cap
+// lasts until the step `lifted`.
+fn MonthEnd.use_with(self, start: EveningStep, cap: Cap?, lifted: Int = 3 * 288) -> List<Int> {
   var used = List<Int>(), waiting = 0
   for step in 0..3 * 288 {
     own = 50 + if @busy_start <= step < @busy_start + 48 { @busy_msu else 0 } else { 0 }
     waiting += own + if start <= step < start + @job_steps { @job_msu } else { 0 }
-    running = if cap is some(most) { min(waiting, max(most, own)) } else { waiting }
+    running = if cap is some(most) and step < lifted {
+      min(waiting, max(most, own))
+    } else {
+      waiting
+    }
+
     used.push(running)
     waiting -= running
   }
@@ -134,10 +142,19 @@ test "savings are what the estimates show once the trial has been carried out" (
         end.job_msu,
         "2027-02-03T00:00",
       )
-      savings = json.decode<Brl>(bank.otto.put(trial, idea.plan()).json_at("savings"))
+      reply = bank.otto.put(trial, idea.plan())
+      savings = json.decode<Brl>(reply.json_at("savings"))
+
+      // Operators lift the cap as soon as the report lets them, and that changes nothing.
+      used = end.use_with(idea.new_start, idea.cap)
+      if idea.cap is not none {
+        until = Time.read(reply.text_at("work.1.cap_until")) else panic("that's a time")
+        lifted = until.interval - samples.at("2027-01-31T00:00").interval
+        expect end.use_with(idea.new_start, idea.cap, lifted) == used
+      }
 
       // A rise in February counts against the trial, and a fall doesn't count for it.
-      (new_january, new_february) = bills_for(bank, end.use_with(idea.new_start, idea.cap))
+      (new_january, new_february) = bills_for(bank, used)
       expect savings == min(january - new_january, january + february - new_january - new_february)
     }
   })
