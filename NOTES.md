@@ -99,6 +99,9 @@
 - Work left at the month's end gets two more days, in whatever room the next month's readings leave
   under the cap. After that it's unfinished. The cap isn't lifted at midnight for that work, so a job
   that runs past the month's end can be reported as never finishing.
+- `cap_until` is the end of the five minutes in which a capped partition's backlog clears for the last
+  time. It's no earlier than the month's end, and is the replay's end if a backlog remains. It draws
+  no objection.
 - `next_month_cost` compares the totals of the next month's estimate, so one product's fall there
   offsets another's rise. The trial's use replaces the readings from the month's last day to two
   days after it. A fall in that total adds nothing to the savings.

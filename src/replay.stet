@@ -19,6 +19,7 @@ pub type Replay {
   pub readonly jobs: ProofOnly<Carried>,   // the jobs' share of that
   pub readonly other: ProofOnly<Carried>,  // and the rest
   pub readonly largest_backlog: Int,
+  pub readonly last_backlog: Int?,  // the last interval that ends with one
   pub readonly unfinished: Int,
 
   // The other work's, in intervals. It's none if some of that work never runs.
@@ -29,6 +30,12 @@ pub type Replay {
   claim every at in 0..@used.size { @used[at] == @other.ran[at] + @jobs.ran[at] }
   claim every at in 0..@used.size { @other.waiting[at] + @jobs.waiting[at] <= @largest_backlog }
   claim any at in 0..@used.size { @other.waiting[at] + @jobs.waiting[at] == @largest_backlog }
+  claim if @last_backlog is some(last) {
+    0 <= last < @used.size and @other.waiting[last] + @jobs.waiting[last] > 0
+  }
+  claim every at in 0..@used.size {
+    if @other.waiting[at] + @jobs.waiting[at] > 0 { @last_backlog is some(last) and at <= last }
+  }
   claim every wait: Int {
     if wait >= 0 {
       @other.runs_within(wait) == (@longest_wait is some(longest) and longest <= wait)
@@ -171,6 +178,7 @@ fn add_jobs(partition: Text, other: OtherWork, jobs: [Progress], unused: [Size])
   Replay {
     used: add_up(other.carried.ran, carried.ran),
     largest_backlog: backlogs.max() else panic("a month isn't empty"),
+    last_backlog: backlogs.find_last_where(waiting => waiting > 0),
     unfinished: other.carried.waiting[size - 1] + chains.unfinished(jobs, partition),
     longest_wait: other.carried.longest_wait(),
     jobs: proof_only(carried),
@@ -246,6 +254,10 @@ spec fn room_at(reading: Msu?, other_due: Int, cap: Int, month: Span, at: Int) -
   } else {
     max_msu
   }
+}
+
+pub spec fn Replay.backlog_after(self, at: Int) -> Int {
+  @other.waiting_after(at) + @jobs.waiting_after(at)
 }
 
 pub spec fn Replay.is_as_recorded_at(self, at: Int, reading: Msu?) -> Bool {

@@ -106,6 +106,7 @@ data QueuedPartition {
   job_units: List<Int> = [],          // the number of each one's job
   used: List<Msu> = [],
   largest_backlog: Int = 0,
+  last_backlog: Int? = none,
   longest_wait: Int = 0,
 }
 
@@ -166,6 +167,7 @@ fn QueuedPartition.run_interval(edit self, now: Int, runs: [Run], month: Span) -
   }
 
   @largest_backlog = max(@largest_backlog, @other_units.size + @job_units.size)
+  if @other_units.size + @job_units.size > 0 { @last_backlog = now }
   ran
 }
 
@@ -228,6 +230,7 @@ test "a replay agrees with queuing every unit" (
     numbers =
       List.filled_by(runs.size, number => number).filter(each => runs[each].partition == name)
     expect replayed.used == model.used and replayed.largest_backlog == model.largest_backlog
+    expect replayed.last_backlog == model.last_backlog
     expect replayed.unfinished
       == model.other_units.size + numbers.sum(each => jobs[each].units_left)
     expect replayed.longest_wait.map(wait => Int(wait))

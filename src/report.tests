@@ -79,6 +79,17 @@ test "the month's last job may finish in the next month" {
   expect reported.recommended and reported.work[1].ran_after_month == 50 * 120
 }
 
+test "cap_until is when the backlog last clears, and is none in a partition with no cap" {
+  var records = january_with_ledger("2027-01-31T16:00", "2027-02-01T06:00")
+  expect report_on(records, cap_prod(100)).work.map(work => work.cap_until)
+    == [none, some(at("2027-02-01T00:00"))]
+  expect report_on(records, cap_prod(99)).work[1].cap_until == at("2027-02-01T00:10")
+
+  // A held job comes due after the first backlog has cleared, and makes another.
+  add_job(edit records, "cards", "2027-01-31T20:00", 60, 98, "2027-02-01T06:00", ["ledger"])
+  expect report_on(records, cap_prod(99)).work[1].cap_until == at("2027-02-01T02:10")
+}
+
 test "lowering the next month's estimate adds nothing to the savings" {
   records = january_with_ledger("2027-01-31T23:00", "2027-02-01T06:00")
   reported = report_on(records, move("ledger", "2027-01-20T00:00"))

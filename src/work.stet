@@ -1,7 +1,9 @@
 // A report's account of each partition's work.
 import json { Json }
-import ./calendar { minutes_per_interval }
+import ./calendar { Time, minutes_per_interval }
 import ./outcome { Outcome }
+import ./period { Period }
+import ./replay { Replay }
 import ./usage { Msu }
 
 // Where a partition's work for the month went, in MSU-minutes. `recorded` is the sum of the next
@@ -14,6 +16,7 @@ pub data Work {
   unfinished: Int,
   largest_backlog: Int,
   longest_wait_minutes: Int?,  // of the work other than jobs. It's none if some of that never runs
+  cap_until: Time?,            // none if it has no cap
 }
 
 pub Work is Json { writes_null = true }
@@ -38,7 +41,21 @@ pub fn account_for(outcome: Outcome, partition: Text) -> Work {
     unfinished: replayed.unfinished * minutes_per_interval,
     largest_backlog: replayed.largest_backlog * minutes_per_interval,
     longest_wait_minutes: replayed.longest_wait.map(wait => wait * minutes_per_interval),
+    cap_until: if outcome.plan.caps.has(partition) {
+      cap_until(replayed, outcome.records.period)
+    } else {
+      none
+    },
   }
+}
+
+// The figures assume that the cap holds back the month's work until this time.
+fn cap_until(replayed: Replay, period: Period) -> Time {
+  last = replayed.last_backlog else return period.time_at(period.month.end)
+
+  // The backlog clears in the next interval, if the replay has one.
+  cleared = min(last + 2, replayed.used.size)
+  period.time_at(max(cleared, period.month.end))
 }
 
 pub fn has_long_wait(outcome: Outcome) -> Bool {
@@ -88,4 +105,20 @@ pub spec fn Work.describes(self, outcome: Outcome, partition: Text) -> Bool {
       some(wait) => @longest_wait_minutes is some(minutes) and minutes == 5 * wait
       none => @longest_wait_minutes is none
     }
+    and (@cap_until is not none) == outcome.plan.caps.has(partition)
+    and if @cap_until is some(until) {
+      is_cap_end(outcome.records.period.position(until), replayed, month.end)
+    }
+}
+
+// It's the first time from the month's end on when there's no backlog then or later, or else the
+// replay's end.
+spec fn is_cap_end(end: Int, replayed: Replay, month_end: Int) -> Bool {
+  month_end <= end <= replayed.used.size
+    and (end == replayed.used.size or stays_clear_from(end, replayed))
+    and (end == month_end or not stays_clear_from(end - 1, replayed))
+}
+
+spec fn stays_clear_from(time: Int, replayed: Replay) -> Bool {
+  every at in time - 1..replayed.used.size { replayed.backlog_after(at) == 0 }
 }
