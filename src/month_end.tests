@@ -197,3 +197,29 @@ test "a cap is needed until the month's end at least, and until the replay's end
     expect reply.text_at("work.0.cap_until") == local("2027-02-02T00:30")
   })
 }
+
+test "a report lists the gaps in the next month's readings, on which its cost there depends" {
+  with_prod(bank => {
+    for date in ["2027-02-01", "2027-02-02"] {
+      _ = bank.otto.delete("/partitions/prod/readings/{date}")
+    }
+
+    for day in 1..=31 { add_extract(bank, day) }
+
+    unread = shift_extracts(bank, 660)
+    expect unread.json_at("next_month_cost") == "3000.00"
+    expect unread.json_at("objections") == `["no_savings"]` and unread.json_at("gaps") == `[]`
+    expect unread.json_at("next_month_gaps")
+      == `[{"partition":"prod","missing_minutes":40320,"first_missing":"2027-02-01T00:00:00-03:00"}]`
+
+    _ = bank.submit_levels("prod", "2027-02-01T00:00", 24, [50])
+    _ = bank.submit_levels("prod", "2027-02-01T10:00", 4, [150])
+    begun = bank.otto.get("{january}/report")
+    expect begun.json_at("savings") == "3000.00" and begun.json_at("recommended") == "true"
+    expect begun.json_at("next_month_gaps")
+      == `[{"partition":"prod","missing_minutes":38880,"first_missing":"2027-02-02T00:00:00-03:00"}]`
+
+    _ = bank.submit_levels("prod", "2027-02-02T00:00", 27 * 24, [50])
+    expect bank.otto.get("{january}/report").json_at("next_month_gaps") == `[]`
+  })
+}
