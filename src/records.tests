@@ -124,6 +124,12 @@ fn Model.check_report(self, bank: Bank, month: Str) {
   expect reply.status() == if are_covered { 200 } else { 409 }
   if not are_covered { return }
 
+  // The report shows every gap in both of the estimates that its savings rest on.
+  month_after = if month == @turn.earlier { @turn.later } else { @clock(31 * 288)[..7] }
+  for (field, priced) in [("gaps", month), ("next_month_gaps", month_after)] {
+    expect reply.json_at(field) == bank.otto.get("/months/{priced}/estimate").json_at("gaps")
+  }
+
   for number, partition in PartitionName.all {
     in_month = @readings.filter_map(((each, step), msu) => {
       if each == partition and @month_of(step) == month { msu } else { none }
