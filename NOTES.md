@@ -105,6 +105,7 @@
 - `next_month_cost` compares the totals of the next month's estimate, so one product's fall there
   offsets another's rise. The trial's use replaces the readings from the month's last day to two
   days after it. A fall in that total adds nothing to the savings.
+- `next_month_gaps` is the `gaps` of the next month's estimate, and draws no objection.
 - A partition's longest wait is that of its work other than jobs, from the five minutes when it was
   due to the five minutes when it ran. It's counted oldest first over the whole replay, including the
   two days after the month, and time with no reading counts as waiting.

@@ -24,6 +24,7 @@ pub data Report is Json {
   trial: Bill,
   work: List<Work>,
   gaps: List<Gaps>,
+  next_month_gaps: List<Gaps>,
 }
 
 pub type Objection = late_jobs | unfinished_work | no_savings | missing_readings | long_wait
@@ -129,6 +130,7 @@ pub fn report(records: Records, next: Records, plan: Plan) -> Report {
   }
 
   claim if succeeds { billing.lists_gaps(result.gaps, records) }
+  claim if succeeds { billing.lists_gaps(result.next_month_gaps, next) }
 
   outcome = Outcome(records, plan)
   replays = outcome.replays
@@ -184,5 +186,6 @@ pub fn report(records: Records, next: Records, plan: Plan) -> Report {
     trial,
     work: replays.map((partition, _) => account_for(outcome, partition)),
     gaps: billing.gaps(records),
+    next_month_gaps: billing.gaps(next),
   }
 }

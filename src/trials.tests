@@ -35,9 +35,13 @@ test "a trial is reported, survives a crash and leaves the estimate alone" {
 test "each month keeps its own trials, with all of their caps, moves, shifts and limits" {
   with_bank(bank => {
     _ = bank.add_product("cics", ["prod"])
-    var sent = List<(Text, Text, Text)>()
-    for number, month in ["2026-12", "2027-01", "2027-02"] {
+    months = ["2026-12", "2027-01", "2027-02"]
+    for month in months {
       _ = bank.submit_levels("prod", "{month}-05T18:00", 4, [50, 150, 50, 50])
+    }
+
+    var sent = List<(Text, Text, Text)>()
+    for number, month in months {
       _ = bank.add_job("ledger", "{month}-05T22:00", 240, 100, "{month}-06T06:00")
       plan = json
         .object()
