@@ -17,7 +17,14 @@ data Job is Json {
   max_msu: Int? = none,
 }
 
-data JobTimes is Json { job: Text, start: Text?, finish: Text?, held_by: Text? }
+data JobTimes is Json {
+  job: Text,
+  start: Text?,
+  finish: Text?,
+  slack_minutes: Int?,
+  held_by: Text?,
+}
+
 data Report is Json { jobs: List<JobTimes> }
 
 fn midnight(date: Str) -> Moment {
@@ -100,6 +107,32 @@ fn check_wide_chain(otto: web.Client) {
   if waiting.finish != "2027-03-28T17:25:00-03:00" { panic("the wide chain waits wrongly") }
 }
 
+// Each of April's 10,000 jobs names 20 of the wide chain's. One of those is its last, which now
+// runs five minutes into April.
+fn check_chains_across_months(otto: web.Client) {
+  (april, deadline) = (midnight("2027-04-01"), midnight("2027-05-01"))
+  close = Job { start: april - 5m, minutes: 10, msu: 1, deadline, after: [] }
+  _ = send(otto, "PUT", "/months/2027-03/jobs/j9999", json.encode(close))
+
+  jobs = List.filled_by(10_000, number => {
+    named = List.filled_by(19, each => (number + each) % 9_999) + [9_999]
+    Job {
+      ..close,
+      start: april + 5m,
+      minutes: 1440,
+      after: named.map(each => "2027-03/{job_name(each)}"),
+    }
+  })
+
+  add_month(otto, "2027-04", List.filled(33 * 288, 10_000), jobs)
+  if try_plan(otto, "2027-03", `{}`).slack_minutes != 0 { panic("March ignores April's jobs") }
+
+  held = try_plan(otto, "2027-04", `{"shifts":{"j":-5}}`)
+  if held.start != "2027-04-01T00:05:00-03:00" or held.held_by != "2027-03/j9999" {
+    panic("April's jobs are held wrongly")
+  }
+}
+
 fn main() {
   url = settings.url("URL") else panic("URL isn't set")
   var server = start()
@@ -111,5 +144,6 @@ fn main() {
   otto = add_member(url, "otto", "operator")
   check_long_chain(otto)
   check_wide_chain(otto)
+  check_chains_across_months(otto)
   _ = exec.stop(server, :term, 10s)
 }
