@@ -1,11 +1,5 @@
 # Notes
 
-## Open question
-- What should a shift do to a job that it would start before its `not_before`? The ticket for shifts
-  exempts only jobs that would leave the month or land on a missing reading, and says that "the others
-  are shifted", which would break rule 13. For now such a job keeps its recorded start too, and is
-  listed in `not_shifted`. It could instead start at its `not_before`, or have the trial refused.
-
 ## Rules that must always hold
 1. A product is charged for the highest four-hour average of what its partitions used together, at
    the same moments. Peaks at different times are never added up.
@@ -73,9 +67,10 @@
 - A shift's prefix matches the jobs stored under the month whose names begin with it, afresh for each
   report. It never matches one that runs in from the month before. A job takes its move if it has one,
   and otherwise the shift of its longest prefix, even if that's 0.
-- A shift is applied just where a move to the same time would be accepted. Otherwise the job keeps its
-  recorded start, with no try at a shorter prefix, and is in `not_shifted`. A job that's shifted and
-  then held by a predecessor isn't in that list.
+- A shift is applied just where a move to the same time would be accepted. Otherwise, as when it would
+  start the job before its `not_before`, the job keeps its recorded start, with no try at a shorter
+  prefix, and is in `not_shifted`. A job that's shifted and then held by a predecessor isn't in that
+  list.
 - A prefix that matches no job gets 409 `unknown_job`, after any fault in the moves. So does a stored
   trial's report once the last such job is deleted. A prefix still matches a job that takes a move or
   a longer prefix.
@@ -112,6 +107,7 @@
 - `long_wait` applies if some of that work never runs, or if any partition's longest wait is above
   its limit. A trial's limit is a multiple of 5 from 0 to 44,640 minutes, or 15 if it gives none.
   Limits never change the replay.
+- A trial takes the other months to have run as recorded, whatever trials they have.
 - A trial stores only its plan. Its report always uses the current prices, readings and jobs, and is
   refused if the plan no longer fits them. A request that repeats an `idempotency-key` doesn't store
   the plan again, and still gets a current report on it.

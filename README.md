@@ -81,6 +81,8 @@ call $otto GET /months/2027-01/trials/cap-100/report
 The cap of 100 is no longer recommended. The ledger finishes at 05:50, so `jobs` shows the statements
 held by `ledger-05`, and running from 05:50 to 06:50 with a slack of −50 minutes.
 
+A job can also wait for one from the month before, as in `"after":["2027-01/ledger-31"]`.
+
 ## Routes
 
 Anyone who is signed in may read everything but the accounts. Each role changes only its own things.
@@ -108,14 +110,27 @@ flatten a peak. It can also be less than a short job's rate, and then the month'
 
 | A job's optional field | Meaning |
 |-|-|
-| `after` | Up to 20 predecessors, which are stored under the same month, in any partition. In a trial the job is held until they've all finished. While one doesn't exist, or as recorded ends after the job starts, the month's trials and reports get 409 `bad_predecessor` |
+| `after` | Up to 20 predecessors, in any partition. A plain name is a job of the same month, and `MONTH/NAME` is one of the month before. Any other month gets 400. In a trial the job is held until they've all finished. While one doesn't exist, or as recorded ends after the job starts, the month's trials and reports get 409 `bad_predecessor` |
 | `not_before` | When its input is ready, which is no later than its `start`. A move to before then gets 409 `moved_too_early` |
 | `max_msu` | The fastest that it can run, from its `msu` to 100,000. Without it, a delayed job catches up as fast as there's room |
 
-**Chains stop at the month's end.** A job can't wait for one from the month before, and a job that
-runs in from that month starts as recorded, with only its `max_msu` applied. So a trial doesn't see
-what a delay does to the next month's jobs. Give the month's last jobs deadlines that leave time for
-their successors.
+**Chains can cross the month's end.** Say that February's `load-01` names `2027-01/extract-31`.
+- January's trials don't replay the load. They give the extract the earliest of its own deadline and
+  the recorded starts of February's jobs that name it. The verdict, `late_jobs` and `slack_minutes` all
+  use that, and the stored job is unchanged. An entry that names no job has no effect on January.
+- In February's trials the extract keeps its own deadline. If it runs into February, it starts as
+  recorded, with only its `max_msu` applied, and holds the load until the replay finishes it.
+  Otherwise it finished as recorded, and isn't in `jobs`.
+
+**Each trial assumes that the other months ran as recorded.** So two months' recommended trials can
+together make a job late. After carrying out a trial, store what really ran, both readings and jobs,
+before you trust the next month's report.
+
+**The figures assume that a cap holds back this month's work until `cap_until`,** which can be in the
+next month. Lifting it sooner can lose the whole saving.
+
+**When you add a partition, store readings of 0 for the days before it existed.** Otherwise those days
+count as gaps, and trials can get `missing_readings` for them.
 
 `shifts` has up to 100 prefixes, each written like a name, with minutes that are a multiple of 5 from
 −1,440 to 1,440. Those are added to the recorded start of every job stored under the month whose name
@@ -134,9 +149,10 @@ and a partition without one gets 15. A longer wait draws the objection `long_wai
 | `recorded`, `trial` | This month's bills: each product's peak, when that was, and its charge |
 | `late_jobs` | Each job that misses its deadline, with its planned `start`. `finish` is null if it never finishes |
 | `not_shifted` | The sorted names of the jobs that their shift would start outside the month or before their `not_before`, or put onto a missing reading. Their planned start is the recorded one. They draw no objection |
-| `jobs` | Every job, in the same order: those from the month before, and then the month's, by name. `start` and `finish` are null if they never happen. `slack_minutes` is the deadline less the finish, or null. `held_by` is the predecessor that finished last if the job started later than planned or never, and otherwise null |
-| `work` | For each partition, in MSU-minutes: `recorded` = `ran_in_month` + `ran_after_month` + `unfinished`, and the `largest_backlog`. A held job's work isn't backlog before it's due, and is `unfinished` if it never runs. `ran_after_month` is negative if less ran after the month than was recorded there. `longest_wait_minutes` is the longest that any work other than jobs waited, or null if some never runs |
+| `jobs` | Every job, in the same order: those from the month before, and then the month's, by name. `start` and `finish` are null if they never happen. `slack_minutes` is the deadline less the finish, or null. `held_by` is the predecessor that finished last, as `after` has it, if the job started later than planned or never, and otherwise null |
+| `work` | For each partition, in MSU-minutes: `recorded` = `ran_in_month` + `ran_after_month` + `unfinished`, and the `largest_backlog`. A held job's work isn't backlog before it's due, and is `unfinished` if it never runs. `ran_after_month` is negative if less ran after the month than was recorded there. `longest_wait_minutes` is the longest that any work other than jobs waited, or null if some never runs. `cap_until` is null with no cap. Otherwise it's the end of the five minutes in which the backlog clears for the last time, or the month's end if that's later. If a backlog remains when the replay ends, it's that time |
 | `gaps` | Partitions with missing readings. A gap draws the objection `missing_readings` only if the trial adds use at that time, in a partition that shares a product. Other gaps can still hide a peak |
+| `next_month_gaps` | The `gaps` of the next month's estimate. They draw no objection. While there are any, `next_month_cost` may be too high or too low |
 
 ## What's proved, and what's tested
 
@@ -148,8 +164,9 @@ after it. *Other work* is the part of a partition's readings that isn't its jobs
 to all the rules below:
 - Bills and savings are from the readings stored so far. A missing reading counts as no use, so the
   real bills can differ.
-- A trial sees only the month's jobs, and those that run in from the month before. The next month's
-  jobs count as other work, so their deadlines aren't checked.
+- A trial replays only the month's jobs, and those that run in from the month before. The next
+  month's jobs count as other work, so their own deadlines aren't checked. A job that runs in has
+  already started, so its predecessors aren't looked at.
 - Which job goes first when there isn't room for all is only tested. That decides when each one
   finishes, and so can decide which are late.
 
@@ -157,7 +174,7 @@ Proved of loading a month (src/records.stet):
 - It has every stored product, and each partition's stored reading for every five minutes from the
   day before the month to two days after it.
 - It has every job that's stored under the month, or under the month before and ran past its end,
-  and no other.
+  and no other. It also knows just which other jobs the month before has.
 
 Proved of a bill (src/billing.stet):
 - A product's peak is the month's highest four-hour average of its partitions' use added together at
@@ -174,8 +191,8 @@ Proved of a trial's replay (src/plan.stet):
   planned start and the same work. That the two reports then agree is only tested.
 - A job starts at its planned start or when its last predecessor finishes, whichever is later. Its
   work comes due from then, at its recorded rate, for its recorded length.
-- None of a job's work runs before all its predecessors have finished, or before its `not_before`,
-  or faster than its `max_msu`.
+- None of a job's work runs before all its predecessors have finished, in whichever month they're
+  stored, or before its `not_before`, or faster than its `max_msu`.
 - Other work is due when it was recorded. No work of either kind runs before it's due.
 - The work that runs and the work that's unfinished add up to exactly what was recorded, even if a
   job is held or never starts.
@@ -190,10 +207,13 @@ Proved of a trial's report (src/report.stet):
   partition that shares a product has no reading, keeps no other work waiting longer than its
   partition's limit, and has every job done by its deadline. A job is done once all its own work has
   run.
+- A job's deadline there is the earliest of its own and the recorded starts of the next month's jobs
+  that name it, or its own if it's from the month before. So a trial is never recommended if a job
+  finishes after one of those starts.
 - `late_jobs` lists just the jobs that aren't done in time, each with its finish.
   `objections` has just the reasons that apply.
 - `jobs` has every job's start, finish and slack from the replay. `held_by` is given just if the job
-  didn't start as planned, and is the predecessor that finished last, or the first name in a tie.
+  didn't start as planned, and is the predecessor that finished last, or the first entry in a tie.
 - `not_shifted` is sorted, and names just the jobs whose shift was skipped. A shifted job that a
   predecessor then holds isn't listed.
 - `savings` is the bill for the recorded use, less the bill for the replayed use, less
@@ -204,8 +224,10 @@ Proved of a trial's report (src/report.stet):
 - `work` has each partition's figures from its readings and its replay, and they add up.
   `longest_wait_minutes` is the longest that any of its other work waited, if the oldest runs first,
   even after the month's end. It's null just if some never ran.
+- `cap_until` is given just if the partition has a cap. It's the first time, from the month's end on,
+  when the partition has no backlog then or later, or else the replay's end.
 - `gaps` names just the partitions that lack a reading in the month, or in the 3 h 55 min before it.
-  It says nothing of the next month's readings, on which `next_month_cost` depends.
+  `next_month_gaps` does the same for the next month.
 - A well-formed plan gets no report just if:
   - it names an unknown partition or job, or has a prefix that matches none of the month's own jobs;
   - it moves a job out of the month, to before its `not_before` or onto a missing reading;
@@ -227,7 +249,10 @@ Only tested:
 - That a route loads the month and the plan that were asked for, and for a report the month after,
   and sends the bill or the report that was worked out. Also that valid changes are accepted, and
   which error a refusal gives.
-- That `savings` agrees with both months' estimates once the trial's use is stored as readings.
+- That `savings` agrees with both months' estimates once the trial's use is stored as readings,
+  and that lifting a cap at `cap_until` leaves that use the same.
+- That `after` can name only the month before, and that jobs which name no month get the figures and
+  verdicts that they did before.
 - Which job's work goes first when there isn't room for all of it: the oldest, and then by recorded
   start and name.
 - That jobs with none of the optional fields give the same bills and `work` as before those existed.
@@ -235,13 +260,13 @@ Only tested:
   without shifts give the figures and verdicts that they did before.
 - The order of `objections`, and that a limit on waiting changes only the verdict.
 - That each report that's sent is from the current records, even when a request is repeated.
-- The minutes and times in `gaps`.
+- The minutes and times in `gaps`, and that `next_month_gaps` is exactly the next estimate's.
 - Signing in and finding a caller's role, that strangers see nothing, simultaneous requests, and
   surviving crashes and disk faults.
 - Who can remove an administrator, that one always remains, and that a removed one stays out. All
   that's proved is that the rank worked out for a new one is above every member's.
-- The largest month that the quotas allow, a chain of 8,000 jobs, and 9,980 jobs with 20 predecessors
-  each, on the built program.
+- The largest month that the quotas allow, a chain of 8,000 jobs, 9,980 jobs with 20 predecessors
+  each, and 10,000 that each name 20 of the month before, on the built program.
 
 A replay is also tested against a model that queues every unit, with chains across two partitions,
 missing readings and time on both sides of the month.
