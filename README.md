@@ -12,7 +12,7 @@ jobs would then finish late. [NOTES.md](NOTES.md) has the choices that affect it
 It listens on `HOST` and `PORT` (127.0.0.1:8080), and keeps its data in the folder `DATA` (data).
 `ADMIN_NAME` and `ADMIN_PASSWORD` are only needed the first time. The data is held in memory, and a
 full quota of readings takes about 400 MB. A report on 100 partitions needs about 100 MB more,
-or up to 200 MB if every job has 20 predecessors with long names.
+or about 200 MB if every job has 20 predecessors with long names.
 
 To replace an administrator:
 1. Restart with a new `ADMIN_NAME` and `ADMIN_PASSWORD`. No account may have that name, and the
@@ -251,8 +251,8 @@ Only tested:
   which error a refusal gives.
 - That `savings` agrees with both months' estimates once the trial's use is stored as readings,
   and that lifting a cap at `cap_until` leaves that use the same.
-- That `after` can name only the month before, and that jobs which name no month get the figures and
-  verdicts that they did before.
+- How a month is written in `after`, and that only the month before is accepted. Also that where no
+  `after` names a month, the figures and verdicts are what they were before one could.
 - Which job's work goes first when there isn't room for all of it: the oldest, and then by recorded
   start and name.
 - That jobs with none of the optional fields give the same bills and `work` as before those existed.
@@ -272,4 +272,4 @@ A replay is also tested against a model that queues every unit, with chains acro
 missing readings and time on both sides of the month.
 
 Checked on every change to the stored data, and not proved: the quotas. Checked for every report:
-that the month's jobs have different names.
+that no two of its jobs have the same name and month.
