@@ -119,10 +119,6 @@ pub fn Plan.try_on(self, records: Records) -> Replays {
     }
   }
 
-  // Without these, proving that the plan fits takes a long search.
-  prove every (_, job) in records.jobs { has_valid_predecessors(records, job) }
-  prove every prefix, _ in @shifts { matches_a_job(records, prefix) }
-
   period = records.period
   runs = List.filled_by(records.jobs.size, number => {
     (name, job) = records.jobs[number]
@@ -140,6 +136,13 @@ pub fn Plan.try_on(self, records: Records) -> Replays {
   ) catch JobsExceedReading(e) {
     fail Misfit.jobs_exceed_reading(e.partition, period.time_at(e.position))
   }
+
+  // The plan fits. Proving that without these takes a long search.
+  prove every (_, job) in records.jobs { has_valid_predecessors(records, job) }
+  prove every prefix, _ in @shifts { matches_a_job(records, prefix) }
+  prove @has_valid_moves(records)
+  prove every partition, readings in records.readings { covers_jobs(readings, records, partition) }
+  prove @fits(records)
 
   prove @is_followed_by(replays.jobs, records)
 

@@ -167,6 +167,9 @@ pub fn report(records: Records, next: Records, plan: Plan) -> Report {
 
   proof nothing_runs_in_gaps(outcome)
 
+  // Without this, proving the verdict takes a long search.
+  prove keeps_wait_limits(outcome) == keeps_wait_limits(tried)
+
   var objections = List<Objection>()
   if not late_jobs.is_empty() { objections.push(:late_jobs) }
   if replays.any((_, replayed) => replayed.unfinished != 0) { objections.push(:unfinished_work) }
