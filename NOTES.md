@@ -5,28 +5,23 @@
    the same moments. Peaks at different times are never added up.
 2. Each MSU of a peak is charged once, at its tier's price, and a lower peak never costs more.
 3. A trial never destroys or invents work. Every unit runs or is reported as unfinished, even if its
-   job is held or never starts, and none runs before it's due.
-4. A capped partition never uses more than its cap during the month.
-5. A trial that misses a deadline, or leaves work unfinished, is never recommended.
-6. Only contract staff change prices and partitions, and only operators change readings, jobs and
-   trials. Strangers see nothing.
-7. What the service has acknowledged is still there after a crash.
-8. A trial leaves the day before the month as recorded, and any partition that it doesn't touch. It
+   job is held or never starts.
+4. In a trial, no work runs before it's due. None of a job's work runs before all its predecessors have
+   finished, in whichever month they're stored, or before its `not_before`, or faster than its `max_msu`.
+5. A capped partition never uses more than its cap during the month.
+6. A trial leaves the day before the month as recorded, and any partition that it doesn't touch. It
    touches one if it caps it, or moves, shifts or holds one of its jobs.
-9. A trial is recommended exactly when none of the five objections applies: `late_jobs`,
+7. Shifting a job gives the same figures as moving it to the same time.
+8. A trial is recommended exactly when none of the five objections applies: `late_jobs`,
    `unfinished_work`, `no_savings`, `missing_readings` and `long_wait`. They're listed in that order.
-10. Every partition that a product, a reading or a job names exists.
+   So it's never recommended if it leaves work unfinished, or if a job finishes after its own deadline
+   or after the recorded start of a next-month job that names it.
+9. Savings never include money that the trial adds to next month's estimate.
+10. Only contract staff change prices and partitions, and only operators change readings, jobs and
+    trials. Strangers see nothing.
 11. Only an administrator can remove an administrator, and one always remains.
-12. Savings never include money that the trial adds to next month's estimate.
-13. In a trial, none of a job's work runs before all its predecessors have finished, in whichever month
-    they're stored, or before its `not_before`, or faster than its `max_msu`.
-14. Where no job has `after`, `not_before` or `max_msu`, every bill and `work` figure is what it was
-    before jobs had those fields.
-15. Shifting a job gives the same figures as moving it to the same time.
-16. A trial without shifts has the figures and the verdict that it had before there were shifts.
-17. A trial is never recommended if a job finishes after the recorded start of a next-month job that
-    names it.
-18. Where no `after` names a month, every figure and verdict is what it was before one could.
+12. Every partition that a product, a reading or a job names exists.
+13. What the service has acknowledged is still there after a crash.
 
 ## Other rules
 - A month is a calendar month in Brasília time (UTC−03:00), and every reply gives its times in that.
