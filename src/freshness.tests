@@ -2,11 +2,9 @@
 // date, however it's asked for and whatever has been asked before.
 import json
 import server/scenarios { Reply }
-import ./scenes { Bank, local, with_bank }
+import ./scenes { Bank, local, trial, with_bank }
 
 with scenarios
-
-const trial = "/months/2027-01/trials/night-cap"
 
 // With so few choices, a request is often a repeat, and a change often decides the verdict.
 table Cap | msu: Int {

@@ -1,11 +1,9 @@
 // Trials whose effects reach from January into February.
-import json
 import server/scenarios { Reply, kill, start }
-import ./scenes { Bank, local, move, timetable, with_bank }
+import ./scenes { Bank, expect_bad_predecessor, local, move, timetable, trial, with_bank }
 
 with scenarios
 
-const january = "/months/2027-01/trials/idea"
 const february = "/months/2027-02/trials/idea"
 
 // prod is the only partition, and reads 50.
@@ -17,18 +15,9 @@ fn with_prod(scene: fn(Bank)) {
   })
 }
 
-// An extract uses 60 from 11:00 to 13:00, while the other work is 150 from 10:00 to 14:00. Its
-// deadline is 08:00 the next morning.
-fn add_extract(bank: Bank, day: Int) {
-  date = "2027-01-{day.zero_pad(2)}"
-  next_date = if day == 31 { "2027-02-01" } else { "2027-01-{(day + 1).zero_pad(2)}" }
-  _ = bank.submit_levels("prod", "{date}T10:00", 1, [150, 210, 210, 150])
-  _ = bank.add_job("extract-{day.zero_pad(2)}", "{date}T11:00", 120, 60, "{next_date}T08:00")
-}
-
 // February has its own peak, and a load in its first hour.
 fn set_up_last_extract(bank: Bank) {
-  add_extract(bank, 31)
+  bank.add_extract(31, :next_morning)
   _ = bank.submit_levels("prod", "2027-02-02T10:00", 4, [150])
   _ = bank.submit_levels("prod", "2027-02-01T00:00", 1, [60])
 }
@@ -37,27 +26,15 @@ fn add_load(bank: Bank, entry: Str) -> Reply {
   bank.add_job("load-01", "2027-02-01T00:00", 60, 10, "2027-02-01T01:00", after: [entry])
 }
 
-fn shift_extracts(bank: Bank, minutes: Int) -> Reply {
-  bank.otto.put(
-    january,
-    json.object().object("shifts", json.object().put("extract-", minutes)).finish(),
-  )
-}
-
-fn expect_bad_predecessor(reply: Reply, entry: Str) {
-  expect reply.status() == 409 and reply.text_at("error") == "bad_predecessor"
-  expect reply.text_at("field") == "jobs.load-01.after.{entry}"
-}
-
 test "a job is late if it finishes after the start of next month's job that needs it" {
   with_prod(bank => {
     set_up_last_extract(bank)
     expect add_load(bank, "2027-01/extract-31").status() == 204
 
-    just_in_time = shift_extracts(bank, 660)
+    just_in_time = bank.try_shifts([("extract-", 660)])
     expect just_in_time.json_at("recommended") == "true"
 
-    late = shift_extracts(bank, 750)
+    late = bank.try_shifts([("extract-", 750)])
     expect late.json_at("savings") == "3000.00" and late.json_at("objections") == `["late_jobs"]`
     expect late.text_at("late_jobs.0.job") == "extract-31"
     expect late.text_at("late_jobs.0.deadline") == local("2027-02-01T00:00")
@@ -68,8 +45,8 @@ test "a job is late if it finishes after the start of next month's job that need
 
     kill()
     start([])
-    expect bank.otto.get("{january}/report").body == late.body
-    expect shift_extracts(bank, 660).body == just_in_time.body
+    expect bank.otto.get("{trial}/report").body == late.body
+    expect bank.try_shifts([("extract-", 660)]).body == just_in_time.body
     expect bank.otto.get("/months/2027-01/jobs").text_at("jobs.extract-31.deadline")
       == local("2027-02-01T08:00")
     expect bank.otto.get("/months/2027-02/jobs").json_at("jobs.load-01.after")
@@ -80,7 +57,7 @@ test "a job is late if it finishes after the start of next month's job that need
 test "an entry that names no job of the month before has no effect on that month" {
   with_prod(bank => {
     set_up_last_extract(bank)
-    alone = shift_extracts(bank, 750)
+    alone = bank.try_shifts([("extract-", 750)])
     expect alone.json_at("recommended") == "true"
 
     for entry in ["2026-12/extract-31", "2027-02/extract-31", "2027-01/"] {
@@ -91,9 +68,9 @@ test "an entry that names no job of the month before has no effect on that month
 
     for entry in ["2027-01/nothing", "extract-31"] {
       expect add_load(bank, entry).status() == 204
-      expect shift_extracts(bank, 750).body == alone.body
+      expect bank.try_shifts([("extract-", 750)]).body == alone.body
 
-      expect_bad_predecessor(bank.otto.put(february, `{}`), entry)
+      expect_bad_predecessor(bank.otto.put(february, `{}`), "load-01", entry)
     }
   })
 }
@@ -102,7 +79,7 @@ test "a predecessor that ended in the month before holds nothing, and isn't list
   with_prod(bank => {
     set_up_last_extract(bank)
     _ = add_load(bank, "2027-01/extract-31")
-    _ = shift_extracts(bank, 750)
+    _ = bank.try_shifts([("extract-", 750)])
     reply = bank.otto.put(february, `{}`)
     expect timetable(reply) == ["load-01: 01T00:00 to 01T01:00, slack 0"]
 
@@ -117,10 +94,10 @@ test "a predecessor that ended in the month before holds nothing, and isn't list
     }
 
     _ = bank.add_job("extract-31", "2027-01-31T22:05", 120, 1, "2027-02-01T08:00")
-    expect_bad_predecessor(bank.otto.get("{february}/report"), "2027-01/extract-31")
+    expect_bad_predecessor(bank.otto.get("{february}/report"), "load-01", "2027-01/extract-31")
 
     _ = bank.otto.delete("/months/2027-01/jobs/extract-31")
-    expect_bad_predecessor(bank.otto.get("{february}/report"), "2027-01/extract-31")
+    expect_bad_predecessor(bank.otto.get("{february}/report"), "load-01", "2027-01/extract-31")
   })
 }
 
@@ -172,11 +149,11 @@ test "a report says how long its saving needs the cap to stay on" {
     _ = bank.add_job("close", "2027-01-31T16:00", 240, 100, "2027-02-01T08:00", max_msu: 100)
 
     capped =
-      bank.otto.put(january, `{"caps":{"prod":100},"moves":{"close":"2027-01-31T23:55:00-03:00"}}`)
+      bank.otto.put(trial, `{"caps":{"prod":100},"moves":{"close":"2027-01-31T23:55:00-03:00"}}`)
     expect capped.json_at("savings") == "4800.00" and capped.json_at("recommended") == "true"
     expect capped.text_at("work.0.cap_until") == "2027-02-01T07:55:00-03:00"
 
-    uncapped = bank.otto.put(january, move("close", "2027-01-31T23:55"))
+    uncapped = bank.otto.put(trial, move("close", "2027-01-31T23:55"))
     expect uncapped.json_at("savings") == "-300.00"
     expect uncapped.json_at("work.0.cap_until") == "null"
   })
@@ -186,13 +163,13 @@ test "a cap is needed until the month's end at least, and until the replay's end
   with_prod(bank => {
     _ = bank.submit_levels("prod", "2027-01-05T10:00", 4, [120])
     for (cap, until) in [(120, "02-01T00:00"), (113, "02-01T00:00"), (0, "02-03T00:00")] {
-      reply = bank.otto.put(january, "\{\"caps\":\{\"prod\":{cap}}}")
+      reply = bank.try_cap(cap)
       expect reply.text_at("work.0.cap_until") == local("2027-{until}")
     }
 
     _ = bank.submit_levels("prod", "2027-01-05T10:00", 4, [50])
     _ = bank.submit_levels("prod", "2027-01-31T20:00", 28, [120])
-    reply = bank.otto.put(january, `{"caps":{"prod":113}}`)
+    reply = bank.try_cap(113)
     expect reply.json_at("savings") == "700.00" and reply.json_at("recommended") == "true"
     expect reply.text_at("work.0.cap_until") == local("2027-02-02T00:30")
   })
@@ -204,9 +181,9 @@ test "a report lists the gaps in the next month's readings, on which its cost th
       _ = bank.otto.delete("/partitions/prod/readings/{date}")
     }
 
-    for day in 1..=31 { add_extract(bank, day) }
+    for day in 1..=31 { bank.add_extract(day, :next_morning) }
 
-    unread = shift_extracts(bank, 660)
+    unread = bank.try_shifts([("extract-", 660)])
     expect unread.json_at("next_month_cost") == "3000.00"
     expect unread.json_at("objections") == `["no_savings"]` and unread.json_at("gaps") == `[]`
     expect unread.json_at("next_month_gaps")
@@ -214,12 +191,12 @@ test "a report lists the gaps in the next month's readings, on which its cost th
 
     _ = bank.submit_levels("prod", "2027-02-01T00:00", 24, [50])
     _ = bank.submit_levels("prod", "2027-02-01T10:00", 4, [150])
-    begun = bank.otto.get("{january}/report")
+    begun = bank.otto.get("{trial}/report")
     expect begun.json_at("savings") == "3000.00" and begun.json_at("recommended") == "true"
     expect begun.json_at("next_month_gaps")
       == `[{"partition":"prod","missing_minutes":38880,"first_missing":"2027-02-02T00:00:00-03:00"}]`
 
     _ = bank.submit_levels("prod", "2027-02-02T00:00", 27 * 24, [50])
-    expect bank.otto.get("{january}/report").json_at("next_month_gaps") == `[]`
+    expect bank.otto.get("{trial}/report").json_at("next_month_gaps") == `[]`
   })
 }

@@ -1,11 +1,11 @@
 // Trials of jobs that wait for each other. The night is 5 to 6 January.
-import json
-import server/scenarios { Reply, kill, start }
-import ./scenes { Bank, local, move, timetable, with_bank }
+import server/scenarios { kill, start }
+import ./scenes {
+  Bank, expect_bad_predecessor, expect_conflict, local, move, timetable, trial, with_bank,
+}
 
 with scenarios
 
-const trial = "/months/2027-01/trials/idea"
 const morning = "2027-01-06T06:00"
 
 // post uses 100 from 20:00 to 22:00, and then the ledger does until midnight.
@@ -14,16 +14,6 @@ fn set_up_chain(bank: Bank) {
   _ = bank.submit_levels("prod", "2027-01-05T20:00", 4, [150])
   _ = bank.add_job("post", "2027-01-05T20:00", 120, 100, morning)
   _ = bank.add_job("ledger", "2027-01-05T22:00", 120, 100, morning, after: ["post"])
-}
-
-fn try_cap(bank: Bank, msu: Int) -> Reply {
-  bank.otto.put(trial, json.object().object("caps", json.object().put("prod", msu)).finish())
-}
-
-fn expect_bad_predecessor(reply: Reply, job: Str, predecessor: Str) {
-  expect reply.status() == 409 and reply.text_at("error") == "bad_predecessor"
-  expect reply.text_at("field") == "jobs.{job}.after.{predecessor}"
-  expect reply.text_at("message").contains(job) and reply.text_at("message").contains(predecessor)
 }
 
 test "a month has no reports while a predecessor is missing or ends too late" {
@@ -73,8 +63,8 @@ test "a job can't be moved to before its input is ready" {
     _ = bank.add_job("post", "2027-01-05T20:00", 120, 100, morning, not_before: "2027-01-05T19:00")
 
     too_early = bank.otto.put(trial, move("post", "2027-01-05T18:55"))
-    expect too_early.status() == 409 and too_early.text_at("error") == "moved_too_early"
-    expect too_early.text_at("field") == "moves.post" and bank.otto.get(trial).status() == 404
+    expect_conflict(too_early, "moved_too_early", "moves.post")
+    expect bank.otto.get(trial).status() == 404
 
     ready = bank.otto.put(trial, move("post", "2027-01-05T19:00"))
     expect ready.json_at("savings") == "2500.00" and ready.json_at("recommended") == "true"
@@ -89,7 +79,7 @@ test "a delayed job catches up no faster than its max_msu" {
     _ = bank.submit_levels("prod", "2027-01-05T22:00", 4, [200])
     (start, deadline) = ("2027-01-05T22:00", "2027-01-06T02:30")
     _ = bank.add_job("serial", start, 240, 10, deadline)
-    fast = try_cap(bank, 190)
+    fast = bank.try_cap(190)
     expect fast.json_at("recommended") == "true"
     expect timetable(fast) == ["serial: 05T22:00 to 06T02:20, slack 10"]
 
@@ -140,7 +130,7 @@ test "a cap holds a successor in another partition, even for good" {
     _ = bank.add_job("post", "2027-01-05T20:00", 120, 100, morning)
     _ = bank.add_job("ledger", "2027-01-05T22:00", 120, 100, morning, "dw", after: ["post"])
 
-    delayed = try_cap(bank, 100)
+    delayed = bank.try_cap(100)
     expect delayed.json_at("recorded.total") == "20000.00"
     expect delayed.json_at("savings") == "2500.00" and delayed.json_at("recommended") == "true"
     expect delayed.text_at("work.0.partition") == "dw"
@@ -150,7 +140,7 @@ test "a cap holds a successor in another partition, even for good" {
       "post: 05T20:00 to 06T00:00, slack 360",
     ]
 
-    stuck = try_cap(bank, 50)
+    stuck = bank.try_cap(50)
     expect stuck.json_at("jobs.0")
       == `{"job":"ledger","partition":"dw","start":null,"finish":null,"slack_minutes":null,"held_by":"post"}`
     expect timetable(stuck)[1] == "post: 05T20:00 to never"
@@ -165,12 +155,12 @@ test "jobs that are due together take turns, and room that one can't use goes to
     start = "2027-01-05T22:00"
     _ = bank.submit_levels("prod", start, 1, [110])
     for name in ["b", "a"] { _ = bank.add_job(name, start, 60, 30, morning) }
-    expect timetable(try_cap(bank, 70))
+    expect timetable(bank.try_cap(70))
       == ["a: 05T22:00 to 06T00:55, slack 305", "b: 05T22:00 to 06T01:00, slack 300"]
 
     _ = bank.submit_levels("prod", start, 1, [210])
     _ = bank.add_job("a", start, 60, 30, morning, max_msu: 30)
-    expect timetable(try_cap(bank, 150))
+    expect timetable(bank.try_cap(150))
       == ["a: 05T22:00 to 06T00:00, slack 360", "b: 05T22:00 to 05T23:30, slack 390"]
   })
 }
@@ -198,7 +188,7 @@ test "a job from the month before is listed first, and keeps only its max_msu" {
     _ = bank.submit_levels("prod", "2027-01-01T00:00", 1, [110])
     _ = bank.add_job("post", "2026-12-31T23:00", 120, 10, morning, after: ["close"], max_msu: 10)
     _ = bank.add_job("close", "2027-01-02T00:00", 60, 10, morning)
-    expect timetable(try_cap(bank, 100))
+    expect timetable(bank.try_cap(100))
       == ["post: 31T23:00 to 01T02:00, slack 7440", "close: 02T00:00 to 02T01:00, slack 6060"]
   })
 }

@@ -1,31 +1,23 @@
-import ./samples { add_job, at, end_readings, quiet_january }
-
-fn move(name: Name, start: Str) -> Plan { Plan { moves: Map.of_pairs([(name, at(start))]) } }
-
-fn january_with_ledger() -> Records {
-  var records = quiet_january()
-  add_job(edit records, "ledger", "2027-01-05T22:00", 60, 100, "2027-01-06T06:00")
-  records
-}
+import ./samples { add_job, end_readings, january_with_ledger, move, quiet_january }
 
 test "an empty plan runs everything as it was recorded" {
-  records = january_with_ledger()
+  records = january_with_ledger("2027-01-05T22:00", "2027-01-06T06:00")
   for partition, replayed in Plan {}.try_on(records).partitions {
     expect records.usage().get(partition) == replayed.used
   }
 }
 
 test "a plan has to fit the records" {
-  var records = january_with_ledger()
+  var records = january_with_ledger("2027-01-05T22:00", "2027-01-06T06:00")
   end_readings(edit records, "2027-01-20T00:00")
   expect Plan { caps: Map.of_pairs([("typo", 5)]) }.try_on(records) fails :unknown_partition("typo")
   expect move("typo", "2027-01-06T00:00").try_on(records) fails :unknown_job("typo")
   expect move("ledger", "2026-12-31T23:55").try_on(records) fails :moved_out_of_month("ledger")
   expect move("ledger", "2027-02-01T00:00").try_on(records) fails :moved_out_of_month("ledger")
-  expect move("ledger", "2027-01-19T23:05").try_on(records) fails :moved_into_gap("ledger")
-  expect move("ledger", "2027-01-19T23:00").try_on(records).partitions.size == 2
+  expect move("ledger", "2027-01-19T20:05").try_on(records) fails :moved_into_gap("ledger")
+  expect move("ledger", "2027-01-19T20:00").try_on(records).partitions.size == 2
 
-  end_readings(edit records, "2027-01-05T22:55")
+  end_readings(edit records, "2027-01-06T01:55")
   expect Plan {}.try_on(records) fails :jobs_exceed_reading("prod", _)
 }
 

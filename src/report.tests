@@ -1,23 +1,15 @@
 import ./names { Name, Predecessor }
 import ./plan { Shift }
 import ./pricing { Tier }
-import ./samples { add_job, at, end_readings, quiet_january }
+import ./samples { add_job, at, end_readings, january_with_ledger, move, quiet_january }
 import ./state { Product }
 import ./usage { Msu }
 import ./calendar { Time }
 
 fn cap_prod(msu: Msu) -> Plan { Plan { caps: Map.of_pairs([("prod", msu)]) } }
-fn move(name: Name, start: Str) -> Plan { Plan { moves: Map.of_pairs([(name, at(start))]) } }
 
 fn report_on(january: Records, plan: Plan) -> Report {
   report(january, samples.february_after(january), plan)
-}
-
-// The ledger adds 100 MSU to prod for four hours, so the peak is 200.
-fn january_with_ledger(start: Str, deadline: Str) -> Records {
-  var records = quiet_january()
-  add_job(edit records, "ledger", start, 240, 100, deadline)
-  records
 }
 
 test "a cap is recommended if the job ends at its deadline, and not if it's any lower" {

@@ -1,7 +1,9 @@
 // A small month of records, for the tests that need no server.
 import time
 import ./calendar { Minutes, Time }
+import ./names { Name }
 import ./period { Period }
+import ./plan { Plan }
 import ./pricing { Tier }
 import ./records { Records }
 import ./state { Job, Predecessors, Product }
@@ -27,6 +29,13 @@ pub fn quiet_january() -> Records {
     jobs: [],
     finished: Set(),
   }
+}
+
+// The ledger adds 100 MSU to prod for four hours, so the peak is 200.
+pub fn january_with_ledger(start: Str, deadline: Str) -> Records {
+  var records = quiet_january()
+  add_job(edit records, "ledger", start, 240, 100, deadline)
+  records
 }
 
 // February, with no readings but those that January's records have.
@@ -65,3 +74,5 @@ pub fn end_readings(edit records: Records, from: Str) {
   edit readings = records.readings.get("prod") else panic("prod exists")
   for edit reading in readings[records.period.position_of(at(from))..] { reading = none }
 }
+
+pub fn move(name: Name, start: Str) -> Plan { Plan { moves: Map.of_pairs([(name, at(start))]) } }

@@ -4,11 +4,9 @@ import server/scenarios { Reply }
 import ./calendar { Time }
 import ./pricing { Brl }
 import ./samples
-import ./scenes { Bank, local, move, with_bank }
+import ./scenes { Bank, local, move, trial, with_bank }
 
 with scenarios
-
-const trial = "/months/2027-01/trials/idea"
 
 test "a charge that's moved into the next month isn't a saving" {
   with_bank(bank => {

@@ -2,6 +2,7 @@
 import json
 import server/scenarios { Reply, TestClient, anonymous, as_user }
 import ./main
+import ./samples
 
 pub fn with_server(scene: fn()) {
   scenarios.run(main.main, settings: ["ADMIN_NAME=admin", "ADMIN_PASSWORD=admin password"], scene)
@@ -38,11 +39,6 @@ pub fn with_bank(scene: fn(Bank)) {
 
 // Completes a time in Brasília, such as 2027-01-05T22:00.
 pub fn local(time: Str) -> Text { "{time}:00-03:00" }
-
-// A plan that moves one job.
-pub fn move(job: Str, start: Str) -> Text {
-  json.object().object("moves", json.object().put(job, local(start))).finish()
-}
 
 pub fn Bank.submit(self, partition: Str, start: Str, minutes: Int, msu: [Int]) -> Reply {
   body =
@@ -99,6 +95,55 @@ pub fn Bank.add_job(
   if not_before is some(time) { body = body.put("not_before", local(time)) }
   if max_msu is some(most) { body = body.put("max_msu", most) }
   @otto.put("/months/{start[..7]}/jobs/{name}", body.finish())
+}
+
+pub type ExtractDeadline = that_evening | next_morning
+
+// On a day of January, an extract uses 60 from 11:00 to 13:00, while prod's other work is
+// `other_use` from 10:00 to 14:00. It's named for the day, and is due at 20:00 or at 08:00.
+pub fn Bank.add_extract(
+  self,
+  day: Int,
+  due: ExtractDeadline = :that_evening,
+  other_use: Int = 150,
+  not_before: Str? = none,
+) {
+  (name, date) = ("extract-{day.zero_pad(2)}", "2027-01-{day.zero_pad(2)}")
+  levels = [other_use, other_use + 60, other_use + 60, other_use]
+  expect @submit_levels("prod", "{date}T10:00", 1, levels).status() == 204
+
+  deadline = match due {
+    :that_evening => "{date}T20:00"
+    :next_morning => "{samples.at("{date}T00:00").plus(288).date()}T08:00"
+  }
+
+  expect @add_job(name, "{date}T11:00", 120, 60, deadline, not_before: not_before).status() == 204
+}
+
+// Most tests need only one trial, in January.
+pub const trial = "/months/2027-01/trials/idea"
+
+// A plan that moves one job.
+pub fn move(job: Str, start: Str) -> Text {
+  json.object().object("moves", json.object().put(job, local(start))).finish()
+}
+
+pub fn Bank.try_cap(self, msu: Int) -> Reply {
+  @otto.put(trial, json.object().object("caps", json.object().put("prod", msu)).finish())
+}
+
+pub fn Bank.try_shifts(self, shifts: [(Text, Int)]) -> Reply {
+  @otto.put(trial, json.object().put("shifts", Map.of_pairs(shifts)).finish())
+}
+
+pub fn expect_conflict(reply: Reply, code: Str, field: Str) {
+  expect reply.status() == 409 and reply.text_at("error") == code
+  expect reply.text_at("field") == field
+}
+
+pub fn expect_bad_predecessor(reply: Reply, job: Str, entry: Str) {
+  expect_conflict(reply, "bad_predecessor", "jobs.{job}.after.{entry}")
+  expect reply.text_at("message").contains(job) and reply.text_at("message").contains(entry)
 }
 
 data Listed is json.Json {

@@ -1,53 +1,35 @@
 // Trials that shift every run of a daily job.
 import json
 import server/scenarios { Reply, kill, start }
-import ./scenes { Bank, timetable, with_bank }
+import ./scenes { Bank, expect_conflict, timetable, trial, with_bank }
 
 with scenarios
-
-const trial = "/months/2027-01/trials/idea"
-
-// An extract uses 60 from 11:00 to 13:00, on top of `other_use`.
-fn add_extract(bank: Bank, day: Str, other_use: Int, not_before: Str? = none) {
-  (start, deadline) = ("2027-01-{day}T11:00", "2027-01-{day}T20:00")
-  expect bank.submit_levels("prod", start, 2, [other_use + 60]).status() == 204
-  expect bank.add_job("extract-{day}", start, 120, 60, deadline, not_before: not_before).status()
-    == 204
-}
 
 // prod uses 50, or 150 from 10:00 to 14:00 on the three days that have an extract.
 fn set_up_extracts(bank: Bank) {
   _ = bank.carla.delete("/partitions/dev")
   bank.set_up_january([("prod", 50)])
-  for day in ["05", "06", "07"] {
-    _ = bank.submit_levels("prod", "2027-01-{day}T10:00", 4, [150])
-    add_extract(bank, day, 150)
-  }
-}
-
-fn try_shifts(bank: Bank, shifts: [(Text, Int)]) -> Reply {
-  bank.otto.put(trial, json.object().put("shifts", Map.of_pairs(shifts)).finish())
+  for day in 5..=7 { bank.add_extract(day) }
 }
 
 fn expect_unmatched(reply: Reply, prefix: Str) {
-  expect reply.status() == 409 and reply.text_at("error") == "unknown_job"
-  expect reply.text_at("field") == "shifts.{prefix}"
+  expect_conflict(reply, "unknown_job", "shifts.{prefix}")
 }
 
 test "a bad shift is refused, and its plan isn't stored" {
   with_bank(bank => {
     set_up_extracts(bank)
     for minutes in [7, -7, 1445, -1445] {
-      expect try_shifts(bank, [("extract-", minutes)]).status() == 400
+      expect bank.try_shifts([("extract-", minutes)]).status() == 400
     }
 
     for prefix in ["", "Extract-", "extract-*", "e".repeat(65)] {
-      expect try_shifts(bank, [(prefix, 60)]).status() == 400
+      expect bank.try_shifts([(prefix, 60)]).status() == 400
     }
 
-    expect try_shifts(bank, List.filled_by(101, number => ("job-{number}", 60))).status() == 400
-    expect_unmatched(try_shifts(bank, [("tract", 60)]), "tract")
-    expect_unmatched(try_shifts(bank, [("extract-", 60), ("extract-050", 60)]), "extract-050")
+    expect bank.try_shifts(List.filled_by(101, number => ("job-{number}", 60))).status() == 400
+    expect_unmatched(bank.try_shifts([("tract", 60)]), "tract")
+    expect_unmatched(bank.try_shifts([("extract-", 60), ("extract-050", 60)]), "extract-050")
     expect bank.otto.get(trial).status() == 404
   })
 }
@@ -64,7 +46,7 @@ test "a plan may have from none to 100 prefixes, of up to a day each way" {
       for size in 15..=64 { shifts.push((letter.repeat(size), minutes)) }
     }
 
-    expect shifts.size == 100 and try_shifts(bank, shifts).status() == 200
+    expect shifts.size == 100 and bank.try_shifts(shifts).status() == 200
     expect bank.otto.get(trial).json_at("shifts") == json.encode(Map.of_pairs(shifts))
   })
 }
@@ -73,10 +55,10 @@ test "a prefix has to match one of the month's own jobs, in every report" {
   with_bank(bank => {
     set_up_extracts(bank)
     _ = bank.add_job("close-31", "2026-12-31T23:00", 120, 10, "2027-01-01T08:00")
-    expect_unmatched(try_shifts(bank, [("close-", 60)]), "close-")
+    expect_unmatched(bank.try_shifts([("close-", 60)]), "close-")
 
     _ = bank.add_job("close-01", "2027-01-01T23:00", 120, 10, "2027-01-02T08:00")
-    expect try_shifts(bank, [("close-", 60)]).status() == 200
+    expect bank.try_shifts([("close-", 60)]).status() == 200
 
     _ = bank.otto.delete("/months/2027-01/jobs/close-01")
     expect_unmatched(bank.otto.get("{trial}/report"), "close-")
@@ -92,7 +74,7 @@ test "a shift takes every run out of the peak" {
       (-300, "06:00", "08:00", 720, `[]`),
       (480, "19:00", "21:00", -60, `["late_jobs"]`),
     ] {
-      reply = try_shifts(bank, [("extract-", minutes)])
+      reply = bank.try_shifts([("extract-", minutes)])
       expect reply.json_at("recorded.total") == "18000.00" and reply.json_at("savings") == "3000.00"
       expect reply.json_at("objections") == objections
       expect reply.json_at("recommended") == "{slack >= 0}"
@@ -131,7 +113,7 @@ test "a run that would leave the month or land on a missing reading stays, and t
     _ = bank.otto.delete("/partitions/prod/readings/2027-01-20")
     _ = bank.submit("prod", "2027-01-20T00:00", 5, List.filled(19 * 12 - 1, 50))
     _ = bank.submit_levels("prod", "2027-01-20T19:00", 5, [50])
-    add_extract(bank, "20", 50)
+    bank.add_extract(20, other_use: 50)
     for (name, from, deadline) in [
       ("extract-31", "2027-01-31T18:00", "2027-02-01T08:00"),
       ("extract-dec", "2026-12-31T23:00", "2027-01-01T08:00"),
@@ -140,7 +122,7 @@ test "a run that would leave the month or land on a missing reading stays, and t
       _ = bank.add_job(name, from, 120, 60, deadline)
     }
 
-    reply = try_shifts(bank, [("extract-", 360)])
+    reply = bank.try_shifts([("extract-", 360)])
     expect reply.json_at("savings") == "3000.00" and reply.json_at("recommended") == "true"
     expect reply.json_at("not_shifted") == `["extract-20","extract-31"]`
     expect timetable(reply) == [
@@ -157,11 +139,11 @@ test "a run that would leave the month or land on a missing reading stays, and t
 test "a run isn't shifted to before its input is ready" {
   with_bank(bank => {
     set_up_extracts(bank)
-    add_extract(bank, "05", 150, not_before: "2027-01-05T06:00")
-    add_extract(bank, "06", 150, not_before: "2027-01-06T06:05")
+    bank.add_extract(5, not_before: "2027-01-05T06:00")
+    bank.add_extract(6, not_before: "2027-01-06T06:05")
 
     // The shorter prefix would suit extract-06, and isn't tried.
-    reply = try_shifts(bank, [("extract-", -300), ("ex", 360)])
+    reply = bank.try_shifts([("extract-", -300), ("ex", 360)])
     expect reply.json_at("objections") == `["no_savings"]`
     expect reply.json_at("not_shifted") == `["extract-06"]`
     expect timetable(reply) == [
@@ -180,12 +162,12 @@ test "a shifted job holds its successor" {
       "extract-05",
     ])
 
-    reply = try_shifts(bank, [("extract-", 360)])
+    reply = bank.try_shifts([("extract-", 360)])
     expect timetable(reply)[3] == "load-05: 05T19:00 to 05T21:00, slack -60, held by extract-05"
     expect reply.json_at("objections") == `["late_jobs"]`
 
     // Being held isn't a failure to be shifted.
-    held = try_shifts(bank, [("load-", -180)])
+    held = bank.try_shifts([("load-", -180)])
     expect timetable(held)[3] == "load-05: 05T13:00 to 05T15:00, slack 300, held by extract-05"
     expect held.json_at("not_shifted") == `[]`
   })
@@ -194,8 +176,8 @@ test "a shifted job holds its successor" {
 test "a stored shift outlasts a restart, and takes in runs that were stored after it" {
   with_bank(bank => {
     set_up_extracts(bank)
-    expect try_shifts(bank, [("extract-", 360)]).status() == 200
-    add_extract(bank, "08", 50)
+    expect bank.try_shifts([("extract-", 360)]).status() == 200
+    bank.add_extract(8, other_use: 50)
 
     kill()
     start([])

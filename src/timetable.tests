@@ -6,7 +6,7 @@ import ./samples { add_job, at, quiet_january }
 const deadline = "2027-02-01T06:00"
 
 // Each predecessor takes a day, and all end as the ledger starts. `after` isn't in order of name.
-fn january_with_ledger() -> Records {
+fn ledger_after_three_jobs() -> Records {
   var records = quiet_january()
   add_job(edit records, "ledger", "2027-01-06T00:00", 60, 1, deadline, ["c", "a", "b"])
   for name in ["b", "c", "a"] {
@@ -26,7 +26,7 @@ fn ledger_in(records: Records, moves: [(Name, Text)], cap: Int = 100_000) -> Job
 }
 
 test "held_by is the predecessor that finished last, and ties go to the first name" {
-  records = january_with_ledger()
+  records = ledger_after_three_jobs()
   (early, late) = ("2027-01-05T01:00", "2027-01-05T02:00")
   expect ledger_in(records, []).held_by is none
   expect ledger_in(records, [("a", early), ("b", late)]).held_by == "b"
@@ -49,7 +49,7 @@ test "held_by gives a predecessor's entry as it was written, and ties go by that
 }
 
 test "a job never starts if its predecessor finishes as the replay ends, and never counts as later" {
-  var records = january_with_ledger()
+  var records = ledger_after_three_jobs()
   last_start = "2027-01-31T23:55"
 
   // After the month, the only room is in the last five minutes, and it's enough for one job.

@@ -1,11 +1,8 @@
 // How long a cap keeps online work waiting.
-import json
-import server/scenarios { Reply, kill, start }
-import ./scenes { Bank, with_bank }
+import server/scenarios { kill, start }
+import ./scenes { Bank, expect_conflict, trial, with_bank }
 
 with scenarios
-
-const trial = "/months/2027-01/trials/idea"
 
 // prod reads 50, but 120 for four hours, and has no jobs. It's the second entry of `work`.
 fn set_up_busy_morning(bank: Bank) {
@@ -13,15 +10,11 @@ fn set_up_busy_morning(bank: Bank) {
   _ = bank.submit_levels("prod", "2027-01-05T10:00", 4, [120])
 }
 
-fn try_cap(bank: Bank, msu: Int) -> Reply {
-  bank.otto.put(trial, json.object().object("caps", json.object().put("prod", msu)).finish())
-}
-
 test "a report gives each partition's longest wait" {
   with_bank(bank => {
     set_up_busy_morning(bank)
     for (cap, wait) in [(120, "0"), (113, "15"), (112, "20"), (100, "50"), (0, "null")] {
-      reply = try_cap(bank, cap)
+      reply = bank.try_cap(cap)
       expect reply.json_at("work.0.longest_wait_minutes") == "0"
       expect reply.json_at("work.1.longest_wait_minutes") == wait
     }
@@ -31,12 +24,12 @@ test "a report gives each partition's longest wait" {
 test "a partition with no limit may keep work waiting for 15 minutes" {
   with_bank(bank => {
     set_up_busy_morning(bank)
-    brief = try_cap(bank, 113)
+    brief = bank.try_cap(113)
     expect brief.json_at("savings") == "700.00" and brief.json_at("recommended") == "true"
 
-    longer = try_cap(bank, 112)
+    longer = bank.try_cap(112)
     expect longer.json_at("savings") == "800.00" and longer.json_at("objections") == `["long_wait"]`
-    expect try_cap(bank, 0).json_at("objections") == `["unfinished_work","long_wait"]`
+    expect bank.try_cap(0).json_at("objections") == `["unfinished_work","long_wait"]`
   })
 }
 
@@ -78,8 +71,7 @@ test "a bad limit is refused as a bad cap is" {
     }
 
     unknown = bank.otto.put(trial, `{"max_wait_minutes":{"nowhere":5}}`)
-    expect unknown.status() == 409 and unknown.text_at("error") == "unknown_partition"
-    expect unknown.text_at("field") == "max_wait_minutes.nowhere"
+    expect_conflict(unknown, "unknown_partition", "max_wait_minutes.nowhere")
     expect bank.otto.get(trial).status() == 404
   })
 }
