@@ -5,6 +5,7 @@ with scenarios
 
 test "each product is charged for the combined peak of its own partitions" {
   with_bank(bank => {
+    bank.add_partition("dev")
     _ = bank.add_product("cics", ["prod"])
     _ = bank.add_product("zos", ["prod", "dev"])
     _ = bank.submit_levels("prod", "2027-01-05T08:00", 4, [120, 40, 10])
@@ -32,6 +33,7 @@ test "use just before midnight in Brasília counts in both months" {
 
 test "an estimate lists the gaps in its readings" {
   with_bank(bank => {
+    bank.add_partition("dev")
     _ = bank.submit_levels("dev", "2026-12-31T00:00", 24, [5; 32])
     _ = bank.submit_levels("prod", "2026-12-31T00:00", 24, [5; 31])
     expect bank.otto.get("/months/2027-01/estimate").json_at("gaps")
@@ -41,6 +43,7 @@ test "an estimate lists the gaps in its readings" {
 
 test "gaps count just the missing minutes in the month's windows" {
   with_bank(bank => {
+    bank.add_partition("dev")
     for partition in ["dev", "prod"] {
       _ = bank.submit_levels(partition, "2026-12-31T00:00", 24, [5; 32])
     }

@@ -1,19 +1,10 @@
 // Trials whose effects reach from January into February.
 import server/scenarios { Reply, kill, start }
-import ./scenes { Bank, expect_bad_predecessor, local, move, timetable, trial, with_bank }
+import ./scenes { Bank, expect_bad_predecessor, local, move, timetable, trial, with_january }
 
 with scenarios
 
 const february = "/months/2027-02/trials/idea"
-
-// prod is the only partition, and reads 50.
-fn with_prod(scene: fn(Bank)) {
-  with_bank(bank => {
-    _ = bank.carla.delete("/partitions/dev")
-    bank.set_up_january([("prod", 50)])
-    scene(bank)
-  })
-}
 
 // February has its own peak, and a load in its first hour.
 fn set_up_last_extract(bank: Bank) {
@@ -27,7 +18,7 @@ fn add_load(bank: Bank, entry: Str) -> Reply {
 }
 
 test "a job is late if it finishes after the start of next month's job that needs it" {
-  with_prod(bank => {
+  with_january(bank => {
     set_up_last_extract(bank)
     expect add_load(bank, "2027-01/extract-31").status() == 204
 
@@ -55,7 +46,7 @@ test "a job is late if it finishes after the start of next month's job that need
 }
 
 test "an entry that names no job of the month before has no effect on that month" {
-  with_prod(bank => {
+  with_january(bank => {
     set_up_last_extract(bank)
     alone = bank.try_shifts([("extract-", 750)])
     expect alone.json_at("recommended") == "true"
@@ -76,7 +67,7 @@ test "an entry that names no job of the month before has no effect on that month
 }
 
 test "a predecessor that ended in the month before holds nothing, and isn't listed" {
-  with_prod(bank => {
+  with_january(bank => {
     set_up_last_extract(bank)
     _ = add_load(bank, "2027-01/extract-31")
     _ = bank.try_shifts([("extract-", 750)])
@@ -111,7 +102,7 @@ fn set_up_close(bank: Bank) {
 }
 
 test "a predecessor that runs into the month holds its successor, and keeps its own deadline" {
-  with_prod(bank => {
+  with_january(bank => {
     set_up_close(bank)
     in_time = bank.otto.put(february, `{"caps":{"prod":100}}`)
     expect in_time.json_at("late_jobs") == `[]`
@@ -130,7 +121,7 @@ test "a predecessor that runs into the month holds its successor, and keeps its 
 }
 
 test "a plan can't move or shift a predecessor from the month before" {
-  with_prod(bank => {
+  with_january(bank => {
     set_up_close(bank)
     expect bank.otto.put(february, move("2027-01/close", "2027-02-01T00:00")).status() == 400
     for plan in [
@@ -144,7 +135,7 @@ test "a plan can't move or shift a predecessor from the month before" {
 }
 
 test "a report says how long its saving needs the cap to stay on" {
-  with_prod(bank => {
+  with_january(bank => {
     _ = bank.submit_levels("prod", "2027-01-31T16:00", 4, [150])
     _ = bank.add_job("close", "2027-01-31T16:00", 240, 100, "2027-02-01T08:00", max_msu: 100)
 
@@ -160,7 +151,7 @@ test "a report says how long its saving needs the cap to stay on" {
 }
 
 test "a cap is needed until the month's end at least, and until the replay's end at most" {
-  with_prod(bank => {
+  with_january(bank => {
     _ = bank.submit_levels("prod", "2027-01-05T10:00", 4, [120])
     for (cap, until) in [(120, "02-01T00:00"), (113, "02-01T00:00"), (0, "02-03T00:00")] {
       reply = bank.try_cap(cap)
@@ -176,7 +167,7 @@ test "a cap is needed until the month's end at least, and until the replay's end
 }
 
 test "a report lists the gaps in the next month's readings, on which its cost there depends" {
-  with_prod(bank => {
+  with_january(bank => {
     for date in ["2027-02-01", "2027-02-02"] {
       _ = bank.otto.delete("/partitions/prod/readings/{date}")
     }

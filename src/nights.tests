@@ -2,6 +2,7 @@
 import server/scenarios { kill, start }
 import ./scenes {
   Bank, expect_bad_predecessor, expect_conflict, local, move, timetable, trial, with_bank,
+  with_january, work_figure,
 }
 
 with scenarios
@@ -10,14 +11,13 @@ const morning = "2027-01-06T06:00"
 
 // post uses 100 from 20:00 to 22:00, and then the ledger does until midnight.
 fn set_up_chain(bank: Bank) {
-  bank.set_up_january([("prod", 50)])
   _ = bank.submit_levels("prod", "2027-01-05T20:00", 4, [150])
   _ = bank.add_job("post", "2027-01-05T20:00", 120, 100, morning)
   _ = bank.add_job("ledger", "2027-01-05T22:00", 120, 100, morning, after: ["post"])
 }
 
 test "a month has no reports while a predecessor is missing or ends too late" {
-  with_bank(bank => {
+  with_january(bank => {
     set_up_chain(bank)
     expect bank.otto.put(trial, `{}`).status() == 200
 
@@ -44,8 +44,7 @@ test "a month has no reports while a predecessor is missing or ends too late" {
 }
 
 test "a plain name isn't a job from the month before, whose own predecessors aren't looked for" {
-  with_bank(bank => {
-    bank.set_up_january([("prod", 50)])
+  with_january(bank => {
     _ = bank.add_job("close", "2026-12-31T23:00", 120, 10, morning, after: ["deleted"])
     expect bank.otto.put(trial, `{}`).status() == 200
 
@@ -58,7 +57,7 @@ test "a plain name isn't a job from the month before, whose own predecessors are
 }
 
 test "a job can't be moved to before its input is ready" {
-  with_bank(bank => {
+  with_january(bank => {
     set_up_chain(bank)
     _ = bank.add_job("post", "2027-01-05T20:00", 120, 100, morning, not_before: "2027-01-05T19:00")
 
@@ -74,8 +73,7 @@ test "a job can't be moved to before its input is ready" {
 }
 
 test "a delayed job catches up no faster than its max_msu" {
-  with_bank(bank => {
-    bank.set_up_january([("prod", 50)])
+  with_january(bank => {
     _ = bank.submit_levels("prod", "2027-01-05T22:00", 4, [200])
     (start, deadline) = ("2027-01-05T22:00", "2027-01-06T02:30")
     _ = bank.add_job("serial", start, 240, 10, deadline)
@@ -92,7 +90,7 @@ test "a delayed job catches up no faster than its max_msu" {
 }
 
 test "moving a job later makes its successor late, and saves nothing" {
-  with_bank(bank => {
+  with_january(bank => {
     set_up_chain(bank)
     reply = bank.otto.put(trial, move("post", "2027-01-06T03:00"))
     expect reply.json_at("recorded.total") == "15000.00" and reply.json_at("savings") == "0.00"
@@ -108,7 +106,7 @@ test "moving a job later makes its successor late, and saves nothing" {
 }
 
 test "a successor can be moved later, and is held if it's moved earlier" {
-  with_bank(bank => {
+  with_january(bank => {
     set_up_chain(bank)
     later = bank.otto.put(trial, move("ledger", "2027-01-06T02:00"))
     expect later.json_at("savings") == "5000.00" and later.json_at("recommended") == "true"
@@ -122,8 +120,7 @@ test "a successor can be moved later, and is held if it's moved earlier" {
 
 test "a cap holds a successor in another partition, even for good" {
   with_bank(bank => {
-    _ = bank.carla.delete("/partitions/dev")
-    _ = bank.carla.put("/partitions/dw", "")
+    bank.add_partition("dw")
     bank.set_up_january([("prod", 50), ("dw", 50)])
     _ = bank.submit_levels("prod", "2027-01-05T20:00", 2, [150])
     _ = bank.submit_levels("dw", "2027-01-05T22:00", 2, [150])
@@ -150,8 +147,7 @@ test "a cap holds a successor in another partition, even for good" {
 }
 
 test "jobs that are due together take turns, and room that one can't use goes to the next" {
-  with_bank(bank => {
-    bank.set_up_january([("prod", 50)])
+  with_january(bank => {
     start = "2027-01-05T22:00"
     _ = bank.submit_levels("prod", start, 1, [110])
     for name in ["b", "a"] { _ = bank.add_job(name, start, 60, 30, morning) }
@@ -166,8 +162,8 @@ test "jobs that are due together take turns, and room that one can't use goes to
 }
 
 test "a job that's held past the month's end adds to the next month's cost" {
-  with_bank(bank => {
-    bank.set_up_january([("prod", 50)])
+  with_january(bank => {
+    bank.add_partition("dev")
     deadline = "2027-02-01T08:00"
     _ = bank.submit_levels("prod", "2027-01-31T16:00", 4, [150])
     _ = bank.add_job("close", "2027-01-31T16:00", 120, 100, deadline)
@@ -175,7 +171,7 @@ test "a job that's held past the month's end adds to the next month's cost" {
 
     reply = bank.otto.put(trial, move("close", "2027-01-31T23:00"))
     expect timetable(reply)[1] == "notices: 01T01:00 to 01T03:00, slack 300, held by close"
-    expect reply.int_at("work.1.ran_after_month") == 18_000
+    expect work_figure(reply, "prod", "ran_after_month") == "18000"
     expect reply.json_at("recorded.total") == "15000.00"
       and reply.json_at("trial.total") == "7500.00"
     expect reply.json_at("next_month_cost") == "10000.00" and reply.json_at("savings") == "-2500.00"
@@ -183,8 +179,7 @@ test "a job that's held past the month's end adds to the next month's cost" {
 }
 
 test "a job from the month before is listed first, and keeps only its max_msu" {
-  with_bank(bank => {
-    bank.set_up_january([("prod", 50)])
+  with_january(bank => {
     _ = bank.submit_levels("prod", "2027-01-01T00:00", 1, [110])
     _ = bank.add_job("post", "2026-12-31T23:00", 120, 10, morning, after: ["close"], max_msu: 10)
     _ = bank.add_job("close", "2027-01-02T00:00", 60, 10, morning)

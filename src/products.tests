@@ -6,6 +6,7 @@ with scenarios
 
 test "a product is stored, replaced and removed" {
   with_bank(bank => {
+    bank.add_partition("dev")
     expect bank.add_product("db2", ["prod", "dev"]).status() == 204
     expect bank.add_product("db2", ["prod"]).status() == 204
     expect bank.otto.get("/products").json_at("products")
@@ -44,6 +45,7 @@ test "tiers have to give every MSU one price, in whole centavos" {
 
 test "a partition can't be removed just as a product starts to use it" {
   with_bank(bank => {
+    bank.add_partition("dev")
     statuses = simulate(only: [], () => tasks.map_index(2, turn => {
       if turn == 0 {
         bank.add_product("db2", ["dev"]).status()

@@ -167,6 +167,7 @@ test "each month has just the readings and jobs that were sent for it" (
 ) {
   set_time_limit(120s)
   with_bank(bank => {
+    bank.add_partition("dev")
     var model = Model { turn }
     for partition in PartitionName.all {
       model.act(bank, :submit(partition, :day_before, :day, [10, 20, 30]))

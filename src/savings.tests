@@ -4,13 +4,12 @@ import server/scenarios { Reply }
 import ./calendar { Time }
 import ./pricing { Brl }
 import ./samples
-import ./scenes { Bank, local, move, trial, with_bank }
+import ./scenes { Bank, local, move, trial, with_bank, with_january, work_figure }
 
 with scenarios
 
 test "a charge that's moved into the next month isn't a saving" {
-  with_bank(bank => {
-    bank.set_up_january([("prod", 50)])
+  with_january(bank => {
     _ = bank.submit_levels("prod", "2027-01-31T16:00", 4, [150])
     _ = bank.add_job("close", "2027-01-31T16:00", 240, 100, "2027-02-01T08:00")
 
@@ -30,6 +29,7 @@ test "a charge that's moved into the next month isn't a saving" {
 
 test "a move into another partition's gap isn't recommended until the gap is filled" {
   with_bank(bank => {
+    bank.add_partition("dev")
     bank.set_up_january([("prod", 0), ("dev", 50)])
     _ = bank.submit_levels("prod", "2027-01-05T18:00", 4, [100])
     _ = bank.add_job("ledger", "2027-01-05T18:00", 240, 100, "2027-01-06T06:00")
@@ -128,8 +128,8 @@ test "savings are what the estimates show once the trial has been carried out" (
   rounds: [(MonthEnd, Idea); 6],
 ) {
   set_time_limit(120s)
-  with_bank(bank => {
-    bank.set_up_january([("prod", 50)])
+  with_january(bank => {
+    bank.add_partition("dev")
     for (end, idea) in rounds {
       _ = bank.submit_levels("prod", "2027-02-20T10:00", 4, [50 + (end.later_msu else 0)])
       (january, february) = bills_for(bank, end.use_with(end.job_start, none))
@@ -146,7 +146,7 @@ test "savings are what the estimates show once the trial has been carried out" (
       // Operators lift the cap as soon as the report lets them, and that changes nothing.
       used = end.use_with(idea.new_start, idea.cap)
       if idea.cap is not none {
-        until = Time.read(reply.text_at("work.1.cap_until")) else panic("that's a time")
+        until = json.decode<Time>(work_figure(reply, "prod", "cap_until"))
         lifted = until.interval - samples.at("2027-01-31T00:00").interval
         expect end.use_with(idea.new_start, idea.cap, lifted) == used
       }

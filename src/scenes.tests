@@ -25,16 +25,25 @@ pub fn add_member(name: Str, role: Str) -> TestClient {
 // Carla is on the contract staff, and Otto is an operator.
 pub data Bank { carla: TestClient, otto: TestClient }
 
-// Starts a server that has the partitions prod and dev.
+// Starts a server that has one partition, prod.
 pub fn with_bank(scene: fn(Bank)) {
   with_server(() => {
     bank = Bank { carla: add_member("carla", "contracts"), otto: add_member("otto", "operator") }
-    for name in ["prod", "dev"] {
-      expect bank.carla.put("/partitions/{name}", "").status() == 204
-    }
-
+    bank.add_partition("prod")
     scene(bank)
   })
+}
+
+// The same, where prod reads 50 as `set_up_january` describes.
+pub fn with_january(scene: fn(Bank)) {
+  with_bank(bank => {
+    bank.set_up_january([("prod", 50)])
+    scene(bank)
+  })
+}
+
+pub fn Bank.add_partition(self, name: Str) {
+  expect @carla.put("/partitions/{name}", "").status() == 204
 }
 
 // Completes a time in Brasília, such as 2027-01-05T22:00.
@@ -144,6 +153,17 @@ pub fn expect_conflict(reply: Reply, code: Str, field: Str) {
 pub fn expect_bad_predecessor(reply: Reply, job: Str, entry: Str) {
   expect_conflict(reply, "bad_predecessor", "jobs.{job}.after.{entry}")
   expect reply.text_at("message").contains(job) and reply.text_at("message").contains(entry)
+}
+
+// One figure from a partition's entry in the report's `work`, as JSON.
+pub fn work_figure(reply: Reply, partition: Str, figure: Str) -> Text {
+  for number in 0..reply.int_at("work.size") {
+    if reply.text_at("work.{number}.partition") == partition {
+      return reply.json_at("work.{number}.{figure}")
+    }
+  }
+
+  panic("the report has every partition's work")
 }
 
 data Listed is json.Json {

@@ -1,14 +1,12 @@
 // Trials that shift every run of a daily job.
 import json
 import server/scenarios { Reply, kill, start }
-import ./scenes { Bank, expect_conflict, timetable, trial, with_bank }
+import ./scenes { Bank, expect_conflict, timetable, trial, with_january }
 
 with scenarios
 
 // prod uses 50, or 150 from 10:00 to 14:00 on the three days that have an extract.
 fn set_up_extracts(bank: Bank) {
-  _ = bank.carla.delete("/partitions/dev")
-  bank.set_up_january([("prod", 50)])
   for day in 5..=7 { bank.add_extract(day) }
 }
 
@@ -17,7 +15,7 @@ fn expect_unmatched(reply: Reply, prefix: Str) {
 }
 
 test "a bad shift is refused, and its plan isn't stored" {
-  with_bank(bank => {
+  with_january(bank => {
     set_up_extracts(bank)
     for minutes in [7, -7, 1445, -1445] {
       expect bank.try_shifts([("extract-", minutes)]).status() == 400
@@ -35,7 +33,7 @@ test "a bad shift is refused, and its plan isn't stored" {
 }
 
 test "a plan may have from none to 100 prefixes, of up to a day each way" {
-  with_bank(bank => {
+  with_january(bank => {
     set_up_extracts(bank)
     expect bank.otto.put(trial, `{}`).status() == 200
     expect bank.otto.get(trial).json_at("shifts") == `{}`
@@ -52,7 +50,7 @@ test "a plan may have from none to 100 prefixes, of up to a day each way" {
 }
 
 test "a prefix has to match one of the month's own jobs, in every report" {
-  with_bank(bank => {
+  with_january(bank => {
     set_up_extracts(bank)
     _ = bank.add_job("close-31", "2026-12-31T23:00", 120, 10, "2027-01-01T08:00")
     expect_unmatched(bank.try_shifts([("close-", 60)]), "close-")
@@ -67,7 +65,7 @@ test "a prefix has to match one of the month's own jobs, in every report" {
 }
 
 test "a shift takes every run out of the peak" {
-  with_bank(bank => {
+  with_january(bank => {
     set_up_extracts(bank)
     for (minutes, from, to, slack, objections) in [
       (360, "17:00", "19:00", 60, `[]`),
@@ -86,7 +84,7 @@ test "a shift takes every run out of the peak" {
 }
 
 test "a job takes its move, or else its longest prefix's shift, in whatever order they're sent" {
-  with_bank(bank => {
+  with_january(bank => {
     set_up_extracts(bank)
     for shifts in [
       `{"extract-":360,"extract-06":0}`,
@@ -106,7 +104,7 @@ test "a job takes its move, or else its longest prefix's shift, in whatever orde
 }
 
 test "a run that would leave the month or land on a missing reading stays, and the rest are shifted" {
-  with_bank(bank => {
+  with_january(bank => {
     set_up_extracts(bank)
 
     // 20 January has every reading but the one for 18:55.
@@ -137,7 +135,7 @@ test "a run that would leave the month or land on a missing reading stays, and t
 }
 
 test "a run isn't shifted to before its input is ready" {
-  with_bank(bank => {
+  with_january(bank => {
     set_up_extracts(bank)
     bank.add_extract(5, not_before: "2027-01-05T06:00")
     bank.add_extract(6, not_before: "2027-01-06T06:05")
@@ -155,7 +153,7 @@ test "a run isn't shifted to before its input is ready" {
 }
 
 test "a shifted job holds its successor" {
-  with_bank(bank => {
+  with_january(bank => {
     set_up_extracts(bank)
     _ = bank.submit_levels("prod", "2027-01-05T15:00", 2, [60])
     _ = bank.add_job("load-05", "2027-01-05T15:00", 120, 10, "2027-01-05T20:00", after: [
@@ -174,7 +172,7 @@ test "a shifted job holds its successor" {
 }
 
 test "a stored shift outlasts a restart, and takes in runs that were stored after it" {
-  with_bank(bank => {
+  with_january(bank => {
     set_up_extracts(bank)
     expect bank.try_shifts([("extract-", 360)]).status() == 200
     bank.add_extract(8, other_use: 50)

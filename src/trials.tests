@@ -1,6 +1,6 @@
 import json
 import server/scenarios { kill, start }
-import ./scenes { Bank, local, with_bank }
+import ./scenes { Bank, local, with_bank, with_january }
 
 with scenarios
 
@@ -148,8 +148,7 @@ test "a stored trial has no report once the readings contradict its jobs" {
 }
 
 test "a job that uses more than its reading is reported in Brasília's time" {
-  with_bank(bank => {
-    bank.set_up_january([("prod", 50)])
+  with_january(bank => {
     _ = bank.add_job("ledger", "2027-01-05T22:00", 240, 100, "2027-01-06T06:00")
 
     reply = bank.otto.put(night_cap, `{}`)

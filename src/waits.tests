@@ -1,28 +1,28 @@
 // How long a cap keeps online work waiting.
 import server/scenarios { kill, start }
-import ./scenes { Bank, expect_conflict, trial, with_bank }
+import ./scenes { Bank, expect_conflict, trial, with_bank, with_january, work_figure }
 
 with scenarios
 
-// prod reads 50, but 120 for four hours, and has no jobs. It's the second entry of `work`.
+// prod reads 50, but 120 for four hours, and has no jobs. dev has no readings and no product.
 fn set_up_busy_morning(bank: Bank) {
-  bank.set_up_january([("prod", 50)])
+  bank.add_partition("dev")
   _ = bank.submit_levels("prod", "2027-01-05T10:00", 4, [120])
 }
 
 test "a report gives each partition's longest wait" {
-  with_bank(bank => {
+  with_january(bank => {
     set_up_busy_morning(bank)
     for (cap, wait) in [(120, "0"), (113, "15"), (112, "20"), (100, "50"), (0, "null")] {
       reply = bank.try_cap(cap)
-      expect reply.json_at("work.0.longest_wait_minutes") == "0"
-      expect reply.json_at("work.1.longest_wait_minutes") == wait
+      expect work_figure(reply, "dev", "longest_wait_minutes") == "0"
+      expect work_figure(reply, "prod", "longest_wait_minutes") == wait
     }
   })
 }
 
 test "a partition with no limit may keep work waiting for 15 minutes" {
-  with_bank(bank => {
+  with_january(bank => {
     set_up_busy_morning(bank)
     brief = bank.try_cap(113)
     expect brief.json_at("savings") == "700.00" and brief.json_at("recommended") == "true"
@@ -34,7 +34,7 @@ test "a partition with no limit may keep work waiting for 15 minutes" {
 }
 
 test "a trial's own limit decides the verdict and nothing else, and outlasts a restart" {
-  with_bank(bank => {
+  with_january(bank => {
     set_up_busy_morning(bank)
     strict = bank.otto.put(trial, `{"caps":{"prod":100},"max_wait_minutes":{"dev":50,"prod":45}}`)
     expect strict.json_at("savings") == "2000.00"
@@ -54,7 +54,7 @@ test "a trial's own limit decides the verdict and nothing else, and outlasts a r
 }
 
 test "no limit is long enough for work that never runs" {
-  with_bank(bank => {
+  with_january(bank => {
     set_up_busy_morning(bank)
     reply = bank.otto.put(trial, `{"caps":{"prod":0},"max_wait_minutes":{"prod":44640}}`)
     expect reply.json_at("objections") == `["unfinished_work","long_wait"]`
