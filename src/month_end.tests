@@ -1,138 +1,9 @@
-// Trials whose effects reach from January into February.
-import server/scenarios { Reply, kill, start }
-import ./scenes { Bank, expect_bad_predecessor, local, move, timetable, trial, with_january }
+// What a report says about the next month: how long its caps are needed, and which readings are
+// missing there.
+import server/scenarios
+import ./scenes { local, move, trial, with_january }
 
 with scenarios
-
-const february = "/months/2027-02/trials/idea"
-
-// February has its own peak, and a load in its first hour.
-fn set_up_last_extract(bank: Bank) {
-  bank.add_extract(31, :next_morning)
-  _ = bank.submit_levels("prod", "2027-02-02T10:00", 4, [150])
-  _ = bank.submit_levels("prod", "2027-02-01T00:00", 1, [60])
-}
-
-fn add_load(bank: Bank, entry: Str) -> Reply {
-  bank.add_job("load-01", "2027-02-01T00:00", 60, 10, "2027-02-01T01:00", after: [entry])
-}
-
-test "a job is late if it finishes after the start of next month's job that needs it" {
-  with_january(bank => {
-    set_up_last_extract(bank)
-    expect add_load(bank, "2027-01/extract-31").status() == 204
-
-    just_in_time = bank.try_shifts([("extract-", 660)])
-    expect just_in_time.json_at("recommended") == "true"
-
-    late = bank.try_shifts([("extract-", 750)])
-    expect late.json_at("savings") == "3000.00" and late.json_at("objections") == `["late_jobs"]`
-    expect late.text_at("late_jobs.0.job") == "extract-31"
-    expect late.text_at("late_jobs.0.deadline") == local("2027-02-01T00:00")
-    expect late.text_at("late_jobs.0.finish") == local("2027-02-01T01:30")
-    expect late.json_at("late_jobs.0.was_already_late") == "false"
-    expect timetable(late) == ["extract-31: 31T23:30 to 01T01:30, slack -90"]
-    expect timetable(just_in_time) == ["extract-31: 31T22:00 to 01T00:00, slack 0"]
-
-    kill()
-    start([])
-    expect bank.otto.get("{trial}/report").body == late.body
-    expect bank.try_shifts([("extract-", 660)]).body == just_in_time.body
-    expect bank.otto.get("/months/2027-01/jobs").text_at("jobs.extract-31.deadline")
-      == local("2027-02-01T08:00")
-    expect bank.otto.get("/months/2027-02/jobs").json_at("jobs.load-01.after")
-      == `["2027-01/extract-31"]`
-  })
-}
-
-test "an entry that names no job of the month before has no effect on that month" {
-  with_january(bank => {
-    set_up_last_extract(bank)
-    alone = bank.try_shifts([("extract-", 750)])
-    expect alone.json_at("recommended") == "true"
-
-    for entry in ["2026-12/extract-31", "2027-02/extract-31", "2027-01/"] {
-      expect add_load(bank, entry).status() == 400
-    }
-
-    expect bank.otto.get("/months/2027-02/jobs").json_at("jobs") == `{}`
-
-    for entry in ["2027-01/nothing", "extract-31"] {
-      expect add_load(bank, entry).status() == 204
-      expect bank.try_shifts([("extract-", 750)]).body == alone.body
-
-      expect_bad_predecessor(bank.otto.put(february, `{}`), "load-01", entry)
-    }
-  })
-}
-
-test "a predecessor that ended in the month before holds nothing, and isn't listed" {
-  with_january(bank => {
-    set_up_last_extract(bank)
-    _ = add_load(bank, "2027-01/extract-31")
-    _ = bank.try_shifts([("extract-", 750)])
-    reply = bank.otto.put(february, `{}`)
-    expect timetable(reply) == ["load-01: 01T00:00 to 01T01:00, slack 0"]
-
-    kill()
-    start([])
-    expect bank.otto.get("{february}/report").body == reply.body
-
-    // It may have ended weeks ago, or just at midnight.
-    for start in ["2027-01-01T00:00", "2027-01-31T22:00"] {
-      _ = bank.add_job("extract-31", start, 120, 1, "2027-02-01T08:00")
-      expect bank.otto.get("{february}/report").body == reply.body
-    }
-
-    _ = bank.add_job("extract-31", "2027-01-31T22:05", 120, 1, "2027-02-01T08:00")
-    expect_bad_predecessor(bank.otto.get("{february}/report"), "load-01", "2027-01/extract-31")
-
-    _ = bank.otto.delete("/months/2027-01/jobs/extract-31")
-    expect_bad_predecessor(bank.otto.get("{february}/report"), "load-01", "2027-01/extract-31")
-  })
-}
-
-// close uses 100 from 23:00 on 31 January to 01:00, and then the load uses 10 for an hour.
-fn set_up_close(bank: Bank) {
-  _ = bank.submit_levels("prod", "2027-01-31T23:00", 1, [150, 150, 60])
-  _ = bank.add_job("close", "2027-01-31T23:00", 120, 100, "2027-02-01T08:00")
-  _ = bank.add_job("load-01", "2027-02-01T01:00", 60, 10, "2027-02-01T03:00", after: [
-    "2027-01/close",
-  ])
-}
-
-test "a predecessor that runs into the month holds its successor, and keeps its own deadline" {
-  with_january(bank => {
-    set_up_close(bank)
-    in_time = bank.otto.put(february, `{"caps":{"prod":100}}`)
-    expect in_time.json_at("late_jobs") == `[]`
-    expect timetable(in_time) == [
-      "close: 31T23:00 to 01T02:00, slack 360",
-      "load-01: 01T02:00 to 01T03:00, slack 0, held by 2027-01/close",
-    ]
-
-    late = bank.otto.put(february, `{"caps":{"prod":90}}`)
-    expect late.json_at("objections") == `["late_jobs"]`
-    expect timetable(late)[1] == "load-01: 01T02:30 to 01T03:30, slack -30, held by 2027-01/close"
-
-    moved = bank.otto.put(february, move("load-01", "2027-02-01T00:00"))
-    expect timetable(moved)[1] == "load-01: 01T01:00 to 01T02:00, slack 60, held by 2027-01/close"
-  })
-}
-
-test "a plan can't move or shift a predecessor from the month before" {
-  with_january(bank => {
-    set_up_close(bank)
-    expect bank.otto.put(february, move("2027-01/close", "2027-02-01T00:00")).status() == 400
-    for plan in [
-      move("close", "2027-02-01T00:00"),
-      `{"shifts":{"close":5}}`,
-      `{"shifts":{"2027-01":5}}`,
-    ] {
-      expect bank.otto.put(february, plan).text_at("error") == "unknown_job"
-    }
-  })
-}
 
 test "a report says how long its saving needs the cap to stay on" {
   with_january(bank => {

@@ -1,8 +1,8 @@
-// Trials of jobs that wait for each other. The night is 5 to 6 January.
+// Trials of jobs that wait for each other within a month. The night is 5 to 6 January.
 import server/scenarios { kill, start }
 import ./scenes {
   Bank, expect_bad_predecessor, expect_conflict, local, move, timetable, trial, with_bank,
-  with_january, work_figure,
+  with_january,
 }
 
 with scenarios
@@ -40,19 +40,6 @@ test "a month has no reports while a predecessor is missing or ends too late" {
         .status()
       == 204
     expect_bad_predecessor(bank.otto.get("{trial}/report"), "loop", "loop")
-  })
-}
-
-test "a plain name isn't a job from the month before, whose own predecessors aren't looked for" {
-  with_january(bank => {
-    _ = bank.add_job("close", "2026-12-31T23:00", 120, 10, morning, after: ["deleted"])
-    expect bank.otto.put(trial, `{}`).status() == 200
-
-    _ = bank.add_job("notices", "2027-01-01T03:00", 60, 10, morning, after: ["close"])
-    expect_bad_predecessor(bank.otto.put(trial, `{}`), "notices", "close")
-
-    _ = bank.add_job("close", "2027-01-01T02:00", 60, 10, morning)
-    expect bank.otto.put(trial, `{}`).status() == 200
   })
 }
 
@@ -158,32 +145,5 @@ test "jobs that are due together take turns, and room that one can't use goes to
     _ = bank.add_job("a", start, 60, 30, morning, max_msu: 30)
     expect timetable(bank.try_cap(150))
       == ["a: 05T22:00 to 06T00:00, slack 360", "b: 05T22:00 to 05T23:30, slack 390"]
-  })
-}
-
-test "a job that's held past the month's end adds to the next month's cost" {
-  with_january(bank => {
-    bank.add_partition("dev")
-    deadline = "2027-02-01T08:00"
-    _ = bank.submit_levels("prod", "2027-01-31T16:00", 4, [150])
-    _ = bank.add_job("close", "2027-01-31T16:00", 120, 100, deadline)
-    _ = bank.add_job("notices", "2027-01-31T18:00", 120, 100, deadline, after: ["close"])
-
-    reply = bank.otto.put(trial, move("close", "2027-01-31T23:00"))
-    expect timetable(reply)[1] == "notices: 01T01:00 to 01T03:00, slack 300, held by close"
-    expect work_figure(reply, "prod", "ran_after_month") == "18000"
-    expect reply.json_at("recorded.total") == "15000.00"
-      and reply.json_at("trial.total") == "7500.00"
-    expect reply.json_at("next_month_cost") == "10000.00" and reply.json_at("savings") == "-2500.00"
-  })
-}
-
-test "a job from the month before is listed first, and keeps only its max_msu" {
-  with_january(bank => {
-    _ = bank.submit_levels("prod", "2027-01-01T00:00", 1, [110])
-    _ = bank.add_job("post", "2026-12-31T23:00", 120, 10, morning, after: ["close"], max_msu: 10)
-    _ = bank.add_job("close", "2027-01-02T00:00", 60, 10, morning)
-    expect timetable(bank.try_cap(100))
-      == ["post: 31T23:00 to 01T02:00, slack 7440", "close: 02T00:00 to 02T01:00, slack 6060"]
   })
 }
