@@ -1,7 +1,7 @@
 import json { Json }
 import tasks
 import server/scenarios { TestClient, anonymous, move_clock, start }
-import ./scenes { account_json, add_member, logged_in, with_server }
+import ./scenes { account_json, add_member, logged_in, trial, with_january, with_server }
 
 with scenarios
 
@@ -41,6 +41,19 @@ fn path_of(name: Str) -> Text {
 
 fn names_seen_by(administrator: TestClient) -> List<Text> {
   json.decode<AccountList>(administrator.get("/accounts").body).accounts.map(each => each.name)
+}
+
+test "what members stored stays when their accounts are removed" {
+  with_january(bank => {
+    bank.add_ledger()
+    reported = bank.try_cap(100)
+    expect reported.status() == 200
+
+    admin = logged_in("admin")
+    for name in ["carla", "otto"] { expect admin.delete(path_of(name)).status() == 204 }
+    for removed in [bank.carla, bank.otto] { expect removed.get("{trial}/report").status() == 401 }
+    expect admin.get("{trial}/report").body == reported.body
+  })
 }
 
 test "a new administrator can remove an earlier one for good" {

@@ -50,6 +50,30 @@ test "a job is late if it finishes after the start of next month's job that need
   })
 }
 
+test "next month's job brings forward the deadline of the job that it names, and of no earlier one" {
+  with_january(bank => {
+    deadline = "2027-02-01T08:00"
+    _ = bank.submit_levels("prod", "2027-01-31T20:00", 1, [150, 150, 150, 150, 60])
+    _ = bank.add_job("post", "2027-01-31T20:00", 120, 100, deadline)
+    _ = bank.add_job("close", "2027-01-31T22:00", 120, 100, deadline, after: ["post"])
+    _ = add_load(bank, "2027-01/close")
+
+    needed = bank.otto.put(trial, move("post", "2027-01-31T20:30"))
+    expect timetable(needed) == [
+      "close: 31T22:30 to 01T00:30, slack -30, held by post",
+      "post: 31T20:30 to 31T22:30, slack 570",
+    ]
+
+    expect needed.int_at("late_jobs.size") == 1 and needed.text_at("late_jobs.0.job") == "close"
+    expect needed.text_at("late_jobs.0.deadline") == local("2027-02-01T00:00")
+
+    expect bank.otto.delete("/months/2027-02/jobs/load-01").status() == 204
+    alone = bank.otto.get("{trial}/report")
+    expect alone.json_at("late_jobs") == `[]`
+    expect timetable(alone)[0] == "close: 31T22:30 to 01T00:30, slack 450, held by post"
+  })
+}
+
 test "an entry that names no job of the month before has no effect on that month" {
   with_january(bank => {
     set_up_last_extract(bank)

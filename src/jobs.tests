@@ -31,7 +31,7 @@ test "bad jobs are refused" {
   })
 }
 
-fn add_ledger(
+fn put_with_fields(
   bank: Bank,
   after: List<Text>? = none,
   not_before: Str? = none,
@@ -45,11 +45,11 @@ fn job_names(count: Size) -> List<Text> { List.filled_by(count, number => "job-{
 
 test "a job's optional fields are listed just if they were given, and outlast a restart" {
   with_bank(bank => {
-    _ = add_ledger(bank)
+    _ = put_with_fields(bank)
     plain = bank.carla.get("/months/2027-01/jobs")
     for field in ["after", "not_before", "max_msu"] { expect not plain.body.contains(field) }
 
-    expect add_ledger(bank, ["post", "cards"], "2027-01-05T19:00", 120).status() == 204
+    expect put_with_fields(bank, ["post", "cards"], "2027-01-05T19:00", 120).status() == 204
     scenarios.kill()
     scenarios.start([])
     jobs = bank.carla.get("/months/2027-01/jobs")
@@ -61,16 +61,16 @@ test "a job's optional fields are listed just if they were given, and outlast a 
 
 test "each optional field can be at its limits, and is named if it's past them" {
   with_bank(bank => {
-    expect add_ledger(bank, job_names(0), "2026-12-01T00:00", 100_000).status() == 204
-    expect add_ledger(bank, job_names(20), "2027-01-05T22:00", 100).status() == 204
+    expect put_with_fields(bank, job_names(0), "2026-12-01T00:00", 100_000).status() == 204
+    expect put_with_fields(bank, job_names(20), "2027-01-05T22:00", 100).status() == 204
     for (reply, field) in [
-      (add_ledger(bank, max_msu: 99), "max_msu"),
-      (add_ledger(bank, max_msu: 100_001), "max_msu"),
-      (add_ledger(bank, not_before: "2027-01-05T22:05"), "not_before"),
-      (add_ledger(bank, not_before: "2027-01-05T21:59"), "not_before"),
-      (add_ledger(bank, after: ["post", "post"]), "after"),
-      (add_ledger(bank, after: job_names(21)), "after"),
-      (add_ledger(bank, after: ["POST"]), "after[0]"),
+      (put_with_fields(bank, max_msu: 99), "max_msu"),
+      (put_with_fields(bank, max_msu: 100_001), "max_msu"),
+      (put_with_fields(bank, not_before: "2027-01-05T22:05"), "not_before"),
+      (put_with_fields(bank, not_before: "2027-01-05T21:59"), "not_before"),
+      (put_with_fields(bank, after: ["post", "post"]), "after"),
+      (put_with_fields(bank, after: job_names(21)), "after"),
+      (put_with_fields(bank, after: ["POST"]), "after[0]"),
     ] {
       expect reply.status() == 400 and reply.text_at("field") == field
     }
@@ -82,18 +82,18 @@ test "each optional field can be at its limits, and is named if it's past them" 
 test "an entry of after can name the month before, and no other" {
   with_bank(bank => {
     for entry in ["2026-11/post", "2027-01/post", "2027-02/post", "2027-12/post", "2026-12/"] {
-      reply = add_ledger(bank, ["post", entry])
+      reply = put_with_fields(bank, ["post", entry])
       expect reply.status() == 400 and reply.text_at("field") == "after[1]"
     }
 
     for entries in [["2026-12/post", "2026-12/post"], job_names(20) + ["2026-12/post"]] {
-      reply = add_ledger(bank, entries)
+      reply = put_with_fields(bank, entries)
       expect reply.status() == 400 and reply.text_at("field") == "after"
     }
 
     expect bank.carla.get("/months/2027-01/jobs").json_at("jobs") == `{}`
 
-    expect add_ledger(bank, ["post", "2026-12/post"]).status() == 204
+    expect put_with_fields(bank, ["post", "2026-12/post"]).status() == 204
     scenarios.kill()
     scenarios.start([])
     expect bank.carla.get("/months/2027-01/jobs").json_at("jobs.ledger.after")

@@ -106,6 +106,15 @@ pub fn Bank.add_job(
   @otto.put("/months/{start[..7]}/jobs/{name}", body.finish())
 }
 
+// The ledger adds 100 to prod's 50, from 22:00 on 5 January to 02:00. It can start from 20:00, and
+// is due at 06:00.
+pub fn Bank.add_ledger(self) {
+  (start, deadline) = ("2027-01-05T22:00", "2027-01-06T06:00")
+  expect @submit_levels("prod", start, 4, [150]).status() == 204
+  expect @add_job("ledger", start, 240, 100, deadline, not_before: "2027-01-05T20:00").status()
+    == 204
+}
+
 pub type ExtractDeadline = that_evening | next_morning
 
 // On a day of January, an extract uses 60 from 11:00 to 13:00, while prod's other work is

@@ -1,6 +1,6 @@
 import json
 import server/scenarios { kill, start }
-import ./scenes { Bank, local, with_bank, with_january }
+import ./scenes { Bank, local, trial, with_bank, with_january }
 
 with scenarios
 
@@ -75,6 +75,24 @@ test "a recommendation is withdrawn when a deadline is brought forward" {
     expect reply.json_at("recommended") == "false"
       and reply.json_at("objections") == `["late_jobs"]`
     expect reply.text_at("late_jobs.0.finish") == local("2027-01-06T06:00")
+  })
+}
+
+test "a job that was already late counts, even in a partition that no product or plan names" {
+  with_january(bank => {
+    bank.add_ledger()
+    bank.add_partition("dev")
+    _ = bank.submit_levels("dev", "2026-12-31T00:00", 34 * 24, [50])
+    _ = bank.submit_levels("dev", "2027-01-10T01:00", 1, [51])
+    _ = bank.add_job("backup", "2027-01-10T01:00", 60, 1, "2027-01-10T01:30", "dev")
+
+    reply = bank.try_cap(100)
+    expect reply.json_at("savings") == "5000.00" and reply.json_at("objections") == `["late_jobs"]`
+    expect reply.int_at("late_jobs.size") == 1 and reply.text_at("late_jobs.0.job") == "backup"
+    expect reply.json_at("late_jobs.0.was_already_late") == "true"
+
+    expect bank.otto.delete("/months/2027-01/jobs/backup").status() == 204
+    expect bank.otto.get("{trial}/report").json_at("recommended") == "true"
   })
 }
 
