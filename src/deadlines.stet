@@ -12,7 +12,7 @@ pub fn in_trials(records: Records, next: Records) -> List<Time> {
 
   needed = first_needed(next)
   records.jobs.map(((name, job)) => {
-    if not records.period.is_in_month(job.start) { return job.deadline }
+    if not records.is_own(job) { return job.deadline }
     start = needed.get("{next.period.month_before}/{name}") else return job.deadline
     if start < job.deadline { start } else { job.deadline }
   })
@@ -34,7 +34,7 @@ fn first_needed(records: Records) -> Map<Text, Time> {
 
   var needed = Map<Text, Time>()
   for (_, job) in records.jobs {
-    if not records.period.is_in_month(job.start) { continue }
+    if not records.is_own(job) { continue }
 
     for entry in (job.after else []) {
       edit first = needed.get_or_insert(entry, job.start)
@@ -54,9 +54,7 @@ pub spec fn are_deadlines(deadlines: [Time], records: Records, next: Records) ->
 // It's the earliest of the job's own and the starts of the next month's jobs that name it. They
 // can't name one from the month before.
 spec fn is_deadline(deadline: Time, name: Text, job: Job, records: Records, next: Records) -> Bool {
-  if not records.period.month.has(records.period.position(job.start)) {
-    return deadline == job.deadline
-  }
+  if not records.starts_in_month(job) { return deadline == job.deadline }
 
   deadline.interval <= job.deadline.interval
     and (every (_, later) in next.jobs {

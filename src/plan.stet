@@ -112,9 +112,7 @@ pub fn Plan.try_on(self, records: Records) -> Replays {
   for name, start in @moves { check_move(records, numbers, name, start) }
 
   for prefix, _ in @shifts {
-    if not records.jobs.any(
-      ((name, job)) => name.starts_with(prefix) and records.period.is_in_month(job.start)
-    ) {
+    if not records.jobs.any(((name, job)) => name.starts_with(prefix) and records.is_own(job)) {
       fail Misfit.unmatched_prefix(prefix)
     }
   }
@@ -181,7 +179,7 @@ fn find_predecessors(
   claim succeeds == has_valid_predecessors(records, job)
   claim if succeeds { are_predecessors(result, records, job) }
 
-  if not records.period.is_in_month(job.start) { return [] }
+  if not records.is_own(job) { return [] }
   (job.after else []).filter_map(predecessor => {
     number = numbers.get(predecessor) else {
       if records.finished.has(predecessor) { return none }
@@ -217,11 +215,13 @@ fn misfit_of_start(records: Records, name: Text, job: Job, new_start: Time) -> M
 }
 
 // When the job's shift would start it, or none if it has no shift.
-fn Plan.shifted_start(self, name: Text, job: Job, period: Period) -> Time? {
-  claim (result is none) == (@shift_target(name, job, period) is none)
-  claim if result is some(start) { @shift_target(name, job, period) == period.position(start) }
+fn Plan.shifted_start(self, name: Text, job: Job, records: Records) -> Time? {
+  claim (result is none) == (@shift_target(name, job, records) is none)
+  claim if result is some(start) {
+    @shift_target(name, job, records) == records.period.position(start)
+  }
 
-  if not period.is_in_month(job.start) or @moves.has(name) { return none }
+  if not records.is_own(job) or @moves.has(name) { return none }
 
   var longest = 0, shift: Shift? = none
   for prefix, minutes in @shifts {
@@ -246,8 +246,8 @@ fn Plan.shifted_start(self, name: Text, job: Job, period: Period) -> Time? {
 fn Plan.planned_start(self, name: Text, job: Job, records: Records) -> Time {
   claim records.period.position(result) == @start_of(name, job, records)
 
-  if records.period.is_in_month(job.start) and @moves.get(name) is some(moved) { return moved }
-  shifted = @shifted_start(name, job, records.period) else return job.start
+  if records.is_own(job) and @moves.get(name) is some(moved) { return moved }
+  shifted = @shifted_start(name, job, records) else return job.start
   if misfit_of_start(records, name, job, shifted) is none { shifted } else { job.start }
 }
 
@@ -256,7 +256,7 @@ pub fn Plan.not_shifted(self, records: Records) -> List<Text> {
   claim @lists_not_shifted(result, records)
 
   names = records.jobs.filter_map(((name, job)) => {
-    shifted = try @shifted_start(name, job, records.period)
+    shifted = try @shifted_start(name, job, records)
     if misfit_of_start(records, name, job, shifted) is none { none } else { copy name }
   })
 
@@ -293,7 +293,7 @@ pub proof fn shifting_is_moving(
   spec name = records.jobs[number].0
   spec job = records.jobs[number].1
 
-  require shifted.shift_target(name, job, records.period) == records.period.position(start)
+  require shifted.shift_target(name, job, records) == records.period.position(start)
   require can_start_at(records, job, records.period.position(start))
   require identical(moved, Plan { ..shifted, moves: moved.moves })
   require every each: Text {

@@ -30,9 +30,7 @@ spec fn covers_jobs(readings: [Msu?], records: Records, partition: Text) -> Bool
 }
 
 spec fn matches_a_job(records: Records, prefix: Text) -> Bool {
-  any (name, job) in records.jobs {
-    records.period.month.has(records.period.position(job.start)) and name.starts_with(prefix)
-  }
+  any (name, job) in records.jobs { records.starts_in_month(job) and name.starts_with(prefix) }
 }
 
 // It's one of the month's own jobs, and can start then.
@@ -150,9 +148,9 @@ spec fn use_by(job: Job, start: Int, partition: Text, at: Int) -> Int {
 pub spec fn Plan.start_of(self, name: Text, job: Job, records: Records) -> Int {
   period = records.period
   recorded = period.position(job.start)
-  if period.month.has(recorded) and @moves.get(name) is some(moved) {
+  if records.starts_in_month(job) and @moves.get(name) is some(moved) {
     period.position(moved)
-  } else if @shift_target(name, job, period) is some(start) and can_start_at(records, job, start) {
+  } else if @shift_target(name, job, records) is some(start) and can_start_at(records, job, start) {
     start
   } else {
     recorded
@@ -160,9 +158,9 @@ pub spec fn Plan.start_of(self, name: Text, job: Job, records: Records) -> Int {
 }
 
 // Where its longest prefix would start one of the month's own jobs that has no move.
-spec fn Plan.shift_target(self, name: Text, job: Job, period: Period) -> Int? {
-  recorded = period.position(job.start)
-  if not period.month.has(recorded) or @moves.has(name) { return none }
+spec fn Plan.shift_target(self, name: Text, job: Job, records: Records) -> Int? {
+  recorded = records.period.position(job.start)
+  if not records.starts_in_month(job) or @moves.has(name) { return none }
   shift = try @shifts.entry_list().first_where(entry => @is_longest_prefix(entry.key, name))
   recorded + shift.value / 5
 }
@@ -178,7 +176,7 @@ pub spec fn Plan.lists_not_shifted(self, listed: [Text], records: Records) -> Bo
   (every at in 1..listed.size { listed[at - 1] <= listed[at] }) and every each: Text {
     listed.has(each) == any (name, job) in records.jobs {
       name == each
-        and @shift_target(name, job, records.period) is some(start)
+        and @shift_target(name, job, records) is some(start)
         and not can_start_at(records, job, start)
     }
   }

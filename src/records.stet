@@ -100,20 +100,28 @@ spec fn are_stored(readings: [Msu?], state: State, partition: Str, period: Perio
   }
 }
 
+// Whether it's one of the month's own jobs. The others run in from the month before, so they've
+// already started, and a trial can't move, shift or hold them.
+pub fn Records.is_own(self, job: Job) -> Bool {
+  claim result == @starts_in_month(job)
+
+  @period.is_in_month(job.start)
+}
+
+pub spec fn Records.starts_in_month(self, job: Job) -> Bool {
+  @period.month.has(@period.position(job.start))
+}
+
 // How the `after` of one of the month's jobs names this one. A job from the month before may have
 // the same name as one of the month's own, but not the same entry.
 pub fn Records.entry_for(self, name: Text, job: Job) -> Text {
   claim @is_entry_for(result, name, job)
 
-  if @period.is_in_month(job.start) { name } else { "{@period.month_before}/{name}" }
+  if @is_own(job) { name } else { "{@period.month_before}/{name}" }
 }
 
 pub spec fn Records.is_entry_for(self, entry: Text, name: Text, job: Job) -> Bool {
-  if @period.month.has(@period.position(job.start)) {
-    entry == name
-  } else {
-    entry == "{@period.month_before}/{name}"
-  }
+  if @starts_in_month(job) { entry == name } else { entry == "{@period.month_before}/{name}" }
 }
 
 // Where each job is in `jobs`, by its entry. So a plain name finds only the month's own jobs.
@@ -145,11 +153,7 @@ pub spec fn Records.has_distinct_names(self) -> Bool {
 
 // The entries for the jobs that this one has to wait for in the month's trials.
 pub spec fn Records.predecessors_of(self, job: Job) -> [Predecessor] {
-  if @period.month.has(@period.position(job.start)) and job.after is some(names) {
-    names
-  } else {
-    []
-  }
+  if @starts_in_month(job) and job.after is some(names) { names } else { [] }
 }
 
 // Whether `job` is one of the month's own, and has to wait for the month before's job of this name.

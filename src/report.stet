@@ -53,8 +53,7 @@ pub fn report(records: Records, next: Records, plan: Plan) -> Report {
   claim if succeeds and result.recommended {
     every number, (name, job) in records.jobs {
       every (_, later) in next.jobs {
-        if records.period.month.has(records.period.position(job.start))
-            and next.waits_for_earlier(later, name) {
+        if records.starts_in_month(job) and next.waits_for_earlier(later, name) {
           tried.jobs[number].is_done_by(records.period.position(later.start))
         }
       }
