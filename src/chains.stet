@@ -23,7 +23,7 @@ pub fn run_jobs(runs: [Run], edit rooms: Rooms, size: Size) -> List<Progress> {
 
   var jobs = runs.map(run => Progress(run))
   var order: List<Size> = List.filled_by(runs.size, number => number)
-  order.sort_by(number => (runs[number].recorded_start, runs[number].name[..]))
+  order.sort_by(number => (runs[number].recorded_start, Str(runs[number].entry)))
   proof nothing_has_run(jobs, rooms, size)
 
   var todays = List<Size>()

@@ -1,6 +1,7 @@
 // Which of a month's jobs would finish late in a trial.
 import json { Json }
 import ./calendar { Time }
+import ./entries { Entry }
 import ./outcome { Outcome }
 import ./records { Records }
 import ./state { Job }
@@ -13,13 +14,13 @@ pub fn in_trials(records: Records, next: Records) -> List<Time> {
   needed = first_needed(next)
   records.jobs.map(((name, job)) => {
     if not records.is_own(job) { return job.deadline }
-    start = needed.get("{next.period.month_before}/{name}") else return job.deadline
+    start = needed.get(entries.in_month(next.period.month_before, name)) else return job.deadline
     if start < job.deadline { start } else { job.deadline }
   })
 }
 
 // For each entry in the `after` of the month's own jobs, the earliest start of one that has it.
-fn first_needed(records: Records) -> Map<Text, Time> {
+fn first_needed(records: Records) -> Map<Entry, Time> {
   claim every (_, job) in records.jobs {
     every entry in records.predecessors_of(job) {
       result.get(entry) is some(first) and first.interval <= job.start.interval
@@ -32,7 +33,7 @@ fn first_needed(records: Records) -> Map<Text, Time> {
     }
   }
 
-  var needed = Map<Text, Time>()
+  var needed = Map<Entry, Time>()
   for (_, job) in records.jobs {
     if not records.is_own(job) { continue }
 

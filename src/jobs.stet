@@ -45,7 +45,7 @@ fn check_job(take sent: SentJob, month: Month) -> Job {
   }
 
   for at, entry in (after else []) {
-    if entry.has('/') and not entry.starts_with("{calendar.month_before(month)}/") {
+    if entry.has_other_month(calendar.month_before(month)) {
       fail error.with_field(error.bad_request("can name only the month before"), "after[{at}]")
     }
   }

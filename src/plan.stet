@@ -4,6 +4,7 @@ part plan_spec, plan_proof
 import json { Json }
 import ./calendar { Time, minutes_per_interval }
 import ./chains
+import ./entries { Entry }
 import ./names { Name }
 import ./period { Period }
 import ./progress { Progress }
@@ -41,8 +42,8 @@ pub fn Plan.wait_limit(self, partition: Str) -> WaitLimit {
 
 // Why a plan can't be tried on the records as they stand.
 pub type Misfit =
-  | unknown_predecessor(job: Text, predecessor: Text)
-  | late_predecessor(job: Text, predecessor: Text)
+  | unknown_predecessor(job: Text, predecessor: Entry)
+  | late_predecessor(job: Text, predecessor: Entry)
   | unknown_partition(Text)
   | limit_for_unknown_partition(Text)
   | unknown_job(Text)
@@ -171,11 +172,11 @@ pub fn Plan.try_on(self, records: Records) -> Replays {
 // began. A job from the month before has already started, so it has none.
 fn find_predecessors(
   records: Records,
-  numbers: Map<Text, Size>,
+  numbers: Map<Entry, Size>,
   name: Str,
   job: Job,
 ) -> List<Size> {
-  proved require every each: Text { numbers.get(each) == records.job_number(each) }
+  proved require every entry: Entry { numbers.get(entry) == records.job_number(entry) }
   claim succeeds == has_valid_predecessors(records, job)
   claim if succeeds { are_predecessors(result, records, job) }
 
@@ -191,11 +192,12 @@ fn find_predecessors(
   })
 }
 
-fn check_move(records: Records, numbers: Map<Text, Size>, name: Text, new_start: Time) {
-  proved require numbers.get(name) == records.job_number(name)
+fn check_move(records: Records, numbers: Map<Entry, Size>, name: Text, new_start: Time) {
+  proved require every entry: Entry { numbers.get(entry) == records.job_number(entry) }
   claim succeeds == is_valid_move(records, name, new_start)
 
-  (_, job) = records.jobs[numbers.get(name) else fail Misfit.unknown_job(name)]
+  (_, job) =
+    records.jobs[numbers.get(entries.in_same_month(name)) else fail Misfit.unknown_job(name)]
   if misfit_of_start(records, name, job, new_start) is some(misfit) { fail misfit }
 }
 
@@ -268,7 +270,7 @@ fn Plan.run_of(self, name: Text, job: Job, after: [Size], records: Records) -> R
 
   period = records.period
   Run {
-    name: records.entry_for(name, job),
+    entry: records.entry_for(name, job),
     partition: job.partition,
     recorded_start: period.position_of(job.start),
     planned_start: period.position_of(@planned_start(name, job, records)),
@@ -288,7 +290,7 @@ pub proof fn shifting_is_moving(
   number: Size,
   start: Time,
 ) {
-  require shifted.fits(records), records.has_distinct_names(), number < records.jobs.size
+  require shifted.fits(records), records.has_distinct_entries(), number < records.jobs.size
 
   spec name = records.jobs[number].0
   spec job = records.jobs[number].1

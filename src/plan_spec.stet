@@ -35,7 +35,7 @@ spec fn matches_a_job(records: Records, prefix: Text) -> Bool {
 
 // It's one of the month's own jobs, and can start then.
 spec fn is_valid_move(records: Records, name: Text, new_start: Time) -> Bool {
-  number = records.job_number(name) else return false
+  number = records.job_number(Entry(name)) else return false
   (_, job) = records.jobs.get(number) else return false
   can_start_at(records, job, records.period.position(new_start))
 }
@@ -76,11 +76,11 @@ pub spec fn Plan.is_followed_by(self, jobs: [Progress], records: Records) -> Boo
 }
 
 pub spec fn are_predecessors(numbers: [Size], records: Records, job: Job) -> Bool {
-  entries = records.predecessors_of(job)
+  after = records.predecessors_of(job)
   (every number in numbers {
-    any entry in entries { records.job_number(entry) == number }
+    any entry in after { records.job_number(entry) == number }
   })
-    and every entry in entries {
+    and every entry in after {
       if records.job_number(entry) is some(number) { numbers.has(number) }
     }
 }
@@ -103,7 +103,7 @@ spec fn runs_as_allowed(job: Job, progress: Progress, jobs: [Progress], records:
 }
 
 pub spec fn Plan.gives_run(self, run: Run, name: Text, job: Job, records: Records) -> Bool {
-  records.is_entry_for(run.name, name, job)
+  records.is_entry_for(run.entry, name, job)
     and run.partition == job.partition
     and run.recorded_start == records.period.position(job.start)
     and run.planned_start == @start_of(name, job, records)

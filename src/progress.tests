@@ -4,7 +4,7 @@ import ./usage { PositiveMsu, max_msu }
 // left and its finish.
 fn place(take room: List<Size>, fastest: PositiveMsu = max_msu) -> (List<Size>, Size?) {
   var job = Progress(Run {
-    name: "post",
+    entry: "post",
     partition: "prod",
     recorded_start: 0,
     planned_start: 1,

@@ -1,7 +1,7 @@
 // Everything that's stored about one month, copied out of the store so that it can be worked on.
 import time
 import ./calendar { PricedMonth }
-import ./names { Predecessor }
+import ./entries { Entry, ValidEntry }
 import ./period { Period }
 import ./state { Day, Job, Product, State }
 import ./usage { Msu, Usage }
@@ -13,7 +13,7 @@ pub data Records {
   jobs: List<(Text, Job)>,  // those that ran in the month, even if they began the night before
 
   // The entries that name the rest of the month before's jobs, which had ended when this one began.
-  finished: Set<Text>,
+  finished: Set<Entry>,
 }
 
 pub fn Records.new(state: State, month: PricedMonth) -> Records {
@@ -30,7 +30,7 @@ pub fn Records.new(state: State, month: PricedMonth) -> Records {
   Records { period, products: state.products.all().to_list(), readings, jobs, finished }
 }
 
-fn jobs_in(state: State, month: PricedMonth) -> (List<(Text, Job)>, Set<Text>) {
+fn jobs_in(state: State, month: PricedMonth) -> (List<(Text, Job)>, Set<Entry>) {
   claim are_jobs_of(result.0, state, month)
   claim are_finished_before(result.1, state, month)
 
@@ -40,7 +40,7 @@ fn jobs_in(state: State, month: PricedMonth) -> (List<(Text, Job)>, Set<Text>) {
   finished = earlier.filter_map(((name, job)) => if job.end() > start {
     none
   } else {
-    "{month_before}/{name}"
+    entries.in_month(month_before, name)
   })
 
   (earlier.filter(((_, job)) => job.end() > start) + state.jobs_of(month), Set.of(finished))
@@ -61,15 +61,15 @@ spec fn are_jobs_of(jobs: [(Text, Job)], state: State, month: PricedMonth) -> Bo
   }
 }
 
-spec fn are_finished_before(entries: Set<Text>, state: State, month: PricedMonth) -> Bool {
+spec fn are_finished_before(finished: Set<Entry>, state: State, month: PricedMonth) -> Bool {
   first_day = time.epoch_day(month.first_day())
   month_before = time.date_of_epoch_day(first_day - 1).year_month()
-  every entry: Text {
-    entries.has(entry) == any name: Text {
+  every entry: Entry {
+    finished.has(entry) == any name: Text {
       any job: Job {
         state.has_job(month_before, name, job)
           and job.start.interval + job.minutes / 5 <= 288 * first_day
-          and entry == "{month_before}/{name}"
+          and entry.is_dated(month_before, name)
       }
     }
   }
@@ -112,24 +112,31 @@ pub spec fn Records.starts_in_month(self, job: Job) -> Bool {
   @period.month.has(@period.position(job.start))
 }
 
-// How the `after` of one of the month's jobs names this one. A job from the month before may have
-// the same name as one of the month's own, but not the same entry.
-pub fn Records.entry_for(self, name: Text, job: Job) -> Text {
+// How the `after` of one of the month's jobs names this one.
+pub fn Records.entry_for(self, name: Text, job: Job) -> Entry {
   claim @is_entry_for(result, name, job)
 
-  if @is_own(job) { name } else { "{@period.month_before}/{name}" }
+  if @is_own(job) {
+    entries.in_same_month(name)
+  } else {
+    entries.in_month(@period.month_before, name)
+  }
 }
 
-pub spec fn Records.is_entry_for(self, entry: Text, name: Text, job: Job) -> Bool {
-  if @starts_in_month(job) { entry == name } else { entry == "{@period.month_before}/{name}" }
+pub spec fn Records.is_entry_for(self, entry: Entry, name: Text, job: Job) -> Bool {
+  if @starts_in_month(job) {
+    entry.is_plain(name)
+  } else {
+    entry.is_dated(@period.month_before, name)
+  }
 }
 
 // Where each job is in `jobs`, by its entry. So a plain name finds only the month's own jobs.
-pub fn Records.job_numbers(self) -> Map<Text, Size> {
-  claim every entry: Text { result.get(entry) == @job_number(entry) }
-  claim @has_distinct_names()
+pub fn Records.job_numbers(self) -> Map<Entry, Size> {
+  claim every entry: Entry { result.get(entry) == @job_number(entry) }
+  claim @has_distinct_entries()
 
-  var numbers = Map<Text, Size>()
+  var numbers = Map<Entry, Size>()
   for number, (name, job) in @jobs {
     if numbers.put(@entry_for(name, job), number) is not none {
       panic("a month's jobs are stored by name")
@@ -139,26 +146,26 @@ pub fn Records.job_numbers(self) -> Map<Text, Size> {
   numbers
 }
 
-pub spec fn Records.job_number(self, entry: Text) -> Size? {
+pub spec fn Records.job_number(self, entry: Entry) -> Size? {
   @jobs.find_where(((name, job)) => @is_entry_for(entry, name, job))
 }
 
-pub spec fn Records.has_distinct_names(self) -> Bool {
+pub spec fn Records.has_distinct_entries(self) -> Bool {
   every number, (name, job) in @jobs {
-    every entry: Text {
+    every entry: Entry {
       if @is_entry_for(entry, name, job) { @job_number(entry) == number }
     }
   }
 }
 
 // The entries for the jobs that this one has to wait for in the month's trials.
-pub spec fn Records.predecessors_of(self, job: Job) -> [Predecessor] {
-  if @starts_in_month(job) and job.after is some(names) { names } else { [] }
+pub spec fn Records.predecessors_of(self, job: Job) -> [ValidEntry] {
+  if @starts_in_month(job) and job.after is some(after) { after } else { [] }
 }
 
 // Whether `job` is one of the month's own, and has to wait for the month before's job of this name.
 pub spec fn Records.waits_for_earlier(self, job: Job, name: Text) -> Bool {
-  any entry in @predecessors_of(job) { entry == "{@period.month_before}/{name}" }
+  any entry in @predecessors_of(job) { entry.is_dated(@period.month_before, name) }
 }
 
 pub spec fn Records.is_unread_at(self, partition: Text, at: Int) -> Bool {

@@ -1,5 +1,7 @@
+import ./entries
+
 fn job(recorded_start: Size, planned_start: Size, intervals: Size, msu: Msu) -> Run {
-  Run { name: "job", partition: "prod", recorded_start, planned_start, intervals, msu }
+  Run { entry: "job", partition: "prod", recorded_start, planned_start, intervals, msu }
 }
 
 // Replays a machine that has only prod, and returns that with each job's finish.
@@ -61,8 +63,8 @@ test "jobs can't have used more than their partition did" {
 }
 
 test "work that's due together goes by recorded start, and then by name" {
-  (a, b) = (Run { ..job(1, 2, 1, 3), name: "a" }, Run { ..job(1, 2, 1, 3), name: "b" })
-  runs = [b, a, Run { ..job(0, 2, 1, 3), name: "c" }]
+  (a, b) = (Run { ..job(1, 2, 1, 3), entry: "a" }, Run { ..job(1, 2, 1, 3), entry: "b" })
+  runs = [b, a, Run { ..job(0, 2, 1, 3), entry: "c" }]
   expect replay_prod([3, 6, 0, 0, 0, 0], runs, 3, six_intervals).1 == [some(5), some(4), some(3)]
 }
 
@@ -122,7 +124,7 @@ fn queue_every_unit(
   var jobs = runs.map(run => QueuedJob { units_left: run.msu * run.intervals })
   turns = List
     .filled_by(runs.size, number => number)
-    .sorted_by(number => runs[number].name[..])
+    .sorted_by(number => Str(runs[number].entry))
     .sorted_by(number => runs[number].recorded_start)
   for now in 0..24 {
     for number in turns {
@@ -174,7 +176,7 @@ fn QueuedPartition.run_interval(edit self, now: Int, runs: [Run], month: Span) -
 fn SmallJob.run(self, number: Int) -> Run {
   Run {
     ..job(@recorded_start, @planned_start, @extra_intervals + 1, @msu + 1),
-    name: ["b", "d", "a", "c"][number],
+    entry: entries.in_same_month(["b", "d", "a", "c"][number]),
     partition: @partition.name,
     max_msu: if @extra_speed is some(extra) { @msu + 1 + extra } else { max_msu },
     after: List.filled_by(number, each => Size(each)).filter(each => @after[each]),

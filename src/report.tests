@@ -1,4 +1,5 @@
-import ./names { Name, Predecessor }
+import ./entries { ValidEntry }
+import ./names { Name }
 import ./plan { Shift }
 import ./pricing { Tier }
 import ./samples { add_job, at, end_readings, january_with_ledger, move, quiet_january }
@@ -100,7 +101,7 @@ test "one product's fall in the next month offsets another's rise" {
 }
 
 // The jobs in `needing` are February's, each with its start and its one entry of `after`.
-fn report_with_successors(january: Records, needing: [(Text, Predecessor)]) -> Report {
+fn report_with_successors(january: Records, needing: [(Text, ValidEntry)]) -> Report {
   var february = samples.february_after(january)
   february.jobs = january.jobs.filter(((_, job)) => job.end() > at("2027-02-01T00:00"))
   for number, (start, entry) in needing {
@@ -119,7 +120,7 @@ test "a job's deadline is the earliest of its own and its successors' starts in 
   ] {
     reported = report_with_successors(
       records,
-      starts.map(start => ("2027-02-{start}", Predecessor("2027-01/ledger"))),
+      starts.map(start => ("2027-02-{start}", ValidEntry("2027-01/ledger"))),
     )
     expect reported.jobs[0].slack_minutes == slack and reported.late_jobs.is_empty()
   }

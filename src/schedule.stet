@@ -1,9 +1,10 @@
 // When the jobs run, as recorded and as a trial plans them.
+import ./entries { Entry }
 import ./usage { PositiveMsu }
 
 // A job's place in a `Period`. A move changes only its start, so it's the same work at either time.
 pub data Run {
-  name: Text,  // as an entry of `after` has it
+  entry: Entry,
   partition: Text,
   recorded_start: Size,
   planned_start: Size,
@@ -55,7 +56,7 @@ pub fn add_use(edit totals: List<Size>, start: Size, intervals: Size, msu: Posit
 
 test "a partition's overlapping jobs add up" {
   post = Run {
-    name: "post",
+    entry: "post",
     partition: "prod",
     recorded_start: 0,
     planned_start: 3,

@@ -6,7 +6,8 @@ import server/saved_state { Tx }
 import server/store
 import ./access { Role }
 import ./calendar { Minutes, Time, intervals_per_day, minutes_per_interval }
-import ./names { Name, Predecessor }
+import ./entries { ValidEntry }
+import ./names { Name }
 import ./plan { Plan }
 import ./pricing { Tiers }
 import ./usage { Msu, PositiveMsu }
@@ -26,7 +27,7 @@ pub data Day { msu: List<Msu?> } where msu.size == intervals_per_day
 
 pub fn Day.unread() -> Day { Day { msu: List.filled(intervals_per_day, none) } }
 
-pub type Predecessors = List<Predecessor>
+pub type Predecessors = List<ValidEntry>
   where it.size <= 20 and Set.of(it).size == it.size, "must name at most 20 jobs, and none twice"
 
 // One run of a batch job, which used `msu` of its partition's readings for all of its minutes.

@@ -2,6 +2,7 @@
 import json { Json }
 import ./calendar { Time, minutes_per_interval }
 import ./deadlines
+import ./entries { Entry }
 import ./outcome { Outcome }
 import ./progress { Progress }
 
@@ -11,7 +12,7 @@ pub data JobTimes {
   start: Time?,         // none if it never starts
   finish: Time?,        // none if it never finishes
   slack_minutes: Int?,  // the deadline less the finish
-  held_by: Text?,       // none if it starts as planned
+  held_by: Entry?,      // none if it starts as planned
 }
 
 pub JobTimes is Json { writes_null = true }
@@ -42,17 +43,17 @@ fn times_of(outcome: Outcome, number: Int, deadline: Time) -> JobTimes {
   }
 }
 
-// Never finishing counts as last, and ties go to the first name.
-fn last_to_finish(jobs: [Progress], numbers: [Size]) -> Text {
+// Never finishing counts as last, and ties go to the entry that sorts first.
+fn last_to_finish(jobs: [Progress], numbers: [Size]) -> Entry {
   require every number in numbers { number < jobs.size }
-  claim names_last(result, jobs, numbers)
+  claim is_last_to_finish(result, jobs, numbers)
 
   last = numbers.min_by(number => {
     finish = jobs[number].finish()
-    (finish is not none, -(finish else 0), jobs[number].run.name[..])
+    (finish is not none, -(finish else 0), Str(jobs[number].run.entry))
   }) else panic("only a predecessor holds a job")
 
-  jobs[last].run.name
+  jobs[last].run.entry
 }
 
 pub spec fn lists_jobs(listed: [JobTimes], outcome: Outcome, job_deadlines: [Time]) -> Bool {
@@ -78,19 +79,19 @@ spec fn JobTimes.describes(self, outcome: Outcome, number: Int, deadline: Time) 
     }
     and (@held_by is not none)
       == (progress.start > outcome.plan.start_of(name, job, outcome.records))
-    and if @held_by is some(holder) { names_last(holder, outcome.jobs, progress.run.after) }
+    and if @held_by is some(holder) { is_last_to_finish(holder, outcome.jobs, progress.run.after) }
 }
 
-spec fn names_last(name: Text, jobs: [Progress], numbers: [Size]) -> Bool {
+spec fn is_last_to_finish(entry: Entry, jobs: [Progress], numbers: [Size]) -> Bool {
   any last in numbers {
-    last < jobs.size and jobs[last].run.name == name and every other in numbers {
+    last < jobs.size and jobs[last].run.entry == entry and every other in numbers {
       other < jobs.size and counts_as_last(jobs[last], jobs[other])
     }
   }
 }
 
 spec fn counts_as_last(job: Progress, other: Progress) -> Bool {
-  if job.finish() == other.finish() { return job.run.name <= other.run.name }
+  if job.finish() == other.finish() { return job.run.entry <= other.run.entry }
   finish = job.finish() else return true
   other.finish() is some(earlier) and earlier < finish
 }

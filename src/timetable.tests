@@ -1,4 +1,5 @@
-import ./names { Name, Predecessor }
+import ./entries { ValidEntry }
+import ./names { Name }
 import ./plan { Plan }
 import ./records { Records }
 import ./samples { add_job, at, quiet_january }
@@ -25,7 +26,7 @@ fn ledger_in(records: Records, moves: [(Name, Text)], cap: Int = 100_000) -> Job
   list_jobs(Outcome(records, plan), records.jobs.map(((_, job)) => job.deadline))[0]
 }
 
-test "held_by is the predecessor that finished last, and ties go to the first name" {
+test "held_by is the predecessor that finished last, and ties go to the first entry" {
   records = ledger_after_three_jobs()
   (early, late) = ("2027-01-05T01:00", "2027-01-05T02:00")
   expect ledger_in(records, []).held_by is none
@@ -39,12 +40,12 @@ test "held_by gives a predecessor's entry as it was written, and ties go by that
   for (namesake, holder) in [("b", "2026-12/b"), ("1", "1")] {
     var records = quiet_january()
     add_job(edit records, "ledger", "2027-01-01T01:00", 60, 1, deadline, [
-      Predecessor(namesake),
+      ValidEntry(namesake),
       "2026-12/b",
     ])
     add_job(edit records, "b", "2026-12-31T23:00", 120, 1, deadline)
     add_job(edit records, namesake, "2027-01-01T00:00", 60, 1, deadline)
-    expect ledger_in(records, [("ledger", "2027-01-01T00:00")]).held_by == holder
+    expect ledger_in(records, [("ledger", "2027-01-01T00:00")]).held_by == Entry(holder)
   }
 }
 
