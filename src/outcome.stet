@@ -1,16 +1,25 @@
-// A plan's replays, kept together with the plan and the records that they came from.
+// A plan's replays and the deadlines that they have to meet, kept together with the plan and the
+// records that they came from.
+part outcome_deadlines
+
+import ./calendar { Time }
+import ./entries { Entry }
 import ./plan { Plan }
 import ./progress { Progress }
 import ./records { Records }
 import ./replay { Replay, Replays }
+import ./state { Job }
 import ./usage { Msu, Usage }
 
 pub type Outcome {
   pub readonly records: read Records,
+  pub readonly next: read Records,  // the month after's
   pub readonly plan: read Plan,
   pub readonly replays: Map<Text, Replay>,  // by partition
   pub readonly jobs: List<Progress>,        // in the order of the records' jobs
+  pub readonly deadlines: List<Time>,       // in the same order
 }
+  claim are_deadlines(@deadlines, @records, @next)
   claim @plan.is_followed_by(@jobs, @records)
   claim every partition, _ in @records.readings { @replays.has(partition) }
   claim every partition, replayed in @replays {
@@ -20,14 +29,24 @@ pub type Outcome {
       and @plan.leaves_the_rest_alone(replayed, @jobs, @records, partition, readings)
   }
 
-pub fn Outcome.new(records: Records, plan: Plan) -> Outcome {
+pub fn Outcome.new(records: Records, next: Records, plan: Plan) -> Outcome {
+  require next.period.follows(records.period)
   claim succeeds == plan.fits(records)
   claim if succeeds {
-    identical(result.records, records) and identical(result.plan, plan)
+    identical(result.records, records)
+      and identical(result.next, next)
+      and identical(result.plan, plan)
   }
 
   Replays { partitions, jobs } = plan.try_on(records)
-  Outcome { records, plan, replays: partitions, jobs }
+  Outcome {
+    records,
+    next,
+    plan,
+    replays: partitions,
+    jobs,
+    deadlines: find_deadlines(records, next),
+  }
 }
 
 pub fn Outcome.usage(self) -> Usage {

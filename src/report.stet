@@ -2,7 +2,7 @@
 // it.
 import json { Json }
 import ./billing { Bill, Gaps }
-import ./deadlines { LateJob }
+import ./lateness { LateJob }
 import ./missing_readings
 import ./next_month
 import ./outcome { Outcome, nothing_runs_in_gaps, untouched_use_is_as_recorded }
@@ -32,8 +32,7 @@ pub type Objection = late_jobs | unfinished_work | no_savings | missing_readings
 // `next` has the records of the month after.
 pub fn report(records: Records, next: Records, plan: Plan) -> Report {
   require next.period.follows(records.period)
-  spec tried = Outcome(records, plan)
-  spec trial_deadlines = deadlines.in_trials(records, next)
+  spec tried = Outcome(records, next, plan)
   claim succeeds == plan.fits(records)
 
   // It's recommended just if it saves money, misses no deadline, leaves no work unfinished, relies
@@ -41,9 +40,7 @@ pub fn report(records: Records, next: Records, plan: Plan) -> Report {
   claim if succeeds {
     result.recommended
       == (result.savings > 0
-        and (every number in 0..records.jobs.size {
-          deadlines.is_on_time(tried, trial_deadlines, number)
-        })
+        and (every number in 0..records.jobs.size { lateness.is_on_time(tried, number) })
         and (every _, replayed in tried.replays { replayed.unfinished == 0 })
         and not missing_readings.relies_on_gap(tried)
         and keeps_wait_limits(tried))
@@ -71,12 +68,10 @@ pub fn report(records: Records, next: Records, plan: Plan) -> Report {
     }
   }
 
-  claim if succeeds {
-    deadlines.lists_late_jobs(result.late_jobs, tried, trial_deadlines)
-  }
+  claim if succeeds { lateness.lists_late_jobs(result.late_jobs, tried) }
 
   claim if succeeds { plan.lists_not_shifted(result.not_shifted, records) }
-  claim if succeeds { timetable.lists_jobs(result.jobs, tried, trial_deadlines) }
+  claim if succeeds { timetable.lists_jobs(result.jobs, tried) }
 
   claim if succeeds {
     result.objections.has(:late_jobs) == not result.late_jobs.is_empty()
@@ -97,7 +92,7 @@ pub fn report(records: Records, next: Records, plan: Plan) -> Report {
   }
 
   spec next_recorded = billing.bill(next.products, next.usage(), next.period)
-  spec next_trial = billing.bill(next.products, next_month.usage_after(tried, next), next.period)
+  spec next_trial = billing.bill(next.products, next_month.usage_after(tried), next.period)
   claim if succeeds {
     result.next_month_cost == max(next_trial.total - next_recorded.total, 0)
   }
@@ -131,7 +126,7 @@ pub fn report(records: Records, next: Records, plan: Plan) -> Report {
   claim if succeeds { billing.lists_gaps(result.gaps, records) }
   claim if succeeds { billing.lists_gaps(result.next_month_gaps, next) }
 
-  outcome = Outcome(records, plan)
+  outcome = Outcome(records, next, plan)
   replays = outcome.replays
   period = records.period
   recorded = billing.bill(records.products, records.usage(), period)
@@ -159,10 +154,9 @@ pub fn report(records: Records, next: Records, plan: Plan) -> Report {
     }
   }
 
-  next_month_cost = next_month.added_cost(outcome, next)
+  next_month_cost = next_month.added_cost(outcome)
   savings = recorded.total - trial.total - next_month_cost
-  job_deadlines = deadlines.in_trials(records, next)
-  late_jobs = deadlines.find_late_jobs(outcome, job_deadlines)
+  late_jobs = lateness.find_late_jobs(outcome)
 
   proof nothing_runs_in_gaps(outcome)
 
@@ -183,7 +177,7 @@ pub fn report(records: Records, next: Records, plan: Plan) -> Report {
     next_month_cost,
     late_jobs,
     not_shifted: plan.not_shifted(records),
-    jobs: timetable.list_jobs(outcome, job_deadlines),
+    jobs: timetable.list_jobs(outcome),
     recorded,
     trial,
     work: replays.map((partition, _) => account_for(outcome, partition)),

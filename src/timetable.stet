@@ -1,8 +1,8 @@
 // When each of a trial's jobs starts and finishes, and what held it.
 import json { Json }
 import ./calendar { Time, minutes_per_interval }
-import ./deadlines
 import ./entries { Entry }
+import ./lateness
 import ./outcome { Outcome }
 import ./progress { Progress }
 
@@ -17,21 +17,21 @@ pub data JobTimes {
 
 pub JobTimes is Json { writes_null = true }
 
-pub fn list_jobs(outcome: Outcome, job_deadlines: [Time]) -> List<JobTimes> {
-  require job_deadlines.size == outcome.jobs.size
-  claim lists_jobs(result, outcome, job_deadlines)
+pub fn list_jobs(outcome: Outcome) -> List<JobTimes> {
+  claim lists_jobs(result, outcome)
 
-  List.filled_by(outcome.jobs.size, number => times_of(outcome, number, job_deadlines[number]))
+  List.filled_by(outcome.jobs.size, number => times_of(outcome, number))
 }
 
-fn times_of(outcome: Outcome, number: Int, deadline: Time) -> JobTimes {
+fn times_of(outcome: Outcome, number: Int) -> JobTimes {
   require 0 <= number < outcome.jobs.size
-  claim result.describes(outcome, number, deadline)
+  claim result.describes(outcome, number)
 
   period = outcome.records.period
   (name, job) = outcome.records.jobs[number]
   progress = outcome.jobs[number]
-  finish = deadlines.finish_time(outcome, number)
+  deadline = outcome.deadlines[number]
+  finish = lateness.finish_time(outcome, number)
   is_held = progress.start > progress.run.planned_start
   JobTimes {
     job: name,
@@ -56,23 +56,23 @@ fn last_to_finish(jobs: [Progress], numbers: [Size]) -> Entry {
   jobs[last].run.entry
 }
 
-pub spec fn lists_jobs(listed: [JobTimes], outcome: Outcome, job_deadlines: [Time]) -> Bool {
+pub spec fn lists_jobs(listed: [JobTimes], outcome: Outcome) -> Bool {
   listed.size == outcome.records.jobs.size
-    and job_deadlines.size == listed.size
-    and every number, times in listed { times.describes(outcome, number, job_deadlines[number]) }
+    and every number, times in listed { times.describes(outcome, number) }
 }
 
-spec fn JobTimes.describes(self, outcome: Outcome, number: Int, deadline: Time) -> Bool {
+spec fn JobTimes.describes(self, outcome: Outcome, number: Int) -> Bool {
   period = outcome.records.period
   (name, job) = outcome.records.jobs.get(number) else return false
   progress = outcome.jobs.get(number) else return false
+  deadline = outcome.deadlines.get(number) else return false
   @job == name
     and @partition == job.partition
     and match @start {
       some(start) => period.position(start) == progress.start and progress.start < period.size
       none => progress.start >= period.size
     }
-    and deadlines.is_finish(@finish, outcome, number)
+    and lateness.is_finish(@finish, outcome, number)
     and match @finish {
       some(end) => @slack_minutes is some(slack) and slack == 5 * (deadline.interval - end.interval)
       none => @slack_minutes is none

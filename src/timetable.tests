@@ -23,7 +23,7 @@ fn ledger_in(records: Records, moves: [(Name, Text)], cap: Int = 100_000) -> Job
     moves: Map.of(moves, ((name, start)) => (name, at(start))),
   }
 
-  list_jobs(Outcome(records, plan), records.jobs.map(((_, job)) => job.deadline))[0]
+  list_jobs(Outcome(records, samples.february_after(records), plan))[0]
 }
 
 test "held_by is the predecessor that finished last, and ties go to the first entry" {
