@@ -58,7 +58,7 @@ fn check_job(take sent: SentJob, month: Month) -> Job {
     fail error.with_field(error.bad_request("must be at least the job's msu"), "max_msu")
   }
 
-  Job { partition, start, minutes, msu, deadline, after, not_before, max_msu }
+  Job { partition, start, minutes, msu, own_deadline: deadline, after, not_before, max_msu }
 }
 
 // Jobs and readings may arrive in any order, so it's a trial that checks that they agree.

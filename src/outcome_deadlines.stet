@@ -7,9 +7,10 @@ fn find_deadlines(records: Records, next: Records) -> List<Time> {
 
   needed = first_needed(next)
   records.jobs.map(((name, job)) => {
-    if not records.is_own(job) { return job.deadline }
-    start = needed.get(entries.in_month(next.period.month_before, name)) else return job.deadline
-    if start < job.deadline { start } else { job.deadline }
+    own = job.own_deadline
+    if not records.is_own(job) { return own }
+    start = needed.get(entries.in_month(next.period.month_before, name)) else return own
+    if start < own { start } else { own }
   })
 }
 
@@ -49,13 +50,13 @@ spec fn are_deadlines(deadlines: [Time], records: Records, next: Records) -> Boo
 // It's the earliest of the job's own and the starts of the next month's jobs that name it. They
 // can't name one from the month before.
 spec fn is_deadline(deadline: Time, name: Text, job: Job, records: Records, next: Records) -> Bool {
-  if not records.starts_in_month(job) { return deadline == job.deadline }
+  if not records.starts_in_month(job) { return deadline == job.own_deadline }
 
-  deadline.interval <= job.deadline.interval
+  deadline.interval <= job.own_deadline.interval
     and (every (_, later) in next.jobs {
       if next.waits_for_earlier(later, name) { deadline.interval <= later.start.interval }
     })
-    and (deadline == job.deadline or any (_, later) in next.jobs {
+    and (deadline == job.own_deadline or any (_, later) in next.jobs {
       next.waits_for_earlier(later, name) and deadline == later.start
     })
 }

@@ -62,7 +62,7 @@ pub fn add_job(
   deadline: Str,
   after: Predecessors? = none,
 ) {
-  job = Job { partition: "prod", start: at(start), minutes, msu, deadline: at(deadline), after }
+  job = Job { partition: "prod", start: at(start), minutes, msu, own_deadline: at(deadline), after }
   edit readings = records.readings.get("prod") else panic("prod exists")
   first = records.period.position_of(job.start)
   for edit reading in readings[first..first + job.intervals()] { reading = (reading else 0) + msu }

@@ -36,16 +36,17 @@ pub data Job {
   start: Time,
   minutes: Minutes,
   msu: PositiveMsu,
-  deadline: Time,
+  own_deadline: Time,            // a trial's is in `Outcome.deadlines`, and can be earlier
   after: Predecessors? = none,   // the jobs that have to finish before it starts
   not_before: Time? = none,      // when its input is ready
   max_msu: PositiveMsu? = none,  // the fastest that it can run
 }
-  where start < deadline, "the deadline must be after the start",
+  where start < own_deadline, "the deadline must be after the start",
     (not_before else start) <= start,
     (max_msu else msu) >= msu
 
-pub Job is Json
+pub Job is store.Row { own_deadline as "deadline" }
+pub Job is Json { own_deadline as "deadline" }
 
 pub fn Job.intervals(self) -> Size { @minutes / minutes_per_interval }
 

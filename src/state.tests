@@ -38,7 +38,7 @@ fn add_jobs(edit state: State, count: Int, partition: Name = "prod") {
     start: at("2027-01-05T22:00"),
     minutes: 5,
     msu: 1,
-    deadline: at("2027-01-06T06:00"),
+    own_deadline: at("2027-01-06T06:00"),
   }
 
   for number in 0..count { state.jobs.put(("2027-01", "{number}"), job) }
@@ -113,7 +113,7 @@ test "a month that's full of jobs and trials leaves the next one its quotas" {
     start: at("2027-02-05T22:00"),
     minutes: 5,
     msu: 1,
-    deadline: at("2027-02-06T06:00"),
+    own_deadline: at("2027-02-06T06:00"),
   }
 
   expect is_allowed_from(full, :operator, state => state.jobs.put(("2027-02", "ledger"), job))
