@@ -1,5 +1,5 @@
 // What a trial changes, and how that applies to a month's records.
-part plan_spec, plan_proof
+part plan_shifts, plan_spec, plan_proof
 
 import json { Json }
 import ./calendar { Time, minutes_per_interval }
@@ -20,13 +20,6 @@ pub type WaitLimit = Int
     "must be a multiple of 5, from 0 to 44640"
 
 const default_wait_limit = 15
-
-// How much later a job starts than it was recorded, in minutes. It's negative for earlier.
-pub type Shift = Int
-  where -1440 <= it <= 1440 and it % minutes_per_interval == 0,
-    "must be a multiple of 5, from -1440 to 1440"
-
-pub type Shifts = Map<Name, Shift> where it.size <= 100, "must have at most 100 prefixes"
 
 pub data Plan is Json {
   caps: Map<Name, Msu> = Map(),                    // by partition
@@ -216,34 +209,6 @@ fn misfit_of_start(records: Records, name: Text, job: Job, new_start: Time) -> M
   none
 }
 
-// When the job's shift would start it, or none if it has no shift.
-fn Plan.shifted_start(self, name: Text, job: Job, records: Records) -> Time? {
-  claim (result is none) == (@shift_target(name, job, records) is none)
-  claim if result is some(start) {
-    @shift_target(name, job, records) == records.period.position(start)
-  }
-
-  if not records.is_own(job) or @moves.has(name) { return none }
-
-  var longest = 0, shift: Shift? = none
-  for prefix, minutes in @shifts {
-    invariant every other, _ in @shifts {
-      if not _rest.has(other) and name.starts_with(other) { other.size <= longest }
-    }
-
-    invariant (shift is none and longest == 0) or any best, its_shift in @shifts {
-      name.starts_with(best) and best.size == longest and shift == its_shift
-    }
-
-    if prefix.size > longest and name.starts_with(prefix) {
-      longest = prefix.size
-      shift = minutes
-    }
-  }
-
-  shift.map(minutes => job.start.plus(minutes / minutes_per_interval))
-}
-
 // A job that began in the month before stays where it is, even if one of this month's has its name.
 fn Plan.planned_start(self, name: Text, job: Job, records: Records) -> Time {
   claim records.period.position(result) == @start_of(name, job, records)
@@ -251,18 +216,6 @@ fn Plan.planned_start(self, name: Text, job: Job, records: Records) -> Time {
   if records.is_own(job) and @moves.get(name) is some(moved) { return moved }
   shifted = @shifted_start(name, job, records) else return job.start
   if misfit_of_start(records, name, job, shifted) is none { shifted } else { job.start }
-}
-
-// The sorted names of the jobs whose shift can't be applied.
-pub fn Plan.not_shifted(self, records: Records) -> List<Text> {
-  claim @lists_not_shifted(result, records)
-
-  names = records.jobs.filter_map(((name, job)) => {
-    shifted = try @shifted_start(name, job, records)
-    if misfit_of_start(records, name, job, shifted) is none { none } else { copy name }
-  })
-
-  names.sorted()
 }
 
 fn Plan.run_of(self, name: Text, job: Job, after: [Size], records: Records) -> Run {
@@ -278,34 +231,5 @@ fn Plan.run_of(self, name: Text, job: Job, after: [Size], records: Records) -> R
     msu: job.msu,
     max_msu: job.max_msu else max_msu,
     after,
-  }
-}
-
-// A replay is given only the records, the caps and the runs. Moving a shifted job to the same time
-// is a plan that fits too, and it changes no job's run.
-pub proof fn shifting_is_moving(
-  shifted: Plan,
-  moved: Plan,
-  records: Records,
-  number: Size,
-  start: Time,
-) {
-  require shifted.fits(records), records.has_distinct_entries(), number < records.jobs.size
-
-  spec name = records.jobs[number].0
-  spec job = records.jobs[number].1
-
-  require shifted.shift_target(name, job, records) == records.period.position(start)
-  require can_start_at(records, job, records.period.position(start))
-  require identical(moved, Plan { ..shifted, moves: moved.moves })
-  require every each: Text {
-    moved.moves.get(each) == if each == name { some(start) } else { shifted.moves.get(each) }
-  }
-
-  claim moved.fits(records)
-  claim every (each, other) in records.jobs {
-    every run: Run {
-      shifted.gives_run(run, each, other, records) == moved.gives_run(run, each, other, records)
-    }
   }
 }

@@ -1,4 +1,4 @@
-// Why plan's claims follow from those of a replay.
+// Why plan's claims follow from those of a replay, and why a shift is the same as a move.
 part of plan
 
 spec fn Plan.has_valid_moves(self, records: Records) -> Bool {
@@ -137,6 +137,35 @@ proof fn empty_plan_changes_nothing(plan: Plan, replays: Replays, records: Recor
         max_msu,
         records.period.month,
       )
+    }
+  }
+}
+
+// A replay is given only the records, the caps and the runs. Moving a shifted job to the same time
+// is a plan that fits too, and it changes no job's run.
+pub proof fn shifting_is_moving(
+  shifted: Plan,
+  moved: Plan,
+  records: Records,
+  number: Size,
+  start: Time,
+) {
+  require shifted.fits(records), records.has_distinct_entries(), number < records.jobs.size
+
+  spec name = records.jobs[number].0
+  spec job = records.jobs[number].1
+
+  require shifted.shift_target(name, job, records) == records.period.position(start)
+  require can_start_at(records, job, records.period.position(start))
+  require identical(moved, Plan { ..shifted, moves: moved.moves })
+  require every each: Text {
+    moved.moves.get(each) == if each == name { some(start) } else { shifted.moves.get(each) }
+  }
+
+  claim moved.fits(records)
+  claim every (each, other) in records.jobs {
+    every run: Run {
+      shifted.gives_run(run, each, other, records) == moved.gives_run(run, each, other, records)
     }
   }
 }
