@@ -1,5 +1,5 @@
 // What a trial changes, and how that applies to a month's records.
-part plan_shifts, plan_spec, plan_proof
+part plan_misfits, plan_shifts, plan_spec, plan_proof
 
 import json { Json }
 import ./calendar { Time, minutes_per_interval }
@@ -32,19 +32,6 @@ pub data Plan is Json {
 pub fn Plan.wait_limit(self, partition: Str) -> WaitLimit {
   @max_wait_minutes.get(partition) else default_wait_limit
 }
-
-// Why a plan can't be tried on the records as they stand.
-pub type Misfit =
-  | unknown_predecessor(job: Text, predecessor: Entry)
-  | late_predecessor(job: Text, predecessor: Entry)
-  | unknown_partition(Text)
-  | limit_for_unknown_partition(Text)
-  | unknown_job(Text)
-  | moved_out_of_month(Text)
-  | moved_too_early(Text)
-  | moved_into_gap(Text)
-  | unmatched_prefix(Text)
-  | jobs_exceed_reading(Text, Time)
 
 // Replays every partition, since a late job counts wherever it runs.
 pub fn Plan.try_on(self, records: Records) -> Replays {
@@ -92,130 +79,42 @@ pub fn Plan.try_on(self, records: Records) -> Replays {
     }
   }
 
+  // Each step can refuse the plan. Users see the first refusal, so keep the steps in this order.
   numbers = records.job_numbers()
-  predecessors = records.jobs.map(((name, job)) => find_predecessors(records, numbers, name, job))
+  predecessors = find_all_predecessors(records, numbers)
+  @check_caps(records)
+  @check_wait_limits(records)
+  @check_moves(records, numbers)
+  @check_prefixes(records)
+  replays = @replay_runs(@runs_of(records, predecessors), records)
 
-  for partition, _ in @caps {
-    if not records.readings.has(partition) { fail Misfit.unknown_partition(partition) }
-  }
+  proof changes_only_what_it_may(self, replays, records)
+  replays
+}
 
-  for partition, _ in @max_wait_minutes {
-    if not records.readings.has(partition) { fail Misfit.limit_for_unknown_partition(partition) }
-  }
+// Fails if the recorded jobs use more than a reading.
+fn Plan.replay_runs(self, runs: [Run], records: Records) -> Replays {
+  proved require @gives_runs(runs, records)
+  claim succeeds == readings_cover_jobs(records)
+  claim if succeeds { @is_carried_out_by(result, records) }
 
-  for name, start in @moves { check_move(records, numbers, name, start) }
-
-  for prefix, _ in @shifts {
-    if not records.jobs.any(((name, job)) => name.starts_with(prefix) and records.is_own(job)) {
-      fail Misfit.unmatched_prefix(prefix)
-    }
-  }
-
+  proof runs_use_what_jobs_did(self, runs, records)
   period = records.period
-  runs = List.filled_by(records.jobs.size, number => {
-    (name, job) = records.jobs[number]
-    @run_of(name, job, predecessors[number], records)
-  })
-
-  prove every partition, readings in records.readings {
-    every at in 0..readings.size {
-      schedule.recorded_use_at(runs, partition, at) == recorded_job_use(records, partition, at)
-    }
-  }
-
-  replays = replay.replay(
+  replay.replay(
     records.readings, runs, @caps, period.month, period.size,
   ) catch JobsExceedReading(e) {
     fail Misfit.jobs_exceed_reading(e.partition, period.time_at(e.position))
   }
-
-  // The plan fits. Proving that without these takes a long search.
-  prove every (_, job) in records.jobs { has_valid_predecessors(records, job) }
-  prove every prefix, _ in @shifts { matches_a_job(records, prefix) }
-  prove @has_valid_moves(records)
-  prove every partition, readings in records.readings { covers_jobs(readings, records, partition) }
-  prove @fits(records)
-
-  prove @is_followed_by(replays.jobs, records)
-
-  prove every partition, readings in records.readings {
-    replays.partitions.get(partition) is some(replayed)
-      and @is_replayed_by(replayed, replays.jobs, records, partition, readings)
-      and @leaves_the_rest_alone(replayed, replays.jobs, records, partition, readings)
-  } by {
-    rest_is_left_alone(
-      self,
-      replays.partitions[partition],
-      replays.jobs,
-      records,
-      partition,
-      readings,
-      readings.size,
-    )
-  }
-
-  proof if @caps.size == 0 and @moves.size == 0 and @shifts.size == 0 {
-    empty_plan_changes_nothing(self, replays, records, period.size)
-  }
-
-  replays
 }
 
-// Returns their positions in the records, and leaves out those that had finished when the month
-// began. A job from the month before has already started, so it has none.
-fn find_predecessors(
-  records: Records,
-  numbers: Map<Entry, Size>,
-  name: Str,
-  job: Job,
-) -> List<Size> {
-  proved require every entry: Entry { numbers.get(entry) == records.job_number(entry) }
-  claim succeeds == has_valid_predecessors(records, job)
-  claim if succeeds { are_predecessors(result, records, job) }
+fn Plan.runs_of(self, records: Records, predecessors: [List<Size>]) -> List<Run> {
+  proved require are_all_predecessors(predecessors, records)
+  claim @gives_runs(result, records)
 
-  if not records.is_own(job) { return [] }
-  (job.after else []).filter_map(predecessor => {
-    number = numbers.get(predecessor) else {
-      if records.finished.has(predecessor) { return none }
-      fail Misfit.unknown_predecessor(name, predecessor)
-    }
-
-    if records.jobs[number].1.end() > job.start { fail Misfit.late_predecessor(name, predecessor) }
-    number
+  List.filled_by(records.jobs.size, number => {
+    (name, job) = records.jobs[number]
+    @run_of(name, job, predecessors[number], records)
   })
-}
-
-fn check_move(records: Records, numbers: Map<Entry, Size>, name: Text, new_start: Time) {
-  proved require every entry: Entry { numbers.get(entry) == records.job_number(entry) }
-  claim succeeds == is_valid_move(records, name, new_start)
-
-  (_, job) =
-    records.jobs[numbers.get(entries.in_same_month(name)) else fail Misfit.unknown_job(name)]
-  if misfit_of_start(records, name, job, new_start) is some(misfit) { fail misfit }
-}
-
-// Why the job can't be planned to start then, or none if it can.
-fn misfit_of_start(records: Records, name: Text, job: Job, new_start: Time) -> Misfit? {
-  claim (result is none) == can_start_at(records, job, records.period.position(new_start))
-
-  period = records.period
-  if not period.is_in_month(new_start) { return :moved_out_of_month(name) }
-  if job.not_before is some(ready) and new_start < ready { return :moved_too_early(name) }
-
-  // A time with no readings would look idle, and the saving would be false.
-  readings = records.readings.get(job.partition) else panic("a job's partition exists")
-  start = period.position_of(new_start)
-  if readings[start..start + job.intervals()].has(none) { return :moved_into_gap(name) }
-  none
-}
-
-// A job that began in the month before stays where it is, even if one of this month's has its name.
-fn Plan.planned_start(self, name: Text, job: Job, records: Records) -> Time {
-  claim records.period.position(result) == @start_of(name, job, records)
-
-  if records.is_own(job) and @moves.get(name) is some(moved) { return moved }
-  shifted = @shifted_start(name, job, records) else return job.start
-  if misfit_of_start(records, name, job, shifted) is none { shifted } else { job.start }
 }
 
 fn Plan.run_of(self, name: Text, job: Job, after: [Size], records: Records) -> Run {
@@ -232,4 +131,13 @@ fn Plan.run_of(self, name: Text, job: Job, after: [Size], records: Records) -> R
     max_msu: job.max_msu else max_msu,
     after,
   }
+}
+
+// A job that began in the month before stays where it is, even if one of this month's has its name.
+fn Plan.planned_start(self, name: Text, job: Job, records: Records) -> Time {
+  claim records.period.position(result) == @start_of(name, job, records)
+
+  if records.is_own(job) and @moves.get(name) is some(moved) { return moved }
+  shifted = @shifted_start(name, job, records) else return job.start
+  if misfit_of_start(records, name, job, shifted) is none { shifted } else { job.start }
 }

@@ -5,6 +5,66 @@ spec fn Plan.has_valid_moves(self, records: Records) -> Bool {
   every name, start in @moves { is_valid_move(records, name, start) }
 }
 
+spec fn readings_cover_jobs(records: Records) -> Bool {
+  every partition, readings in records.readings { covers_jobs(readings, records, partition) }
+}
+
+spec fn are_all_predecessors(predecessors: [List<Size>], records: Records) -> Bool {
+  predecessors.size == records.jobs.size and every number, (_, job) in records.jobs {
+    are_predecessors(predecessors[number], records, job)
+  }
+}
+
+spec fn Plan.gives_runs(self, runs: [Run], records: Records) -> Bool {
+  runs.size == records.jobs.size and every number, (name, job) in records.jobs {
+    @gives_run(runs[number], name, job, records)
+      and are_predecessors(runs[number].after, records, job)
+  }
+}
+
+// The jobs start as planned, and just the records' partitions are replayed, by the rules.
+spec fn Plan.is_carried_out_by(self, replays: Replays, records: Records) -> Bool {
+  @is_followed_by(replays.jobs, records)
+    and (every partition, _ in replays.partitions { records.readings.has(partition) })
+    and every partition, readings in records.readings {
+      readings.size == records.period.size
+        and replays.partitions.get(partition) is some(replayed)
+        and @is_obeyed_by(replayed, partition, readings, records.period)
+        and @is_replayed_by(replayed, replays.jobs, records, partition, readings)
+    }
+}
+
+proof fn runs_use_what_jobs_did(plan: Plan, runs: [Run], records: Records) {
+  require plan.gives_runs(runs, records)
+  claim every partition, readings in records.readings {
+    every at in 0..readings.size {
+      schedule.recorded_use_at(runs, partition, at) == recorded_job_use(records, partition, at)
+    }
+  }
+}
+
+// The day before the month and the untouched partitions run as recorded, and with an empty plan so
+// does everything else.
+proof fn changes_only_what_it_may(plan: Plan, replays: Replays, records: Records) {
+  require plan.fits(records), plan.is_carried_out_by(replays, records)
+  claim every partition, readings in records.readings {
+    replays.partitions.get(partition) is some(replayed)
+      and plan.leaves_the_rest_alone(replayed, replays.jobs, records, partition, readings)
+  } by {
+    replayed = replays.partitions[partition]
+    rest_is_left_alone(plan, replayed, replays.jobs, records, partition, readings, readings.size)
+  }
+
+  claim if plan.caps.size == 0 and plan.moves.size == 0 and plan.shifts.size == 0 {
+    every partition, readings in records.readings {
+      replays.partitions.get(partition) is some(replayed)
+        and every at, reading in readings { replayed.is_as_recorded_at(at, reading) }
+    }
+  } by {
+    empty_plan_changes_nothing(plan, replays, records, records.period.size)
+  }
+}
+
 proof fn due_as_recorded(
   plan: Plan,
   jobs: [Progress],

@@ -8,6 +8,17 @@ pub type Shift = Int
 
 pub type Shifts = Map<Name, Shift> where it.size <= 100, "must have at most 100 prefixes"
 
+// Each prefix has to match one of the month's own jobs.
+fn Plan.check_prefixes(self, records: Records) {
+  claim succeeds == every prefix, _ in @shifts { matches_a_job(records, prefix) }
+
+  for prefix, _ in @shifts {
+    if not records.jobs.any(((name, job)) => name.starts_with(prefix) and records.is_own(job)) {
+      fail Misfit.unmatched_prefix(prefix)
+    }
+  }
+}
+
 // When the job's shift would start it, or none if it has no shift.
 fn Plan.shifted_start(self, name: Text, job: Job, records: Records) -> Time? {
   claim (result is none) == (@shift_target(name, job, records) is none)

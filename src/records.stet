@@ -133,7 +133,7 @@ pub spec fn Records.is_entry_for(self, entry: Entry, name: Text, job: Job) -> Bo
 
 // Where each job is in `jobs`, by its entry. So a plain name finds only the month's own jobs.
 pub fn Records.job_numbers(self) -> Map<Entry, Size> {
-  claim every entry: Entry { result.get(entry) == @job_number(entry) }
+  claim @is_numbered_by(result)
   claim @has_distinct_entries()
 
   var numbers = Map<Entry, Size>()
@@ -144,6 +144,10 @@ pub fn Records.job_numbers(self) -> Map<Entry, Size> {
   }
 
   numbers
+}
+
+pub spec fn Records.is_numbered_by(self, numbers: Map<Entry, Size>) -> Bool {
+  every entry: Entry { numbers.get(entry) == @job_number(entry) }
 }
 
 pub spec fn Records.job_number(self, entry: Entry) -> Size? {
