@@ -29,12 +29,13 @@ pub fn run_jobs(runs: [Run], edit rooms: Rooms, size: Size) -> List<Progress> {
   var todays = List<Size>()
   for now in 0..size {
     invariant jobs.size == runs.size and every number, run in runs { jobs[number].run == run }
-    invariant are_on_course(jobs, rooms, now, size) and account_for(jobs, old rooms, rooms)
+    invariant are_on_course(jobs, rooms, now, size) and explain_used_room(jobs, old rooms, rooms)
     invariant every number in todays { number < jobs.size }
 
-    // A job that isn't one of today's has nothing to run before the day's end.
+    // A job that isn't one of today's has nothing to run before the list is next made. At midnight
+    // that's now, since the list is still yesterday's.
     invariant every number, job in jobs {
-      todays.has(number) or job.is_placed_to((now + 287) / 288 * 288)
+      todays.has(number) or job.is_placed_to(midnight_from(now))
     }
 
     // Going through every job in every interval would take most of a report's time.
@@ -44,9 +45,9 @@ pub fn run_jobs(runs: [Run], edit rooms: Rooms, size: Size) -> List<Progress> {
       )
     }
 
-    spec day_end = (now + 288) / 288 * 288
+    spec day_end = midnight_from(now + 1)
     for turn, number in todays {
-      invariant are_on_course(jobs, rooms, now, size) and account_for(jobs, old rooms, rooms)
+      invariant are_on_course(jobs, rooms, now, size) and explain_used_room(jobs, old rooms, rooms)
       invariant every each, job in jobs { todays.has(each) or job.is_placed_to(day_end) }
       invariant every earlier in 0..turn { jobs[todays[earlier]].is_placed_to(now + 1) }
 
@@ -70,8 +71,8 @@ fn take_turn(
   given: ProofOnly<Rooms>,
 ) {
   proved require number < jobs.size and now < size and jobs[number].next_due() == now
-  proved require are_on_course(jobs, rooms, now, size) and account_for(jobs, given, rooms)
-  claim are_on_course(jobs, rooms, now, size) and account_for(jobs, given, rooms)
+  proved require are_on_course(jobs, rooms, now, size) and explain_used_room(jobs, given, rooms)
+  claim are_on_course(jobs, rooms, now, size) and explain_used_room(jobs, given, rooms)
   claim jobs.size == (old jobs).size and jobs[number].run == (old jobs)[number].run
   claim every each in 0..jobs.size { each == number or identical(jobs[each], (old jobs)[each]) }
   claim jobs[number].is_placed_to(now + 1)

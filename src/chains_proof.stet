@@ -7,6 +7,11 @@ spec fn are_on_course(jobs: [Progress], rooms: Rooms, now: Int, size: Int) -> Bo
   }
 }
 
+// The first midnight that's no earlier than `position`, given that the replay starts at one.
+spec fn midnight_from(position: Int) -> Int {
+  (position + intervals_per_day - 1) / intervals_per_day * intervals_per_day
+}
+
 spec fn fits_in(job: Progress, rooms: Rooms, size: Int) -> Bool {
   job.start + job.placed <= size
     and rooms.get(job.run.partition) is some(room)
@@ -27,7 +32,7 @@ spec fn any_finishes_from(jobs: [Progress], numbers: [Size], time: Int) -> Bool 
 }
 
 // What's gone from the room that was given is what the jobs have run.
-spec fn account_for(jobs: [Progress], given: Rooms, rooms: Rooms) -> Bool {
+spec fn explain_used_room(jobs: [Progress], given: Rooms, rooms: Rooms) -> Bool {
   every partition, room in given {
     rooms.get(partition) is some(left) and is_left_of(jobs, partition, room, left)
   }
@@ -56,7 +61,7 @@ proof fn nothing_has_run(jobs: [Progress], rooms: Rooms, size: Int) {
       and rooms.has(job.run.partition)
   }
 
-  claim are_on_course(jobs, rooms, 0, size) and account_for(jobs, rooms, rooms)
+  claim are_on_course(jobs, rooms, 0, size) and explain_used_room(jobs, rooms, rooms)
 }
 
 proof fn advancing_keeps_holds(
@@ -82,7 +87,8 @@ proof fn placing_keeps_course(
   size: Int,
 ) {
   require has_advanced(before, after, number)
-  require are_on_course(before, rooms_before, now, size), account_for(before, given, rooms_before)
+  require are_on_course(before, rooms_before, now, size),
+    explain_used_room(before, given, rooms_before)
   require after[number].start == before[number].start, after[number].is_placed_to(now)
   require are_done_by(before, before[number].run.after, before[number].start)
   require fits_in(after[number], rooms, size)
@@ -99,7 +105,7 @@ proof fn placing_keeps_course(
       }
   }
 
-  claim are_on_course(after, rooms, now, size) and account_for(after, given, rooms)
+  claim are_on_course(after, rooms, now, size) and explain_used_room(after, given, rooms)
 
   prove every each, job in after { is_held_fairly(job, after) } by {
     prove is_held_fairly(before[each], before)
@@ -112,7 +118,7 @@ proof fn placing_keeps_course(
 }
 
 proof fn all_have_run(jobs: [Progress], given: Rooms, rooms: Rooms, size: Int) {
-  require are_on_course(jobs, rooms, size, size), account_for(jobs, given, rooms)
+  require are_on_course(jobs, rooms, size, size), explain_used_room(jobs, given, rooms)
   claim every job in jobs { starts_when_ready(job, jobs, size) }
   claim every partition, room in given {
     rooms.get(partition) is some(unused) and share_out(jobs, partition, room, unused)

@@ -38,7 +38,7 @@ data SentJob {
 
 SentJob is Json
 
-fn check_job(take sent: SentJob, month: Month) -> Job {
+fn job_to_store(take sent: SentJob, month: Month) -> Job {
   SentJob { partition, start, minutes, msu, deadline, after, not_before, max_msu } = take sent
   if start.date().year_month() != month {
     fail error.with_field(error.bad_request("must be in the month"), "start")
@@ -63,7 +63,7 @@ fn check_job(take sent: SentJob, month: Month) -> Job {
 
 // Jobs and readings may arrive in any order, so it's a trial that checks that they agree.
 fn save(operator: Operator, request: Request, month: Month, job: Name, sent: SentJob) -> Response {
-  run = check_job(sent, month)
+  run = job_to_store(sent, month)
   operator.write(request, state => {
     state.check_partition(run.partition, "partition")
     state.jobs.put(("{month}", job), run)

@@ -6,7 +6,7 @@ import ./records { Records }
 pub fn adds_use_beside_gap(outcome: Outcome) -> Bool {
   claim result == relies_on_gap(outcome)
 
-  outcome.replays.any((partition, _) => {
+  outcome.partitions.any((partition, _) => {
     raised = raised_intervals(outcome, partition)
     outcome.records.readings.any((other, readings) => {
       raised.any(at => readings[at] is none) and share_a_product(outcome.records, partition, other)
@@ -38,7 +38,7 @@ fn raised_intervals(outcome: Outcome, partition: Text) -> List<Int> {
   }
 
   readings = outcome.records.readings.get(partition) else panic("the partition exists")
-  replayed = outcome.replays.get(partition) else panic("every partition is replayed")
+  replayed = outcome.partitions.get(partition) else panic("every partition is replayed")
   var raised = List<Int>()
   for at in outcome.records.period.month.start..outcome.records.period.size {
     if replayed.used[at] > (readings[at] else 0) { raised.push(at) }

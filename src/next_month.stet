@@ -28,7 +28,7 @@ pub fn usage_after(outcome: Outcome) -> Usage {
   skipped = outcome.records.period.position_of(outcome.next.period.time_at(0))
   var usage = Usage()
   for name, readings in outcome.next.readings {
-    replayed = outcome.replays.get(name) else panic("both months have the same partitions")
+    replayed = outcome.partitions.get(name) else panic("both months have the same partitions")
     usage[name] = List.filled_by(
       readings.size,
       at => replayed.used.get(skipped + at) else (readings[at] else 0),

@@ -15,14 +15,14 @@ pub type Outcome {
   pub readonly records: read Records,
   pub readonly next: read Records,  // the month after's
   pub readonly plan: read Plan,
-  pub readonly replays: Map<Text, Replay>,  // by partition
-  pub readonly jobs: List<Progress>,        // in the order of the records' jobs
-  pub readonly deadlines: List<Time>,       // in the same order
+  pub readonly partitions: Map<Text, Replay>,  // each one's replay, by its name
+  pub readonly jobs: List<Progress>,           // each one's progress, in the records' order
+  pub readonly deadlines: List<Time>,          // in the same order
 }
   claim are_deadlines(@deadlines, @records, @next)
   claim @plan.is_followed_by(@jobs, @records)
-  claim every partition, _ in @records.readings { @replays.has(partition) }
-  claim every partition, replayed in @replays {
+  claim every partition, _ in @records.readings { @partitions.has(partition) }
+  claim every partition, replayed in @partitions {
     @records.readings.get(partition) is some(readings)
       and @plan.is_obeyed_by(replayed, partition, readings, @records.period)
       and @plan.is_replayed_by(replayed, @jobs, @records, partition, readings)
@@ -39,22 +39,15 @@ pub fn Outcome.new(records: Records, next: Records, plan: Plan) -> Outcome {
   }
 
   Replays { partitions, jobs } = plan.try_on(records)
-  Outcome {
-    records,
-    next,
-    plan,
-    replays: partitions,
-    jobs,
-    deadlines: find_deadlines(records, next),
-  }
+  Outcome { records, next, plan, partitions, jobs, deadlines: find_deadlines(records, next) }
 }
 
 pub fn Outcome.usage(self) -> Usage {
-  claim every partition, _ in result { @replays.has(partition) }
-  claim every partition, replayed in @replays { result.get(partition) == replayed.used }
+  claim every partition, _ in result { @partitions.has(partition) }
+  claim every partition, replayed in @partitions { result.get(partition) == replayed.used }
 
   var usage = Usage()
-  for partition, replayed in @replays { usage[partition] = replayed.used }
+  for partition, replayed in @partitions { usage[partition] = replayed.used }
 
   usage
 }
@@ -62,12 +55,12 @@ pub fn Outcome.usage(self) -> Usage {
 // A partition's replayed use in an interval, which is counted as a `Time`'s is. It's none outside
 // the period.
 pub spec fn Outcome.use_at(self, partition: Text, interval: Int) -> Msu? {
-  replayed = @replays.get(partition) else return none
+  replayed = @partitions.get(partition) else return none
   replayed.used.get(interval - @records.period.interval_at(0))
 }
 
 pub spec fn Outcome.runs_more_at(self, partition: Text, at: Int) -> Bool {
-  replayed = @replays.get(partition) else return false
+  replayed = @partitions.get(partition) else return false
   readings = @records.readings.get(partition) else return false
   0 <= at < min(readings.size, replayed.used.size) and replayed.used[at] > (readings[at] else 0)
 }

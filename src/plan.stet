@@ -12,7 +12,7 @@ import ./records { Records }
 import ./replay { JobsExceedReading, Replay, Replays }
 import ./schedule { Run }
 import ./state { Job }
-import ./usage { Msu, max_msu }
+import ./usage { Msu, msu_ceiling }
 
 // Up to 31 days.
 pub type WaitLimit = Int
@@ -128,7 +128,7 @@ fn Plan.run_of(self, name: Text, job: Job, after: [Size], records: Records) -> R
     planned_start: period.position_of(@planned_start(name, job, records)),
     intervals: job.intervals(),
     msu: job.msu,
-    max_msu: job.max_msu else max_msu,
+    max_msu: job.max_msu else msu_ceiling,
     after,
   }
 }

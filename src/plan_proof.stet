@@ -126,7 +126,7 @@ proof fn rest_is_left_alone(
       }
 
       due_as_recorded(plan, jobs, records, partition, at, jobs.size)
-      cap = plan.caps.get(partition) else max_msu
+      cap = plan.caps.get(partition) else msu_ceiling
       replay.fits_as_recorded(
         replayed,
         at,
@@ -194,7 +194,7 @@ proof fn empty_plan_changes_nothing(plan: Plan, replays: Replays, records: Recor
         readings[now],
         jobs,
         partition,
-        max_msu,
+        msu_ceiling,
         records.period.month,
       )
     }

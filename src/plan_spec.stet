@@ -128,7 +128,7 @@ pub spec fn Plan.is_replayed_by(
       recorded_job_use(records, partition, at),
       jobs,
       partition,
-      @caps.get(partition) else max_msu,
+      @caps.get(partition) else msu_ceiling,
       records.period.month,
     )
   }

@@ -1,8 +1,8 @@
-import ./usage { PositiveMsu, max_msu }
+import ./usage { PositiveMsu, msu_ceiling }
 
 // Places all of a job that uses 4 in each of the intervals 1 and 2, and returns the room that's
 // left and its finish.
-fn place(take room: List<Size>, fastest: PositiveMsu = max_msu) -> (List<Size>, Size?) {
+fn place(take room: List<Size>, fastest: PositiveMsu = msu_ceiling) -> (List<Size>, Size?) {
   var job = Progress(Run {
     entry: "post",
     partition: "prod",

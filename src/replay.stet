@@ -6,18 +6,18 @@ import ./chains { Rooms }
 import ./names { Name }
 import ./progress { Progress }
 import ./schedule { Run }
-import ./usage { Msu, Span, max_msu }
+import ./usage { Msu, Span, msu_ceiling }
 
 pub data Replays {
-  partitions: Map<Text, Replay>,
-  jobs: List<Progress>,  // in the order of their runs
+  partitions: Map<Text, Replay>,  // each one's replay, by its name
+  jobs: List<Progress>,           // each one's progress, in the order of their runs
 }
 
 // One partition's replay. Work is counted in MSU-intervals.
 pub type Replay {
-  pub readonly used: List<Msu>,            // in each interval, by all work
-  pub readonly jobs: ProofOnly<Carried>,   // the jobs' share of that
-  pub readonly other: ProofOnly<Carried>,  // and the rest
+  pub readonly used: List<Msu>,                  // in each interval, by all work
+  pub readonly job_share: ProofOnly<Carried>,    // the jobs' share of that
+  pub readonly other_share: ProofOnly<Carried>,  // and the rest
   pub readonly largest_backlog: Int,
   pub readonly last_backlog: Int?,  // the last interval that ends with one
   pub readonly unfinished: Int,
@@ -25,20 +25,26 @@ pub type Replay {
   // The other work's, in intervals. It's none if some of that work never runs.
   pub readonly longest_wait: Size?,
 }
-  claim @jobs.ran.size == @used.size and @jobs.waiting.size == @used.size
-  claim @other.ran.size == @used.size and @other.waiting.size == @used.size
-  claim every at in 0..@used.size { @used[at] == @other.ran[at] + @jobs.ran[at] }
-  claim every at in 0..@used.size { @other.waiting[at] + @jobs.waiting[at] <= @largest_backlog }
-  claim any at in 0..@used.size { @other.waiting[at] + @jobs.waiting[at] == @largest_backlog }
+  claim @job_share.ran.size == @used.size and @job_share.waiting.size == @used.size
+  claim @other_share.ran.size == @used.size and @other_share.waiting.size == @used.size
+  claim every at in 0..@used.size { @used[at] == @other_share.ran[at] + @job_share.ran[at] }
+  claim every at in 0..@used.size {
+    @other_share.waiting[at] + @job_share.waiting[at] <= @largest_backlog
+  }
+  claim any at in 0..@used.size {
+    @other_share.waiting[at] + @job_share.waiting[at] == @largest_backlog
+  }
   claim if @last_backlog is some(last) {
-    0 <= last < @used.size and @other.waiting[last] + @jobs.waiting[last] > 0
+    0 <= last < @used.size and @other_share.waiting[last] + @job_share.waiting[last] > 0
   }
   claim every at in 0..@used.size {
-    if @other.waiting[at] + @jobs.waiting[at] > 0 { @last_backlog is some(last) and at <= last }
+    if @other_share.waiting[at] + @job_share.waiting[at] > 0 {
+      @last_backlog is some(last) and at <= last
+    }
   }
   claim every wait: Int {
     if wait >= 0 {
-      @other.runs_within(wait) == (@longest_wait is some(longest) and longest <= wait)
+      @other_share.runs_within(wait) == (@longest_wait is some(longest) and longest <= wait)
     }
   }
 
@@ -81,7 +87,7 @@ pub fn replay(
           series,
           runs,
           result.jobs,
-          caps.get(partition) else max_msu,
+          caps.get(partition) else msu_ceiling,
           month,
         )
     }
@@ -95,10 +101,10 @@ pub fn replay(
       _rest.has(name)
         or (others.get(name) is some(other)
           and rooms.get(name) == other.room_left
-          and other.is_for(name, each, runs, caps.get(name) else max_msu, month))
+          and other.is_for(name, each, runs, caps.get(name) else msu_ceiling, month))
     }
 
-    other = run_other_work(partition, series, runs, caps.get(partition) else max_msu, month)
+    other = run_other_work(partition, series, runs, caps.get(partition) else msu_ceiling, month)
     rooms[partition] = other.room_left
     others[partition] = other
   }
@@ -116,7 +122,7 @@ pub fn replay(
           readings[entry.key],
           runs,
           jobs,
-          caps.get(entry.key) else max_msu,
+          caps.get(entry.key) else msu_ceiling,
           month,
         )
     }
@@ -131,7 +137,7 @@ pub fn replay(
       runs,
       jobs,
       rooms[partition],
-      caps.get(partition) else max_msu,
+      caps.get(partition) else msu_ceiling,
       month,
     )
     partitions[partition] = replayed
@@ -181,8 +187,8 @@ fn add_jobs(partition: Text, other: OtherWork, jobs: [Progress], unused: [Size])
     last_backlog: backlogs.find_last_where(waiting => waiting > 0),
     unfinished: other.carried.waiting[size - 1] + chains.unfinished(jobs, partition),
     longest_wait: other.carried.longest_wait(),
-    jobs: proof_only(carried),
-    other: proof_only(other.carried),
+    job_share: proof_only(carried),
+    other_share: proof_only(other.carried),
   }
 }
 
@@ -199,7 +205,8 @@ pub spec fn Replay.is_for(
   @used.size == readings.size
     and month.end <= readings.size
     and @used.sum() + @unfinished == readings.sum(reading => reading else 0)
-    and @unfinished == @other.waiting_after(readings.size - 1) + chains.undone(jobs, partition)
+    and @unfinished
+      == @other_share.waiting_after(readings.size - 1) + chains.undone(jobs, partition)
     and @unfinished >= 0
     and (every at in month.start..month.end { @used[at] <= cap })
     and every at in 0..readings.size {
@@ -230,12 +237,12 @@ pub spec fn Replay.follows_rules_at(
   room = room_at(reading, other_due, cap, month, at)
   0 <= at < @used.size
     and other_due >= 0
-    and @other.came_due(at) == other_due
-    and @jobs.came_due(at) == chains.due_in(jobs, partition, at)
-    and @jobs.ran[at] == chains.ran_in(jobs, partition, at)
-    and @jobs.waiting[at] == chains.waiting_after(jobs, partition, at)
+    and @other_share.came_due(at) == other_due
+    and @job_share.came_due(at) == chains.due_in(jobs, partition, at)
+    and @job_share.ran[at] == chains.ran_in(jobs, partition, at)
+    and @job_share.waiting[at] == chains.waiting_after(jobs, partition, at)
     and @used[at] <= room
-    and (@other.waiting[at] == 0 or @other.ran[at] == room)
+    and (@other_share.waiting[at] == 0 or @other_share.ran[at] == room)
     and every job in jobs {
       if job.run.partition == partition and job.waiting_after(at) != 0 {
         @used[at] == room or job.ran_in(at) == job.run.max_msu
@@ -252,25 +259,25 @@ spec fn room_at(reading: Msu?, other_due: Int, cap: Int, month: Span, at: Int) -
   } else if at >= month.end {
     max(cap, other_due)
   } else {
-    max_msu
+    msu_ceiling
   }
 }
 
 pub spec fn Replay.backlog_after(self, at: Int) -> Int {
-  @other.waiting_after(at) + @jobs.waiting_after(at)
+  @other_share.waiting_after(at) + @job_share.waiting_after(at)
 }
 
 pub spec fn Replay.is_as_recorded_at(self, at: Int, reading: Msu?) -> Bool {
   @used.get(at) == (reading else 0)
-    and @other.waiting_after(at) == 0
-    and @jobs.waiting_after(at) == 0
+    and @other_share.waiting_after(at) == 0
+    and @job_share.waiting_after(at) == 0
 }
 
 // The most that the partition may use in the interval `at`.
 fn limit(reading: Msu?, other_due: Size, cap: Msu, month: Span, at: Int) -> Size {
   // Without a reading, nobody knows that there was room.
   if reading is none { return 0 }
-  if at < month.start { return max_msu }
+  if at < month.start { return msu_ceiling }
 
   // The next month's own work isn't on trial. What's left of this month's gets any room that it
   // leaves under the cap.

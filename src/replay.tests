@@ -15,7 +15,7 @@ const six_intervals = Span { start: 0, end: 6 }
 
 test "a moved job takes its use with it" {
   run = job(0, 3, 2, 7)
-  (replayed, finishes) = replay_prod([9, 8, 1, 1, 1, 1], [run], max_msu, six_intervals)
+  (replayed, finishes) = replay_prod([9, 8, 1, 1, 1, 1], [run], msu_ceiling, six_intervals)
   expect replayed.used == [2, 1, 1, 8, 8, 1] and finishes == [some(5)]
 }
 
@@ -70,14 +70,14 @@ test "work that's due together goes by recorded start, and then by name" {
 
 test "a held job's work isn't backlog until it's due, and is unfinished if it never is" {
   runs = [job(0, 3, 2, 4), Run { ..job(2, 2, 3, 5), after: [0] }]
-  (replayed, finishes) = replay_prod([4, 4, 5, 5, 5, 0], runs, max_msu, six_intervals)
+  (replayed, finishes) = replay_prod([4, 4, 5, 5, 5, 0], runs, msu_ceiling, six_intervals)
   expect replayed.used == [0, 0, 0, 4, 4, 5] and finishes == [some(5), none]
   expect replayed.largest_backlog == 0 and replayed.unfinished == 10
 }
 
 test "a job that's held into missing readings waits for room" {
   runs = [job(0, 2, 1, 4), Run { ..job(1, 1, 2, 5), after: [0] }]
-  (replayed, finishes) = replay_prod([4, 5, 5, none, none, 0], runs, max_msu, six_intervals)
+  (replayed, finishes) = replay_prod([4, 5, 5, none, none, 0], runs, msu_ceiling, six_intervals)
   expect replayed.used == [0, 0, 4, 0, 0, 10] and finishes == [some(3), some(6)]
   expect replayed.largest_backlog == 10 and replayed.unfinished == 0
 }
@@ -178,7 +178,7 @@ fn SmallJob.run(self, number: Int) -> Run {
     ..job(@recorded_start, @planned_start, @extra_intervals + 1, @msu + 1),
     entry: entries.in_same_month(["b", "d", "a", "c"][number]),
     partition: @partition.name,
-    max_msu: if @extra_speed is some(extra) { @msu + 1 + extra } else { max_msu },
+    max_msu: if @extra_speed is some(extra) { @msu + 1 + extra } else { msu_ceiling },
     after: List.filled_by(number, each => Size(each)).filter(each => @after[each]),
   }
 }
@@ -207,7 +207,7 @@ test "a replay agrees with queuing every unit" (
   // Four jobs with no predecessors and no max_msu would seldom be drawn otherwise.
   runs = List.filled_by(small_jobs.size, number => {
     run = small_jobs[number].run(number)
-    if are_plain { Run { ..run, after: [], max_msu } } else { run }
+    if are_plain { Run { ..run, after: [], max_msu: msu_ceiling } } else { run }
   })
 
   // Where a job ran, there's a reading after all.

@@ -28,14 +28,14 @@ spec fn OtherWork.is_for(
 spec fn Replay.adds_up(self, partition: Text, other: OtherWork, jobs: [Progress]) -> Bool {
   size = other.room_left.size
   @used.size == size
-    and @other == other.carried
-    and @unfinished == @other.waiting_after(size - 1) + chains.undone(jobs, partition)
+    and @other_share == other.carried
+    and @unfinished == @other_share.waiting_after(size - 1) + chains.undone(jobs, partition)
     and @unfinished >= 0
     and @used.sum() + chains.undone(jobs, partition)
-      == @other.ran.sum() + chains.work_of(jobs, partition)
+      == @other_share.ran.sum() + chains.work_of(jobs, partition)
     and every at in 0..size {
-      @jobs.came_due(at) == chains.due_in(jobs, partition, at)
-        and is_sum_of(@jobs, jobs, partition, at)
+      @job_share.came_due(at) == chains.due_in(jobs, partition, at)
+        and is_sum_of(@job_share, jobs, partition, at)
     }
 }
 
@@ -111,13 +111,14 @@ pub proof fn fits_as_recorded(
     cap,
     month,
   )
-  require at < month.start or cap == max_msu
-  require replayed.other.waiting_after(at - 1) == 0, replayed.jobs.waiting_after(at - 1) == 0
+  require at < month.start or cap == msu_ceiling
+  require replayed.other_share.waiting_after(at - 1) == 0,
+    replayed.job_share.waiting_after(at - 1) == 0
   claim replayed.is_as_recorded_at(at, reading)
 
   chains.follow_their_schedules(jobs, partition, at)
   chains.follow_their_schedules(jobs, partition, at - 1)
-  if replayed.jobs.waiting[at] != 0 {
+  if replayed.job_share.waiting[at] != 0 {
     prove every job in jobs { job.run.partition != partition or job.waiting_after(at) == 0 }
   }
 }

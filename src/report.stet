@@ -12,7 +12,7 @@ import ./plan { Plan }
 import ./pricing { Brl }
 import ./records { Records }
 import ./timetable { JobTimes }
-import ./work { Work, account_for, has_long_wait, keeps_wait_limits }
+import ./work { Work, figures_for, has_long_wait, keeps_wait_limits }
 
 pub data Report is Json {
   recommended: Bool,
@@ -43,7 +43,7 @@ pub fn report(records: Records, next: Records, plan: Plan) -> Report {
     result.recommended
       == (result.savings > 0
         and (every number in 0..records.jobs.size { lateness.is_on_time(outcome, number) })
-        and (every _, replayed in outcome.replays { replayed.unfinished == 0 })
+        and (every _, replayed in outcome.partitions { replayed.unfinished == 0 })
         and not missing_readings.relies_on_gap(outcome)
         and keeps_wait_limits(outcome))
   }
@@ -80,7 +80,7 @@ pub fn report(records: Records, next: Records, plan: Plan) -> Report {
   claim if succeeds {
     result.objections.has(:late_jobs) == not result.late_jobs.is_empty()
       and result.objections.has(:unfinished_work)
-        == (any _, replayed in outcome.replays { replayed.unfinished != 0 })
+        == (any _, replayed in outcome.partitions { replayed.unfinished != 0 })
       and result.objections.has(:no_savings) == (result.savings <= 0)
       and result.objections.has(:missing_readings) == missing_readings.relies_on_gap(outcome)
       and result.objections.has(:long_wait) == not keeps_wait_limits(outcome)
@@ -120,9 +120,10 @@ pub fn report(records: Records, next: Records, plan: Plan) -> Report {
 
   // Each partition's work is accounted for, in figures that add up.
   claim if succeeds {
-    result.work.size == outcome.replays.size and every at, entry in outcome.replays.entry_list() {
-      result.work[at].describes(outcome, entry.key)
-    }
+    result.work.size == outcome.partitions.size
+      and every at, entry in outcome.partitions.entry_list() {
+        result.work[at].describes(outcome, entry.key)
+      }
   }
 
   claim if succeeds {
@@ -154,7 +155,7 @@ fn judge(outcome: Outcome) -> Report {
     jobs: timetable.list_jobs(outcome),
     recorded,
     trial,
-    work: outcome.replays.map((partition, _) => account_for(outcome, partition)),
+    work: outcome.partitions.map((partition, _) => figures_for(outcome, partition)),
     gaps: billing.gaps(records),
     next_month_gaps: billing.gaps(outcome.next),
   }
@@ -164,7 +165,7 @@ fn judge(outcome: Outcome) -> Report {
 fn objections_to(outcome: Outcome, late_jobs: [LateJob], savings: Brl) -> List<Objection> {
   var objections = List<Objection>()
   if not late_jobs.is_empty() { objections.push(:late_jobs) }
-  if outcome.replays.any((_, replayed) => replayed.unfinished != 0) {
+  if outcome.partitions.any((_, replayed) => replayed.unfinished != 0) {
     objections.push(:unfinished_work)
   }
 

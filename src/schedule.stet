@@ -10,7 +10,7 @@ pub data Run {
   planned_start: Size,
   intervals: Size,
   msu: PositiveMsu,
-  max_msu: PositiveMsu = usage.max_msu,
+  max_msu: PositiveMsu = usage.msu_ceiling,
   after: List<Size> = [],  // its predecessors' positions in the list of runs
 } where intervals >= 1, msu <= max_msu
 

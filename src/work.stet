@@ -21,12 +21,12 @@ pub data Work {
 
 pub Work is Json { writes_null = true }
 
-pub fn account_for(outcome: Outcome, partition: Text) -> Work {
+pub fn figures_for(outcome: Outcome, partition: Text) -> Work {
   claim result.describes(outcome, partition)
   claim result.adds_up()
 
   readings = outcome.records.readings.get(partition) else panic("the partition exists")
-  replayed = outcome.replays.get(partition) else panic("every partition is replayed")
+  replayed = outcome.partitions.get(partition) else panic("every partition is replayed")
   (start, end) = (outcome.records.period.month.start, outcome.records.period.month.end)
 
   // The whole period's work adds up, and the day before the month cancels out.
@@ -61,7 +61,7 @@ fn cap_until(replayed: Replay, period: Period) -> Time {
 pub fn has_long_wait(outcome: Outcome) -> Bool {
   claim result == not keeps_wait_limits(outcome)
 
-  outcome.replays.any((partition, replayed) => match replayed.longest_wait {
+  outcome.partitions.any((partition, replayed) => match replayed.longest_wait {
     some(wait) => wait * minutes_per_interval > outcome.plan.wait_limit(partition)
     none => true
   })
@@ -69,8 +69,8 @@ pub fn has_long_wait(outcome: Outcome) -> Bool {
 
 // All the work other than jobs runs, and none of it later than its partition's limit allows.
 pub spec fn keeps_wait_limits(outcome: Outcome) -> Bool {
-  every partition, replayed in outcome.replays {
-    replayed.other.runs_within((outcome.plan.max_wait_minutes.get(partition) else 15) / 5)
+  every partition, replayed in outcome.partitions {
+    replayed.other_share.runs_within((outcome.plan.max_wait_minutes.get(partition) else 15) / 5)
   }
 }
 
@@ -94,7 +94,7 @@ pub spec fn Work.adds_up(self) -> Bool {
 pub spec fn Work.describes(self, outcome: Outcome, partition: Text) -> Bool {
   month = outcome.records.period.month
   readings = outcome.records.readings.get(partition) else return false
-  replayed = outcome.replays.get(partition) else return false
+  replayed = outcome.partitions.get(partition) else return false
   month.end <= min(readings.size, replayed.used.size)
     and @partition == partition
     and @recorded == 5 * readings[month.start..month.end].sum(reading => reading else 0)

@@ -12,7 +12,7 @@ import ./client { Product, Readings, Tier, add_member, send, start }
 const partition_count = 100
 const product_count = 200
 const job_count = 10_000
-const max_msu = 100_000
+const msu_ceiling = 100_000
 
 type Brl = Decimal(2)
 
@@ -53,7 +53,7 @@ fn add_operations(otto: web.Client, january: Moment) {
   readings = json.encode(Readings {
     start: january - 24h,
     interval_minutes: 5,
-    msu: List.filled(62 * 288, max_msu),
+    msu: List.filled(62 * 288, msu_ceiling),
   })
 
   for number in 0..partition_count {
@@ -95,7 +95,7 @@ fn main() {
 
   // Every job is moved, and none ever gets room to run.
   plan = Plan {
-    caps: Map.of(List.filled_by(partition_count, long_name), name => (name, max_msu / 2)),
+    caps: Map.of(List.filled_by(partition_count, long_name), name => (name, msu_ceiling / 2)),
     moves: Map.of(List.filled_by(job_count, long_name), name => (name, january + 1h)),
     max_wait_minutes: Map.of(List.filled_by(partition_count, long_name), name => (name, 44_640)),
   }
@@ -119,7 +119,7 @@ fn main() {
   _ = otto.get("/months/2027-01/estimate")
 
   // The first window is nearly all December's, so the peak falls by only 1/48 of what was capped.
-  saved_msu = partition_count * max_msu / 2 / 48
+  saved_msu = partition_count * msu_ceiling / 2 / 48
   report = otto.get_json<Report>("/months/2027-01/trials/halved/report")
   if report.savings.to_int(:down) != product_count * saved_msu * 1_000_000 {
     panic("the savings are wrong")
