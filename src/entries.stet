@@ -11,7 +11,7 @@ pub fn in_same_month(name: Str) -> Entry { Entry(name) }
 pub fn in_month(month: time.YearMonth, name: Str) -> Entry { Entry("{month}/{name}") }
 
 // The same two forms, for claims.
-pub spec fn Entry.is_plain(self, name: Text) -> Bool { Text(self) == name }
+pub spec fn plain(name: Text) -> Entry { Entry(name) }
 
 pub spec fn Entry.is_dated(self, month: time.YearMonth, name: Text) -> Bool {
   Text(self) == "{month}/{name}"

@@ -35,7 +35,7 @@ spec fn matches_a_job(records: Records, prefix: Text) -> Bool {
 
 // It's one of the month's own jobs, and can start then.
 spec fn is_valid_move(records: Records, name: Text, new_start: Time) -> Bool {
-  number = records.job_number(Entry(name)) else return false
+  number = records.job_number(entries.plain(name)) else return false
   (_, job) = records.jobs.get(number) else return false
   can_start_at(records, job, records.period.position(new_start))
 }

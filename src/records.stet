@@ -43,6 +43,11 @@ fn jobs_in(state: State, month: PricedMonth) -> (List<(Text, Job)>, Set<Entry>) 
     entries.in_month(month_before, name)
   })
 
+  // Without this, proving which have finished takes a long search.
+  prove every entry in finished {
+    any (name, job) in earlier { job.end() <= start and entry.is_dated(month_before, name) }
+  }
+
   (earlier.filter(((_, job)) => job.end() > start) + state.jobs_of(month), Set.of(finished))
 }
 
@@ -125,7 +130,7 @@ pub fn Records.entry_for(self, name: Text, job: Job) -> Entry {
 
 pub spec fn Records.is_entry_for(self, entry: Entry, name: Text, job: Job) -> Bool {
   if @starts_in_month(job) {
-    entry.is_plain(name)
+    entry == entries.plain(name)
   } else {
     entry.is_dated(@period.month_before, name)
   }
