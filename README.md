@@ -1,37 +1,38 @@
 # Mainframe Peak Charge Planner
 
-An HTTP service that estimates software charges from the month's highest rolling four-hour average
-of mainframe use, and shows what capping a partition or moving a batch job would save, and which
-jobs would then finish late. [NOTES.md](NOTES.md) has the choices that affect its figures.
+This HTTP service estimates a bank's monthly charges for mainframe software. It also shows what the
+bank would save by limiting the machine or running batch jobs at other times, and which jobs would
+then finish late.
 
-## Running it
+- An *MSU* (a million service units an hour) measures how hard the processor is working.
+- A *partition* is a separate section of the machine. Its *readings* say how many MSUs it used.
+- A *product* is software that runs in one or more partitions. Each month it's charged for its *peak*,
+  which is the highest four-hour average of what those partitions used together.
+- A *job* is one run of a batch job, with a deadline. The rest of a partition's readings is *other
+  work*, such as online banking.
+- A *cap* is the most MSUs that a partition may use in any five minutes. Work that doesn't fit waits,
+  and is the partition's *backlog*.
+- A *trial* is a plan that caps partitions or moves jobs. The service *replays* the month under that
+  plan, five minutes at a time and for two days past its end, and reports whether to recommend it.
+
+Read [what the figures assume](#what-the-figures-assume) before you act on a report.
+[NOTES.md](NOTES.md) has the finer rules.
+
+## Trying a cap
+
+Build the service and start it.
 
     stet build
     ADMIN_NAME=admin ADMIN_PASSWORD='a long password' tmp/main
 
-It listens on `HOST` and `PORT` (127.0.0.1:8080), and keeps its data in the folder `DATA` (data).
-`ADMIN_NAME` and `ADMIN_PASSWORD` are only needed the first time. The data is held in memory, and a
-full quota of readings takes about 400 MB. A report on 100 partitions needs about 100 MB more,
-or about 200 MB if every job has 20 predecessors with long names.
-
-To replace an administrator:
-1. Restart with a new `ADMIN_NAME` and `ADMIN_PASSWORD`. No account may have that name, and the
-   settings can't have added it before.
-2. Log in as the new one, find the old one's `id` in `GET /accounts`, and send `DELETE /accounts/:id`.
-   That ends their sign-ins at once, and no restart brings them back.
-3. Check the rest of that list, since any accounts that they made still work.
-
-An administrator can't remove themselves, or one who was added after them. Those that were added
-by a release without this rule can't remove each other, but a new one can remove them all.
-
-## An example
-
-The administrator makes accounts for Carla, of the contract staff, and Otto, an operator.
+In another terminal, have the administrator make accounts for Carla, of the contract staff, and Otto,
+an operator. Carla stores a partition and a product. Otto stores one night's readings, and the
+ledger job that made its peak.
 
 ```sh
 url=http://127.0.0.1:8080
 log_in() { curl -s $url/login -d "name=$1&password=a long password" | sed 's/.*"token":"\([^"]*\)".*/\1/'; }
-call() { curl -s -H "Authorization: Bearer $1" -X "$2" "$url$3" ${4:+--json} ${4:+"$4"}; }
+call() { curl -s -w '\n' -H "Authorization: Bearer $1" -X "$2" "$url$3" ${4:+--json} ${4:+"$4"}; }
 
 admin=$(log_in admin)
 call $admin POST /accounts '{"name":"carla","password":"a long password","role":"contracts"}'
@@ -49,43 +50,88 @@ call $otto PUT /months/2027-01/jobs/ledger-05 '{"partition":"prod","msu":100,"mi
   "start":"2027-01-05T22:00:00-03:00","deadline":"2027-01-06T06:00:00-03:00"}'
 
 call $otto GET /months/2027-01/estimate
+```
+
+The estimate is R$12,500, for a peak of 150 MSU. Otto now stores three trials, and each responds with
+its report.
+
+```sh
 call $otto PUT /months/2027-01/trials/cap-100 '{"caps":{"prod":100}}'
 call $otto PUT /months/2027-01/trials/cap-90 '{"caps":{"prod":90}}'
 call $otto PUT /months/2027-01/trials/cap-90-early \
   '{"caps":{"prod":90},"moves":{"ledger-05":"2027-01-05T20:00:00-03:00"}}'
 ```
 
-The estimate is R$12,500, for a peak of 150 MSU. A cap of 100 saves R$2,500 and is recommended. A cap
-of 90 saves R$3,500 and isn't, since the ledger would finish at 08:00. Starting it two hours
-earlier mends that.
+A cap of 100 saves R$2,500 and is recommended. A cap of 90 saves R$3,500 and isn't, since the ledger
+would finish at 08:00. Its report begins like this:
 
-A daily job is stored as one job for each run: `ledger-05`, `ledger-06` and so on. A shift moves them
-all at once, by a prefix of their names.
+    {"recommended":false,"objections":["late_jobs"],"savings":3500.00,"next_month_cost":0.00,
 
-```sh
-call $otto PUT /months/2027-01/trials/cap-90-all-early '{"caps":{"prod":90},"shifts":{"ledger-":-120}}'
-```
+The third trial mends that by starting the ledger two hours earlier. A daily job is stored once for
+each run, as `ledger-05`, `ledger-06` and so on, and `"shifts":{"ledger-":-120}` would move them all.
 
-Every run of the ledger starts two hours earlier, including any that's stored later. With just the
-one, the report is the same as `cap-90-early`'s.
+## Reading the verdict
 
-Jobs can run in chains. Here the statements can't start until the ledger has finished.
+A trial is `recommended` if its list of `objections` is empty. There are five.
 
-```sh
-call $otto PUT /months/2027-01/jobs/statements-05 '{"partition":"prod","msu":10,"minutes":60,
-  "start":"2027-01-06T02:00:00-03:00","deadline":"2027-01-06T06:00:00-03:00",
-  "after":["ledger-05"],"max_msu":20}'
-call $otto GET /months/2027-01/trials/cap-100/report
-```
+| Objection | What it means |
+|-|-|
+| `late_jobs` | A job misses its deadline. That counts even if it was already late, or the trial doesn't touch its partition. |
+| `unfinished_work` | Some work still hasn't run when the replay ends. |
+| `no_savings` | The trial saves nothing, or costs more. |
+| `missing_readings` | The trial adds use at a time when a partition that shares a product has no reading. |
+| `long_wait` | Other work waits longer than its partition's limit, or never runs. |
 
-The cap of 100 is no longer recommended. The ledger finishes at 05:50, so `jobs` shows the statements
-held by `ledger-05`, and running from 05:50 to 06:50 with a slack of −50 minutes.
+The rest of the report gives the reasons.
 
-A job can also wait for one from the month before, as in `"after":["2027-01/ledger-31"]`.
+| Field | What it has |
+|-|-|
+| `savings` | This is the `recorded` bill, less the `trial` bill, less `next_month_cost`. |
+| `next_month_cost` | This is what the trial adds to the next month's estimate, or 0 if it adds nothing. |
+| `recorded`, `trial` | Each bill has every product's peak, when that was, and its charge. |
+| `late_jobs` | Each late job has its planned `start`, its `deadline` and its `finish`, which is null if it never finishes. |
+| `not_shifted` | These jobs couldn't start where their shift would put them, so they keep their recorded start. |
+| `jobs` | Every job has its `start`, its `finish` and `slack_minutes`, which is the deadline less the finish. `held_by` names the predecessor that kept it from starting as planned. |
+| `work` | In MSU-minutes, each partition's `recorded` work is `ran_in_month` + `ran_after_month` + `unfinished`. It also has its `largest_backlog`, the `longest_wait_minutes` of its other work, and `cap_until`. |
+| `gaps`, `next_month_gaps` | These partitions have missing readings in this month's estimate, or in the next one's. |
+
+## What the figures assume
+
+A recommended trial can still cost money or make a job late, if one of these is overlooked.
+
+**Readings**
+- **A missing reading counts as no use.** Most gaps draw no objection, and any of them can hide a
+  peak, so look at `gaps`. The example above has a gap for nearly all of January.
+- **`next_month_cost` is from the next month's readings so far.** While there are `next_month_gaps`, it
+  may be too high or too low. It can change as readings arrive, and so can the verdict.
+- **Five-minute readings are best.** An hourly average can flatten a peak. It can also be less than a
+  short job's rate, and then the month's reports are refused.
+- **A job with no readings yet blocks the month's reports.** They get 409 `jobs_exceed_reading` until
+  its readings arrive or it's deleted, so store a job only after it has run.
+- **When you add a partition, store readings of 0 for the days before it existed.** Otherwise those
+  days count as gaps, and trials can get `missing_readings` for them.
+
+**Capacity**
+- **A partition with no cap has no real limit.** It's taken to have room for 100,000 MSU, so cap it at
+  its real capacity to see whether moved jobs fit.
+- **A job with no `max_msu` catches up at any speed,** so it may really finish later than reported.
+- **A cap has to stay on until `cap_until`,** which can be in the next month. The figures assume that
+  it holds back this month's work until then, and lifting it sooner can lose the whole saving.
+
+**Other months**
+- **Each trial assumes that the other months ran as recorded.** So two months' recommended trials can
+  together make a job late. After carrying out a trial, store what really ran, both readings and jobs,
+  before you trust the next month's report.
+- **The next month's jobs count as other work,** so their own deadlines aren't checked. If one needs a
+  job of this month, name that in its `after`, and the trial then has to finish it in time.
+- **A change of price changes past estimates,** since a product's current tiers and partitions apply to
+  every month.
 
 ## Routes
 
-Anyone who is signed in may read everything but the accounts. Each role changes only its own things.
+Anyone who is signed in may read everything but the accounts. Use is in whole MSUs, and money is in
+reais. Times are RFC 3339, on a five-minute boundary. Names have lower-case letters, digits, `-` and
+`_`. An error has an `error` code, a `message` and often a `field`.
 
 | Route | Role | Body |
 |-|-|-|
@@ -96,180 +142,104 @@ Anyone who is signed in may read everything but the accounts. Each role changes 
 | `PUT`, `DELETE /products/:name` | contracts | `partitions`, `tiers` |
 | `POST /partitions/:name/readings` | operator | `start`, `interval_minutes`, `msu` |
 | `DELETE /partitions/:name/readings/:date` | operator | |
-| `PUT`, `DELETE /months/:month/jobs/:name` | operator | `partition`, `start`, `minutes`, `msu`, `deadline`, and optionally `after`, `not_before`, `max_msu` |
-| `PUT`, `DELETE /months/:month/trials/:name` | operator | `caps`, `moves`, `shifts`, `max_wait_minutes`. A `PUT` responds with the report |
+| `PUT`, `DELETE /months/:month/jobs/:name` | operator | `partition`, `start`, `minutes`, `msu`, `deadline` |
+| `PUT`, `DELETE /months/:month/trials/:name` | operator | `caps`, `moves`, `shifts`, `max_wait_minutes` |
 | `GET /partitions`, `/products`, `/partitions/:name/readings/:date` | any | |
 | `GET /months/:month/estimate`, `/jobs`, `/trials`, `/trials/:name`, `/trials/:name/report` | any | |
 | `GET /healthz` | public | |
 
-Use is in whole MSUs, and money in reais. Times are RFC 3339, on a five-minute boundary. Names have
-lower-case letters, digits, `-` and `_`. An error has an `error` code, a `message` and often a `field`.
+A job may have three more fields.
+- `after` lists its *predecessors*, which have to finish before it starts. An entry is the name of a job
+  of the same month, or one of the month before written as `2027-01/ledger-31`.
+- `not_before` is when its input is ready.
+- `max_msu` is the fastest that it can run.
 
-`interval_minutes` is at most 60, and five-minute readings are best. An hourly average can still
-flatten a peak. It can also be less than a short job's rate, and then the month's reports are refused.
+Each of a plan's fields is optional.
+- `caps` gives partitions their caps, and `moves` gives jobs new starts.
+- `shifts` adds minutes to the start of each of the month's jobs whose name begins with a prefix.
+- `max_wait_minutes` says how long a partition's other work may wait, as in `{"prod":45}`. A partition
+  with no limit gets 15 minutes.
 
-| A job's optional field | Meaning |
-|-|-|
-| `after` | Up to 20 predecessors, in any partition. A plain name is a job of the same month, and `MONTH/NAME` is one of the month before. Any other month gets 400. In a trial the job is held until they've all finished. While one doesn't exist, or as recorded ends after the job starts, the month's trials and reports get 409 `bad_predecessor` |
-| `not_before` | When its input is ready, which is no later than its `start`. A move to before then gets 409 `moved_too_early` |
-| `max_msu` | The fastest that it can run, from its `msu` to 100,000. Without it, a delayed job catches up as fast as there's room |
+## Running the service
 
-**Chains can cross the month's end.** Say that February's `load-01` names `2027-01/extract-31`.
-- January's trials don't replay the load. They give the extract the earliest of its own deadline and
-  the recorded starts of February's jobs that name it. The verdict, `late_jobs` and `slack_minutes` all
-  use that, and the stored job is unchanged. An entry that names no job has no effect on January.
-- In February's trials the extract keeps its own deadline. If it runs into February, it starts as
-  recorded, with only its `max_msu` applied, and holds the load until the replay finishes it.
-  Otherwise it finished as recorded, and isn't in `jobs`.
+It listens on `HOST` and `PORT` (127.0.0.1:8080), and keeps its data in the folder `DATA` (data).
+`ADMIN_NAME` and `ADMIN_PASSWORD` are only needed the first time. The data is held in memory, and a
+full quota of readings takes about 400 MB. A report on 100 partitions needs about 100 MB more,
+or about 200 MB if every job has 20 predecessors with long names.
 
-**Each trial assumes that the other months ran as recorded.** So two months' recommended trials can
-together make a job late. After carrying out a trial, store what really ran, both readings and jobs,
-before you trust the next month's report.
+An administrator's own account can't change the bank's data. **But an administrator can make a
+contracts or operator account, and so can give themselves either role.**
 
-**The figures assume that a cap holds back this month's work until `cap_until`,** which can be in the
-next month. Lifting it sooner can lose the whole saving.
+To replace an administrator:
+1. Restart with a new `ADMIN_NAME` and `ADMIN_PASSWORD`. No account may have that name, and the
+   settings can't have added it before.
+2. Log in as the new one, find the old one's `id` in `GET /accounts`, and send `DELETE /accounts/:id`.
+   That ends their sign-ins at once, and no restart brings them back.
+3. Check the rest of that list, since any accounts that they made still work.
 
-**When you add a partition, store readings of 0 for the days before it existed.** Otherwise those days
-count as gaps, and trials can get `missing_readings` for them.
+## What's proved
 
-`shifts` has up to 100 prefixes, each written like a name, with minutes that are a multiple of 5 from
-−1,440 to 1,440. Those are added to the recorded start of every job stored under the month whose name
-begins with the prefix. Only a job's longest prefix counts, and a job in `moves` takes no shift. A
-prefix that matches no job gets 409 `unknown_job`.
+The proofs cover every input on which the code returns, and assume that Stet's store works as it says.
+They're about the stored readings, so the warnings above still apply.
 
-`max_wait_minutes` limits how long each partition's work other than jobs may wait, as in
-`{"caps":{"prod":100},"max_wait_minutes":{"prod":45}}`. A limit is a multiple of 5, from 0 to 44,640,
-and a partition without one gets 15. A longer wait draws the objection `long_wait`.
+**Loading a month** (src/records.stet) finds every product, and every stored reading from the day
+before it to two days after. It finds just the jobs that are stored under it or run into it, and
+knows which others the month before has.
 
-| A report's field | Meaning |
-|-|-|
-| `recommended`, `objections` | It's recommended if none of `late_jobs`, `unfinished_work`, `no_savings`, `missing_readings` and `long_wait` applies |
-| `savings` | The recorded total, less the trial's, less `next_month_cost`. It's negative if the trial costs more |
-| `next_month_cost` | What the trial's use adds to the next month's estimate, or 0 if it adds nothing. It's from all of that month's readings so far, so it can change as more arrive, and so can the verdict |
-| `recorded`, `trial` | This month's bills: each product's peak, when that was, and its charge |
-| `late_jobs` | Each job that misses its deadline, with its planned `start`. `finish` is null if it never finishes |
-| `not_shifted` | The sorted names of the jobs that their shift would start outside the month or before their `not_before`, or put onto a missing reading. Their planned start is the recorded one. They draw no objection |
-| `jobs` | Every job, in the same order: those from the month before, and then the month's, by name. `start` and `finish` are null if they never happen. `slack_minutes` is the deadline less the finish, or null. `held_by` is the predecessor that finished last, as `after` has it, if the job started later than planned or never, and otherwise null |
-| `work` | For each partition, in MSU-minutes: `recorded` = `ran_in_month` + `ran_after_month` + `unfinished`, and the `largest_backlog`. A held job's work isn't backlog before it's due, and is `unfinished` if it never runs. `ran_after_month` is negative if less ran after the month than was recorded there. `longest_wait_minutes` is the longest that any work other than jobs waited, or null if some never runs. `cap_until` is null with no cap. Otherwise it's the end of the five minutes in which the backlog clears for the last time, or the month's end if that's later. If a backlog remains when the replay ends, it's that time |
-| `gaps` | Partitions with missing readings. A gap draws the objection `missing_readings` only if the trial adds use at that time, in a partition that shares a product. Other gaps can still hide a peak |
-| `next_month_gaps` | The `gaps` of the next month's estimate. They draw no objection. While there are any, `next_month_cost` may be too high or too low |
+**A bill** (src/billing.stet) charges each product for its peak, rounded up to a whole MSU, and gives
+the earliest of equal peaks. Each MSU costs its tier's price, and a lower peak never costs more. The
+total is the sum of the charges.
 
-## What's proved, and what's tested
-
-The proofs cover every input on which the code returns. That it doesn't panic instead, which would
-be a 500, is only tested.
-
-A *replay* runs the month again under a trial's plan, five minutes at a time, and goes on for two days
-after it. *Other work* is the part of a partition's readings that isn't its jobs. Three limits apply
-to all the rules below:
-- Bills and savings are from the readings stored so far. A missing reading counts as no use, so the
-  real bills can differ.
-- A trial replays only the month's jobs, and those that run in from the month before. The next
-  month's jobs count as other work, so their own deadlines aren't checked. A job that runs in has
-  already started, so its predecessors aren't looked at.
-- Which job goes first when there isn't room for all is only tested. That decides when each one
-  finishes, and so can decide which are late.
-
-Proved of loading a month (src/records.stet):
-- It has every stored product, and each partition's stored reading for every five minutes from the
-  day before the month to two days after it.
-- It has every job that's stored under the month, or under the month before and ran past its end,
-  and no other. It also knows just which other jobs the month before has.
-
-Proved of a bill (src/billing.stet):
-- A product's peak is the month's highest four-hour average of its partitions' use added together at
-  each moment, rounded up to a whole MSU. Of equal peaks, the earliest is given.
-- Its charge is the sum of each of those MSUs' tier prices, and a lower peak never costs more. The
-  total is the sum of the charges.
-
-Proved of a trial's replay (src/plan.stet):
-- A job's planned start is its move, or else its recorded start plus its longest prefix's shift. It's
-  the recorded start if the job has neither, or is from the month before.
-- A job's shift is skipped just if it would start the job outside the month or before its
-  `not_before`, or put it onto a missing reading.
-- A job that's shifted could be moved to the same time instead, and every job would have the same
-  planned start and the same work. That the two reports then agree is only tested.
+**A replay** (src/plan.stet) keeps these rules.
+- A job's planned start is its move, or else its recorded start plus its longest prefix's shift. The
+  shift is skipped just if a move to that time would be refused, and otherwise gives every job the
+  same planned start and work as that move. A job from the month before starts as recorded.
 - A job starts at its planned start or when its last predecessor finishes, whichever is later. Its
-  work comes due from then, at its recorded rate, for its recorded length.
-- None of a job's work runs before all its predecessors have finished, in whichever month they're
-  stored, or before its `not_before`, or faster than its `max_msu`.
-- Other work is due when it was recorded. No work of either kind runs before it's due.
-- The work that runs and the work that's unfinished add up to exactly what was recorded, even if a
-  job is held or never starts.
-- A capped partition stays within its cap throughout the month, and nothing runs where there's no
-  reading. Work only waits while there's no room, or while its job is running at its `max_msu`. Other
-  work never waits for a job.
-- The day before the month runs as recorded. So does all of a partition with no cap and no moved,
-  shifted or held job, and so does every partition if the plan has no caps, moves or shifts.
+  work comes due from then, at its recorded rate. Other work is due when it was recorded.
+- No work runs before it's due, or where there's no reading. A job never runs before its predecessors
+  have finished, or before its `not_before`, or faster than its `max_msu`. The predecessors of a job
+  that runs in from the month before aren't looked at.
+- The work that runs and the work that's unfinished add up to exactly what was recorded.
+- A capped partition stays within its cap throughout the month. Work waits only while there's no room,
+  or while its job is at its `max_msu`. Other work never waits for a job.
+- The day before the month runs as recorded. So does a partition with no cap and no moved, shifted or
+  held job, and so does everything if the plan has no caps, moves or shifts.
 
-Proved of a trial's report (src/report.stet):
-- It's recommended if, and only if, it saves money, leaves no work unfinished, adds no use while a
-  partition that shares a product has no reading, keeps no other work waiting longer than its
-  partition's limit, and has every job done by its deadline. A job is done once all its own work has
-  run.
-- A job's deadline there is the earliest of its own and the recorded starts of the next month's jobs
-  that name it, or its own if it's from the month before. So a trial is never recommended if a job
-  finishes after one of those starts.
-- `late_jobs` lists just the jobs that aren't done in time, each with its finish.
-  `objections` has just the reasons that apply.
-- `jobs` has every job's start, finish and slack from the replay. `held_by` is given just if the job
-  didn't start as planned, and is the predecessor that finished last, or the first entry in a tie.
-- `not_shifted` is sorted, and names just the jobs whose shift was skipped. A shifted job that a
-  predecessor then holds isn't listed.
-- `savings` is the bill for the recorded use, less the bill for the replayed use, less
-  `next_month_cost`. A product costs the same in both bills if none of its partitions has a cap, or a
-  moved, shifted or held job.
-- `next_month_cost` is the rise, if any, in the next month's estimate when the replayed use takes the
-  place of its readings. So the two months' estimates together fall by at least `savings`.
-- `work` has each partition's figures from its readings and its replay, and they add up.
-  `longest_wait_minutes` is the longest that any of its other work waited, if the oldest runs first,
-  even after the month's end. It's null just if some never ran.
-- `cap_until` is given just if the partition has a cap. It's the first time, from the month's end on,
-  when the partition has no backlog then or later, or else the replay's end.
-- `gaps` names just the partitions that lack a reading in the month, or in the 3 h 55 min before it.
-  `next_month_gaps` does the same for the next month.
-- A well-formed plan gets no report just if:
-  - it names an unknown partition or job, or has a prefix that matches none of the month's own jobs;
-  - it moves a job out of the month, to before its `not_before` or onto a missing reading;
-  - the recorded jobs use more than a reading, or ran where there's none; or
-  - a predecessor doesn't exist, or as recorded ends after its successor starts.
+**A report** (src/report.stet) keeps these rules.
+- It has just the objections that apply, and is recommended just if there are none.
+- A job's deadline is the earliest of its own and the recorded starts of the next month's jobs that
+  name it. So a recommended trial finishes each of the month's jobs by all of those times.
+- `savings` and `next_month_cost` are as described above, so the two months' estimates together fall
+  by at least `savings`. A product costs the same in both bills if none of its partitions has a cap,
+  or a moved, shifted or held job.
+- `late_jobs`, `not_shifted`, `jobs` and `work` agree with the plan and its replay, and the figures in
+  `work` add up. `gaps` and `next_month_gaps` name just the partitions that lack a reading.
+- A well-formed plan is refused just if it names an unknown partition or job, has a prefix that matches
+  none of the month's jobs, or moves a job out of the month, to before its `not_before` or onto a
+  missing reading. Every plan is also refused while the jobs use more than a reading or ran where
+  there's none, or while a predecessor is missing or as recorded ends after its successor starts.
 
-Proved of the stored data, for every route (src/state.stet):
-- Only contract staff change partitions and products, and only operators change readings, jobs and
-  trials. Each write checks its caller's role, and the proof is that no route gets round that.
-- Every partition that a product, a reading or a job names exists. A stored trial may name one that
-  has been removed, and then its report is refused.
+**No route** (src/state.stet) lets anyone but contract staff change partitions and products, or anyone
+but operators change readings, jobs and trials. Each write checks its caller's role, and the proof is
+that no route gets round that. Every partition that a product, a reading or a job names exists.
 
-Those proofs, and the ones of loading a month, assume that Stet's store works as it says.
+## What's only tested
 
-Only tested:
-- Reading and showing times in Brasília's zone.
-- That a reading or a job is stored under the right time and month, and that no job is loaded twice,
-  against plain lists of what was sent around the turn of a month.
-- That a route loads the month and the plan that were asked for, and for a report the month after,
-  and sends the bill or the report that was worked out. Also that valid changes are accepted, and
-  which error a refusal gives.
-- That `savings` agrees with both months' estimates once the trial's use is stored as readings,
-  and that lifting a cap at `cap_until` leaves that use the same.
-- How a month is written in `after`, and that only the month before is accepted. Also that where no
-  `after` names a month, the figures and verdicts are what they were before one could.
-- Which job's work goes first when there isn't room for all of it: the oldest, and then by recorded
-  start and name.
-- That jobs with none of the optional fields give the same bills and `work` as before those existed.
-- That shifts give the same report as moves to the same times, in every figure, and that trials
-  without shifts give the figures and verdicts that they did before.
-- The order of `objections`, and that a limit on waiting changes only the verdict.
-- That each report that's sent is from the current records, even when a request is repeated.
-- The minutes and times in `gaps`, and that `next_month_gaps` is exactly the next estimate's.
-- Signing in and finding a caller's role, that strangers see nothing, simultaneous requests, and
-  surviving crashes and disk faults.
-- Who can remove an administrator, that one always remains, and that a removed one stays out. All
-  that's proved is that the rank worked out for a new one is above every member's.
-- The largest month that the quotas allow, a chain of 8,000 jobs, 9,980 jobs with 20 predecessors
-  each, and 10,000 that each name 20 of the month before, on the built program.
+- Which job goes first when there isn't room for all is only tested, against a model that queues every
+  unit of work. That order can decide which jobs are late.
+- Tests check that times are read and shown in Brasília's zone, that readings and jobs are stored under
+  the right time and month, and that `after` accepts just the entries that it should.
+- They check that each route works on the month and the plan that were asked for, with the current
+  records, even when a request is repeated. They also check that valid changes are accepted, which
+  error a refusal gives, and that no request causes a panic, which would be a 500.
+- They check that `savings` agrees with both months' estimates once a trial is carried out, even if the
+  cap is lifted at `cap_until`, and that shifts give the same whole report as moves.
+- They check the order of `objections`, the minutes and times of gaps, and that a limit on waiting
+  changes only the verdict.
+- They cover signing in, what strangers see, removing an administrator, simultaneous requests, crashes
+  and disk faults.
+- The scripts in test/ run the built program on the largest month that the quotas allow, and on the
+  longest and widest chains of jobs.
 
-A replay is also tested against a model that queues every unit, with chains across two partitions,
-missing readings and time on both sides of the month.
-
-Checked on every change to the stored data, and not proved: the quotas. Checked for every report:
-that no two of its jobs have the same name and month.
+Two rules are checked as the service runs, and aren't proved. Every change has to keep within the
+quotas, and no two of a report's jobs may have the same name and month.
