@@ -222,7 +222,7 @@ pub spec fn Replay.is_for(
     }
 }
 
-// NOTES.md's rules for one interval, given what the partition's jobs were recorded as using in it.
+// A replay's rules for one interval, given what the partition's jobs were recorded as using in it.
 pub spec fn Replay.follows_rules_at(
   self,
   at: Int,
