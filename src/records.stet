@@ -1,6 +1,6 @@
 // Everything that's stored about one month, copied out of the store so that it can be worked on.
 import time
-import ./calendar { PricedMonth }
+import ./calendar { PricedMonth, Time }
 import ./entries { Entry, ValidEntry }
 import ./period { Period }
 import ./state { Day, Job, Product, State }
@@ -37,18 +37,23 @@ fn jobs_in(state: State, month: PricedMonth) -> (List<(Text, Job)>, Set<Entry>) 
   start = calendar.midnight(month.first_day())
   month_before = calendar.month_before(month)
   earlier = state.jobs_of(month_before)
-  finished = earlier.filter_map(((name, job)) => if job.end() > start {
-    none
-  } else {
-    entries.in_month(month_before, name)
-  })
+  running_in = earlier.filter(((_, job)) => job.end() > start)
+  (running_in + state.jobs_of(month), ended_by(start, earlier, month_before))
+}
 
-  // Without this, proving which have finished takes a long search.
-  prove every entry in finished {
-    any (name, job) in earlier { job.end() <= start and entry.is_dated(month_before, name) }
+// The entries for those of a month's jobs that had ended by a time.
+fn ended_by(when: Time, jobs: [(Text, Job)], month: time.YearMonth) -> Set<Entry> {
+  claim every entry: Entry {
+    result.has(entry) == any (name, job) in jobs {
+      job.start.interval + job.minutes / 5 <= when.interval and entry.is_dated(month, name)
+    }
   }
 
-  (earlier.filter(((_, job)) => job.end() > start) + state.jobs_of(month), Set.of(finished))
+  Set.of(jobs.filter_map(((name, job)) => if job.end() > when {
+    none
+  } else {
+    entries.in_month(month, name)
+  }))
 }
 
 // They're the jobs that are stored under the month, and those under the month before that ran past
